@@ -1,6 +1,9 @@
 // The draw says which round each match is in. Each team is given a seat, and the seats meet as in
 // the Berger tables, where two seats that are half the table apart are never at home together.
+import ./calendar { Night }
+import ./fixtures { Fixture }
 import ./league { League, TeamId, max_teams }
+import ./rules
 
 pub type TeamCount = Int where 2 <= it <= max_teams
 
@@ -74,4 +77,40 @@ pub fn seats(league: League) -> List<Size> {
   }
 
   seat_of
+}
+
+spec fn has_pairs_before(all: [Fixture], home: Int, away: Int, teams: Size) -> Bool {
+  every host in 0..teams {
+    every guest in 0..teams {
+      is_listed = host != guest and (host < home or (host == home and guest < away))
+      all.count(it => it.home == host and it.away == guest) == if is_listed { 1 } else { 0 }
+    }
+  }
+}
+
+// Lists every match with its round's night. None is booked yet, since its pub may not have room.
+pub fn pairings(league: League, round_nights: [Night]) -> List<Fixture> {
+  require every night in round_nights { league.has_night(night) }
+  claim rules.all_meet_home_and_away(result, league.teams.size)
+  claim every it in result {
+    it.state == :displaced and rules.belongs_to(it, league, round_nights.size)
+  }
+
+  teams = league.teams.size
+  seat_of = seats(league)
+  var all = List<Fixture>()
+  for home in 0..teams {
+    invariant has_pairs_before(all, home, 0, teams)
+
+    venue = league.teams[home].venue
+    for away in 0..teams {
+      invariant has_pairs_before(all, home, away, teams)
+
+      if home == away { continue }
+      round = round_of(seat_of[home], seat_of[away], teams)
+      all.push(Fixture { home, away, venue, round, night: round_nights[round], state: :displaced })
+    }
+  }
+
+  all
 }

@@ -1,6 +1,8 @@
 // What the tests share. Their clock starts on Monday 1 March 2027.
 import ./calendar { Night, night_of }
-import ./league { League, Pub, Team }
+import ./fixtures { Closure, MatchId }
+import ./league { League, Pub, PubId, Team }
+import ./season { Season }
 
 pub fn march(day: Int) -> Night { night_of(2027, 3, day) }
 pub fn february(day: Int) -> Night { night_of(2027, 2, day) }
@@ -21,3 +23,33 @@ pub fn small_league() -> League {
     spare_days: [:thursday],
   }
 }
+
+pub const fleece = 0
+pub const crown = 1
+pub const drovers = 2
+
+// Its rounds are on the six Tuesdays from 23 February, as season.tests lists.
+pub fn small_season() -> Season {
+  Season(small_league(), []) catch _ { panic("the small league's rounds don't fit") }
+}
+
+// A match is written as its teams' initials, with the home team first.
+pub fn initials(season: Season, id: MatchId) -> Text {
+  fixture = season.fixtures[id]
+  [fixture.home, fixture.away]
+    .map(team => Text(season.league.teams[team].name.first_bytes(1)))
+    .join("")
+}
+
+pub fn id_of(season: Season, pair: Str) -> MatchId {
+  season.matches_where(_ => true).first_where(id => initials(season, id) == pair)
+    else panic("no such match")
+}
+
+pub fn on_night(season: Season, night: Night) -> List<Text> {
+  season.matches_where(fixture => fixture.is_on(night)).map(id => initials(season, id))
+}
+
+pub fn in_tray(season: Season) -> List<Text> { season.tray().map(id => initials(season, id)) }
+
+pub fn shut(venue: PubId?, from: Night, to: Night) -> Closure { Closure { venue, from, to } }

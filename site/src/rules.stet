@@ -1,0 +1,51 @@
+// What must be true of every season. The Season type claims each of these.
+import ./fixtures { Closure, Fixture, is_closed, matches_at }
+import ./league { League, Pub }
+
+// Each team is at home to each other team exactly once, and never to itself.
+pub fn all_meet_home_and_away(fixtures: [Fixture], teams: Size) -> Bool {
+  every home in 0..teams {
+    every away in 0..teams {
+      fixtures.count(it => it.home == home and it.away == away) == if home == away { 0 } else { 1 }
+    }
+  }
+}
+
+// A match is between two of the league's teams, at the home team's pub, and within the season.
+pub fn belongs_to(fixture: Fixture, league: League, rounds: Size) -> Bool {
+  fixture.home < league.teams.size
+    and fixture.away < league.teams.size
+    and fixture.venue == league.teams[fixture.home].venue
+    and fixture.round < rounds
+    and league.has_night(fixture.night)
+}
+
+pub fn clash(one: Fixture, other: Fixture) -> Bool {
+  one.is_on(other.night)
+    and other.is_on(one.night)
+    and (one.home == other.home
+      or one.home == other.away
+      or one.away == other.home
+      or one.away == other.away)
+}
+
+pub fn no_team_plays_twice(fixtures: [Fixture]) -> Bool {
+  every later in 0..fixtures.size {
+    every earlier in 0..later { not clash(fixtures[earlier], fixtures[later]) }
+  }
+}
+
+pub fn no_pub_is_overfilled(fixtures: [Fixture], pubs: [Pub]) -> Bool {
+  fixtures.all(it => {
+    it.venue < pubs.size and matches_at(fixtures, it.venue, it.night) <= pubs[it.venue].room
+  })
+}
+
+// A closure that's drawn afterward doesn't undo a match that was played.
+pub fn no_closed_pub_is_booked(fixtures: [Fixture], closures: [Closure]) -> Bool {
+  fixtures.all(it => it.state != :booked or not is_closed(closures, it.venue, it.night))
+}
+
+pub fn played_matches_stay(before: [Fixture], after: [Fixture]) -> Bool {
+  every id in 0..before.size { before[id].state != :played or after.get(id) == before[id] }
+}

@@ -1,0 +1,44 @@
+import ./helpers { crown, february, in_tray, march, on_night, shut, small_league, small_season }
+
+test "the rounds are a week apart, and the Fleece's two teams take turns at home" {
+  season = small_season()
+  expect season.round_nights == [february(23), march(2), march(9), march(16), march(23), march(30)]
+  expect season.round_nights.map(night => on_night(season, night).join(" "))
+    == ["AD CB", "AC DB", "BA CD", "BD CA", "AB DC", "BC DA"]
+  expect season.tray().is_empty()
+}
+
+test "the draw skips a week when every pub is shut, but not when one is" {
+  season =
+    Season(small_league(), [shut(none, march(2), march(8)), shut(crown, march(16), march(16))])
+  expect season.round_nights[..3] == [february(23), march(9), march(16)]
+  expect in_tray(season) == ["CD"]
+}
+
+test "a season has to be long enough for its rounds" {
+  expect Season(League { ..small_league(), last_night: march(30) }, []).fixtures.size == 12
+  expect Season(League { ..small_league(), last_night: march(29) }, []) fails Refusal.outside_season
+}
+
+test "three teams in a pub for one match overflow into the tray, unless it has room for two" {
+  var league = small_league()
+  league.teams[2].venue = 0
+  expect Season(league, []).tray().size == 3
+  league.pubs[0].room = 2
+  expect Season(league, []).tray().is_empty()
+}
+
+test "a season reads back, unless it has been edited to break a rule" {
+  text = json.encode(small_season())
+  expect json.try_decode<Season>(text) == small_season()
+
+  (sound, broken) = each(
+    (`"home":0,"away":1`, `"home":0,"away":2`),
+    (`"round":1,"night":20879`, `"round":1,"night":20872`),
+    (`"venue":2,"round"`, `"venue":1,"round"`),
+    (`"round":5`, `"round":6`),
+    (`"closures":[]`, `"closures":[{"from":20872,"to":20872}]`),
+    (`"closures":[]`, `"closures":[{"venue":9,"from":1,"to":1}]`),
+  )
+  expect json.try_decode<Season>(text.replace(sound, broken)) is none
+}
