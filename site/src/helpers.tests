@@ -1,5 +1,6 @@
 // What the tests share. Their clock starts on Monday 1 March 2027.
 import ./calendar { Night, night_of }
+import ./changes { Change, apply }
 import ./fixtures { Closure, MatchId }
 import ./league { League, Pub, PubId, Team }
 import ./season { Season }
@@ -53,3 +54,11 @@ pub fn on_night(season: Season, night: Night) -> List<Text> {
 pub fn in_tray(season: Season) -> List<Text> { season.tray().map(id => initials(season, id)) }
 
 pub fn shut(venue: PubId?, from: Night, to: Night) -> Closure { Closure { venue, from, to } }
+
+pub fn after(changes: [Change]) -> Season {
+  var season = small_season()
+  for change in changes { season = apply(season, change) }
+  season
+}
+
+pub fn the(pair: Str) -> MatchId { id_of(small_season(), pair) }

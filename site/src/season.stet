@@ -8,7 +8,11 @@ import ./fixtures {
 import ./league { League }
 import ./rules
 
-pub type Refusal = outside_season
+pub type Refusal =
+  | outside_season
+  | round_played(Round)
+  | blocked(MatchId, Night, Obstacle)
+  | wrong_state  // The match isn't as the change expects, as when a button is pressed twice.
 
 pub type Season {
   pub readonly league: League,
@@ -82,4 +86,92 @@ fn Season.put_back(edit self) {
     night = @fixtures[id].night
     if @fixtures[id].state == :displaced and @obstacle(id, night) is none { @place(id, night) }
   }
+}
+
+pub fn Season.book(edit self, id: MatchId, night: Night) {
+  require id < @fixtures.size
+  claim rules.played_matches_stay(old @fixtures, @fixtures)
+  claim succeeds
+    == old (@fixtures[id].is_in_tray()
+      and @league.has_night(night)
+      and @obstacle(id, night) is none)
+  claim if succeeds { @fixtures[id].is_on(night) } else { identical(self, old self) }
+  claim every other, before in old @fixtures { other == id or @fixtures.get(other) == before }
+
+  if not @fixtures[id].is_in_tray() { fail Refusal.wrong_state }
+  if not @league.has_night(night) { fail Refusal.outside_season }
+  if @obstacle(id, night) is some(obstacle) { fail Refusal.blocked(id, night, obstacle) }
+  @place(id, night)
+}
+
+pub fn Season.postpone(edit self, id: MatchId) {
+  claim rules.played_matches_stay(old @fixtures, @fixtures)
+
+  if @fixtures[id].state != :booked { fail Refusal.wrong_state }
+  @fixtures[id].state = :postponed
+  @put_back()
+}
+
+pub fn Season.mark_played(edit self, id: MatchId) {
+  claim rules.played_matches_stay(old @fixtures, @fixtures)
+
+  if @fixtures[id].state != :booked { fail Refusal.wrong_state }
+  @fixtures[id].state = :played
+}
+
+// Takes back a mistaken tick. The match stays on its night, unless its pub is shut by now.
+pub fn Season.mark_unplayed(edit self, id: MatchId) {
+  claim every other, before in old @fixtures {
+    other == id or before.state != :played or @fixtures.get(other) == before
+  }
+
+  if @fixtures[id].state != :played { fail Refusal.wrong_state }
+  @fixtures[id].state = :displaced
+  @put_back()
+}
+
+pub fn Season.set_closures(edit self, closures: [Closure]) {
+  claim rules.played_matches_stay(old @fixtures, @fixtures)
+
+  for id in 0..@fixtures.size {
+    Fixture { state, venue, night, .. } = @fixtures[id]
+    if state == :booked and is_closed(closures, venue, night) { @fixtures[id].state = :displaced }
+  }
+
+  @closures = closures.filter(closure => closure.is_for(@league))
+  @put_back()
+}
+
+// A match goes where its round does, until it's played, postponed or given a night of its own.
+pub fn Season.follows_round(self, fixture: Fixture) -> Bool {
+  fixture.state is :booked | :displaced and fixture.night == @round_nights[fixture.round]
+}
+
+// A round is over once it has begun and has nothing left that could move.
+pub fn Season.is_over(self, round: Round) -> Bool {
+  @fixtures.any(it => it.round == round and it.state == :played)
+    and not @fixtures.any(it => it.round == round and @follows_round(it))
+}
+
+// Moves any number of rounds at once. A match that's already on one of the new nights keeps it.
+pub fn Season.set_round_nights(edit self, wanted: [Int]) {
+  require wanted.size == @round_nights.size
+  claim rules.played_matches_stay(old @fixtures, @fixtures)
+  claim if succeeds { @round_nights == wanted } else { identical(self, old self) }
+
+  nights = in_season(wanted, @league)
+  for round, night in nights {
+    if night != @round_nights[round] and @is_over(round) { fail Refusal.round_played(round) }
+  }
+
+  for id in 0..@fixtures.size {
+    fixture = @fixtures[id]
+    night = nights[fixture.round]
+    if @follows_round(fixture) and night != fixture.night {
+      @fixtures[id] = Fixture { ..fixture, night, state: :displaced }
+    }
+  }
+
+  @round_nights = nights
+  @put_back()
 }

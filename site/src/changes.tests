@@ -1,0 +1,89 @@
+import ./helpers {
+  after, crown, february, fleece, in_tray, march, on_night, shut, small_season, the,
+}
+import ./season { Refusal }
+
+test "a round takes its matches to its new night" {
+  season = after([:move_round(1, march(4))])
+  expect on_night(season, march(4)) == ["AC", "DB"]
+  expect on_night(season, march(2)).is_empty()
+}
+
+test "a round that's dropped on another changes places with it" {
+  season = after([:move_round(1, march(16))])
+  expect on_night(season, march(2)) == ["BD", "CA"]
+  expect on_night(season, march(16)) == ["AC", "DB"]
+}
+
+test "a played match stays behind when the rest of its round moves" {
+  season = after([:mark_played([the("AD")]), :move_round(0, march(4))])
+  expect on_night(season, february(23)) == ["AD"]
+  expect on_night(season, march(4)) == ["CB"]
+}
+
+test "a round that's over can't be moved, or swapped with" {
+  over = after([:mark_played([the("AD")]), :postpone(the("CB"))])
+  expect apply(over, :move_round(0, march(4))) fails Refusal.round_played(0)
+  expect apply(over, :move_round(3, february(23))) fails Refusal.round_played(0)
+}
+
+expect after([:move_round(0, february(22))]) fails Refusal.outside_season
+
+test "a delay bumps each round to the next open week, as far as the first spare one" {
+  season = after([:move_round(3, march(18)), :delay_from(1)])
+  expect season.round_nights == [february(23), march(9), march(16), march(18), march(23), march(30)]
+
+  holiday = after([:add_closure(shut(none, march(9), march(9))), :delay_from(1)])
+  expect holiday.round_nights[1] == march(16) and holiday.round_nights[5] == march(30) + 7
+  expect apply(holiday, :delay_from(1)) fails Refusal.outside_season
+}
+
+test "a closure displaces its pub's matches, from its first night to its last" {
+  expect in_tray(after([:add_closure(shut(fleece, march(2), march(16)))])) == ["AC", "BA", "BD"]
+  expect in_tray(after([:add_closure(shut(fleece, march(3), march(15)))])) == ["BA"]
+  expect in_tray(after([:add_closure(shut(none, march(9), march(9)))])) == ["BA", "CD"]
+}
+
+test "a displaced match goes back when its pub reopens, but a postponed one waits" {
+  closed = after([:postpone(the("AC")), :add_closure(shut(fleece, march(2), march(16)))])
+  expect in_tray(apply(closed, :replace_closure(0, shut(fleece, march(10), march(16)))))
+    == ["AC", "BD"]
+  expect in_tray(apply(closed, :remove_closure(0))) == ["AC"]
+}
+
+test "a displaced match rejoins its round when that's moved clear" {
+  season = after([:add_closure(shut(crown, march(9), march(9))), :move_round(2, march(11))])
+  expect on_night(season, march(11)) == ["BA", "CD"]
+}
+
+test "a closure leaves a played match alone, until its tick is taken back" {
+  season = after([:mark_played([the("AD")]), :add_closure(shut(fleece, february(1), february(28)))])
+  expect in_tray(season).is_empty()
+  expect in_tray(apply(season, :mark_unplayed(the("AD")))) == ["AD"]
+}
+
+test "a replay keeps its night when its round moves, and when another round lands on it" {
+  replayed = after([:postpone(the("AC")), :book([(the("AC"), march(11))])])
+  expect on_night(apply(replayed, :move_round(1, march(4))), march(11)) == ["AC"]
+
+  crowded = apply(replayed, :move_round(3, march(11)))
+  expect on_night(crowded, march(11)) == ["AC"]
+  expect in_tray(crowded) == ["BD", "CA"]
+}
+
+test "a booking is refused with what's in its way" {
+  (first, second) = (the("AC"), the("BD"))
+  season =
+    after([:postpone(first), :postpone(second), :add_closure(shut(fleece, march(4), march(4)))])
+  expect apply(season, :book([(first, march(4))])) fails Refusal.blocked(_, _, :closed)
+  expect apply(season, :book([(first, march(9))])) fails Refusal.blocked(_, _, :playing(0))
+  expect apply(season, :book([(first, march(11)), (second, march(11))])) fails Refusal.blocked(
+    _, _, :full,
+  )
+}
+
+test "a played match can't be postponed or booked" {
+  season = after([:mark_played([the("AD")])])
+  expect apply(season, :postpone(the("AD"))) fails Refusal.wrong_state
+  expect apply(season, :book([(the("AD"), march(4))])) fails Refusal.wrong_state
+}
