@@ -1,0 +1,44 @@
+import ./changes { apply }
+import ./helpers { after, crown, fleece, march, shut, small_season, the }
+
+type SmallId = Int where 0 <= it < 12
+type DaysLeft = Int where 0 <= it < 12
+
+// The most that can be booked, found by trying every way.
+fn most_bookable(season: Season, ids: [MatchId], today: Night) -> Int {
+  id = ids.first() else return 0
+  var most = most_bookable(season, ids[1..], today)
+  for night in replays.possible_nights(season, id, today) {
+    most = max(most, 1 + most_bookable(apply(season, :book([(id, night)])), ids[1..], today))
+  }
+
+  most
+}
+
+expect plan_tray(small_season(), march(1)).is_empty()
+
+test "a match gives up its best night to one that has no other" {
+  season = after([
+    :postpone(the("AC")),
+    :postpone(the("CD")),
+    :add_closure(shut(crown, march(5), march(15))),
+    :add_closure(shut(crown, march(17), march(31) + 8)),
+  ])
+  expect replays.suggestions(season, the("AC"), march(1))[0] == march(4)
+  expect plan_tray(season, march(1)) == [(the("CD"), march(4)), (the("AC"), march(11))]
+}
+
+test "a match whose pub never reopens is left out" {
+  season = after([:postpone(the("CD")), :add_closure(shut(fleece, march(1), march(31) + 8))])
+  expect plan_tray(season, march(1)) == [(the("CD"), march(11))]
+}
+
+test "the plan can be booked, and none books more" (ids: [SmallId; 5], days_left: DaysLeft) {
+  var season = small_season()
+  for id in Set.of(ids) { season.postpone(id) }
+
+  today = season.league.last_night - days_left
+  plan = plan_tray(season, today)
+  expect apply(season, :book(plan)).tray().size == season.tray().size - plan.size
+  expect plan.size == most_bookable(season, season.tray(), today)
+}
