@@ -1,0 +1,23 @@
+import ./helpers { after, march, small_season, the }
+
+expect stretches([true, true, true, false, true, true], 2) == [(0, 3), (4, 6)]
+expect stretches([true, true, false], 3).is_empty()
+expect away_runs(small_season()).is_empty()
+
+test "losing a home match joins the away matches on either side" {
+  expect away_runs(after([:postpone(the("DB"))]))
+    == [AwayRun { team: 3, matches: ["AD", "CD", "BD"].map(the) }]
+}
+
+test "runs go by the nights, and not by the rounds' numbers" {
+  // The Bobbins now go AAAHHH, the Aces HHHAAA, the Cobblers HAAHHA and the Dyers AHHAAH.
+  season = after([:move_round(4, march(4))])
+  expect away_runs(season).map(run => run.team) == [1, 0]
+  expect away_runs(season)[0].matches == ["CB", "DB", "AB"].map(the)
+}
+
+test "a run is flagged until its last match is played" {
+  expect away_runs(after([:postpone(the("DB")), :mark_played(["AD", "CD"].map(the))])).size == 1
+  expect away_runs(after([:postpone(the("DB")), :mark_played(["AD", "CD", "BD"].map(the))]))
+    .is_empty()
+}
