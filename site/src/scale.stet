@@ -1,0 +1,38 @@
+// Where nights are on the board, in percent of its width.
+import ./calendar { Night, date_of }
+import ./league { League }
+
+// The board is a whole number of weeks wide, with a league night in the middle of each.
+const margin = 3
+
+pub data Extent { left: F64, width: F64 }
+
+pub fn weeks(league: League) -> Int { (league.last_night - league.first_night + margin) / 7 + 1 }
+
+fn percent(league: League, nights: Int) -> F64 { F64(nights) * 100.0 / F64(7 * weeks(league)) }
+
+pub fn middle(league: League, night: Night) -> F64 {
+  percent(league, night - league.first_night + margin) + percent(league, 1) / 2.0
+}
+
+// The part of a span that's within the season, if any is.
+pub fn extent(league: League, from: Night, to: Night) -> Extent? {
+  (first, last) = (max(from, league.first_night), min(to, league.last_night))
+  if first > last { return none }
+  Extent {
+    left: percent(league, first - league.first_night + margin),
+    width: percent(league, last - first + 1),
+  }
+}
+
+// The night that's a fraction of the way across, or else the nearer end of the season.
+pub fn night_at(league: League, fraction: F64) -> Night {
+  offset = (fraction * F64(7 * weeks(league))).floor() - F64(margin)
+  league.first_night + offset.to_int_clamped(0, league.last_night - league.first_night)
+}
+
+// The first and last nights of each month that the season touches.
+pub fn months(league: League) -> List<(Night, Night)> {
+  all = date_of(league.first_night).year_month().through(date_of(league.last_night).year_month())
+  all.map(month => (month.first_day().day_number(), month.last_day().day_number()))
+}

@@ -1,0 +1,95 @@
+// The sentences that the page says about a season.
+import ./calendar { Night, date_span, short_date }
+import ./changes { Change }
+import ./fixtures { Closure, MatchId, Obstacle }
+import ./league { PubId }
+import ./season { Refusal, Season }
+
+pub fn matches(count: Int) -> Text { count.with_noun("match", "matches") }
+
+pub fn pairing(season: Season, id: MatchId) -> Text {
+  fixture = season.fixtures[id]
+  "{season.league.teams[fixture.home].name} v {season.league.teams[fixture.away].name}"
+}
+
+pub fn place(season: Season, venue: PubId?) -> Text {
+  if venue is some(id) { season.league.pubs[id].name } else { "Every pub" }
+}
+
+pub fn closure(season: Season, it: Closure) -> Text {
+  "{place(season, it.venue)} closed {date_span(it.from, it.to)}"
+}
+
+pub fn status(season: Season, id: MatchId) -> Text {
+  fixture = season.fixtures[id]
+  match fixture.state {
+    :played => "Played"
+    :booked => if season.follows_round(fixture) { "To play" } else { "Rearranged" }
+    :displaced | :postponed => "In the tray"
+  }
+}
+
+fn obstacle(season: Season, id: MatchId, night: Night, it: Obstacle) -> Text {
+  venue = place(season, season.fixtures[id].venue)
+  match it {
+    :closed => "{venue} is closed on {short_date(night)}"
+    :full => "{venue} is full on {short_date(night)}"
+    :playing(team) => "{season.league.teams[team].name} already play on {short_date(night)}"
+  }
+}
+
+pub fn why_in_tray(season: Season, id: MatchId) -> Text {
+  night = season.fixtures[id].night
+  if season.fixtures[id].state == :displaced and season.obstacle(id, night) is some(it) {
+    obstacle(season, id, night, it)
+  } else {
+    "Postponed from {short_date(night)}"
+  }
+}
+
+pub fn refusal(season: Season, it: Refusal) -> Text {
+  match it {
+    :outside_season => "That would put a match outside the season"
+    :round_played(round) => "Round {round + 1} has been played, and stays where it is"
+    :blocked(id, night, why) => obstacle(season, id, night, why)
+    :wrong_state => "That match has changed since"
+  }
+}
+
+// Says what a change did, and what that did to the tray.
+pub fn outcome(before: Season, change: Change, after: Season) -> Text {
+  (was_waiting, is_waiting) = (before.tray(), after.tray())
+  entered = is_waiting.count(id => not was_waiting.has(id))
+  left = was_waiting.count(id => not is_waiting.has(id))
+
+  var parts: List<Text> = [deed(before, change, after)]
+  if entered > 0 and change is not :postpone(_) { parts.push("{matches(entered)} to the tray") }
+  if left > 0 and change is not :book(_) { parts.push("{matches(left)} back on the board") }
+  parts.join(" · ")
+}
+
+fn deed(before: Season, change: Change, after: Season) -> Text {
+  match change {
+    :move_round(round, night) => {
+      other = before.round_nights.find(night) else round
+      swap = if other == round { "" } else { ", swapped with round {other + 1}" }
+      "Round {round + 1} on {short_date(night)}{swap}"
+    }
+    :delay_from(round) => {
+      var moved = 0
+      for index, night in after.round_nights {
+        if night != before.round_nights[index] { moved += 1 }
+      }
+
+      more = if moved > 1 { ", with {moved - 1} more put back after it" } else { "" }
+      "Round {round + 1} on {short_date(after.round_nights[round])}{more}"
+    }
+    :add_closure(it) | :replace_closure(_, it) => closure(before, it)
+    :remove_closure(_) => "Closure removed"
+    :book([(id, night)]) => "{pairing(before, id)} on {short_date(night)}"
+    :book(bookings) => "{matches(bookings.size)} booked"
+    :postpone(id) => "{pairing(before, id)} postponed"
+    :mark_played(ids) => "{matches(ids.size)} played"
+    :mark_unplayed(id) => "{pairing(before, id)} not played"
+  }
+}
