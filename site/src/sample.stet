@@ -14,6 +14,9 @@ const sample_pubs: List<(Text, List<Text>)> = [
   ("White Rose", ["Nineteeners"]),
 ]
 
+const fleece = 0
+const woolpack = 3
+
 // After January there's little left to plan, so this looks ahead to the next autumn.
 pub fn winter_to_plan(today: Night) -> Int {
   date = date_of(today)
@@ -53,10 +56,14 @@ pub fn sample_season(today: Night) -> Season {
   for id in season.matches_where(fixture => fixture.night < today) { season.mark_played(id) }
 
   soon = on_or_after(max(today, night_of(year + 1, 1, 4)), :monday)
+
+  // The roof takes two home matches in a row, which gives the board a long run to flag.
+  next_at_home = season.matches_where(it => it.venue == woolpack and it.night > soon)[0]
+  roof = season.fixtures[next_at_home].night
   season.set_closures([
     christmas_break(year),
-    Closure { venue: 0, from: soon + 4, to: soon + 19, reason: "Refit" },
-    Closure { venue: 4, from: soon + 19, to: soon + 32, reason: "New roof" },
+    Closure { venue: fleece, from: soon + 4, to: soon + 19, reason: "Refit" },
+    Closure { venue: woolpack, from: roof - 1, to: roof + 17, reason: "New roof" },
   ])
   season
 }

@@ -1,0 +1,60 @@
+// The whole winter as a cribbage board, with a track for each team and a peg for each match.
+import ../calendar { month_name }
+import ../runs
+import ../scale
+import ./lanes { Lane }
+import ./mats { Mats }
+import ./planner
+
+pub view Board() {
+  live season = planner.season
+  live league = planner.league
+  live away_runs = runs.away_runs(@season)
+
+  <section class="board light" aria-label="Season board">
+    <div id="board" class="scroller">
+      <div class="lanes" style.--weeks={scale.weeks(@league)}>
+        <Months/>
+        <Mats season={@season}/>
+        <Lane season={@season} venue={none} away_runs={@away_runs}/>
+        for venue in 0..@league.pubs.size {
+          <Lane season={@season} venue={venue} away_runs={@away_runs}/>
+        }
+        <div id="nights" class="overlay">
+          if @league.has_night(planner.today) {
+            <div class="today" style.left="{scale.middle(@league, planner.today)}%">
+              <span>"Today"</span>
+            </div>
+          }
+        </div>
+      </div>
+    </div>
+    <Key/>
+  </section>
+}
+
+view Months() {
+  <div class="lane months">
+    <div class="names"></div>
+    <div class="nights">
+      for (first, last) in scale.months(planner.league) key first {
+        extent = scale.extent(planner.league, first, last) else continue
+        <span class="month" style.left="{extent.left}%" style.width="{extent.width}%">
+          {month_name(first)}
+        </span>
+      }
+    </div>
+  </div>
+}
+
+view Key() {
+  <ul class="key" aria-label="Key">
+    <li><i class="peg home"></i>"Home"</li>
+    <li><i class="peg"></i>"Away"</li>
+    <li><i class="peg home played"></i><i class="peg played"></i>"Played"</li>
+    <li><i class="peg rearranged"></i>"Rearranged"</li>
+    <li><i class="peg lost"></i>"In the tray"</li>
+    <li><i class="swatch hatched"></i>"Closed"</li>
+    <li><i class="swatch flagged"></i>"Long run away"</li>
+  </ul>
+}

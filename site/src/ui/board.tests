@@ -1,0 +1,43 @@
+import test_tabs { css, open_tab, wait }
+import ../helpers { fleece, march, shut, the }
+import ../visits { day_at, day_of, on_track, open_after, round_dates }
+
+with test_tabs
+
+test "a first visit shows the sample league" {
+  tab = open_tab("/")
+  expect tab.is_visible("Fixture calendar, 2027–28")
+  expect tab.count(css(".mat")) == 18 and tab.count(css(".track .peg")) == 180
+}
+
+test "the board has a mat for each round, and two pegs for each match" {
+  tab = open_after([:mark_played([the("AD")]), :postpone(the("DB"))])
+  expect round_dates(tab) == "23 Feb, 2 Mar, 9 Mar, 16 Mar, 23 Mar, 30 Mar"
+  expect tab.count(css(".track .peg")) == 24
+  expect tab.name_of(on_track("Aces", ".home.played")) == "Tue 23 Feb: Aces v Dyers. Played."
+  expect tab.count(on_track("Dyers", ".played:not(.home)")) == 1
+  expect tab.name_of(on_track("Bobbins", ".lost")) == "Tue 2 Mar: Dyers v Bobbins. In the tray."
+}
+
+test "everything is drawn at its date" {
+  tab = open_after([
+    :postpone(the("DB")),
+    :book([(the("DB"), march(25))]),
+    :add_closure(shut(fleece, march(3), march(8))),
+  ])
+  expect day_of(tab, "Round 3, Tue 9 Mar") == "9.0"
+  expect day_of(tab, on_track("Dyers", ".rearranged")) == "25.0"
+  expect day_of(tab, css(".today")) == "1.0"
+
+  span = tab.bounding_box(css(".span"))
+  expect [day_at(tab, span.x), day_at(tab, span.x + span.width)] == ["2.5", "8.5"]
+
+  // The Dyers are away from 23 February to 16 March.
+  expect tab.count(css(".run")) == 1 and day_of(tab, on_track("Dyers", ".run")) == "5.5"
+}
+
+test "today moves on if the page is left open" {
+  tab = open_after([])
+  wait(24h)
+  expect day_of(tab, css(".today")) == "2.0"
+}

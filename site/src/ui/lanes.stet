@@ -1,0 +1,86 @@
+// A pub's lane on the board, which has its teams' tracks and its closures.
+import ../calendar { short_date }
+import ../fixtures { Closure, MatchId }
+import ../league { PubId, TeamId }
+import ../runs { AwayRun }
+import ../scale
+import ../season { Season }
+import ../words
+
+// The lane with no venue is for closures of every pub.
+pub view Lane(season: Season, venue: PubId?, away_runs: [AwayRun]) {
+  live teams: List<TeamId> = if venue is some(id) { season.league.teams_at(id) } else { [] }
+
+  <div class="lane" role="group" aria-label={words.place(season, venue)}>
+    <div class="names">
+      <b>{words.place(season, venue)}</b>
+      <div>
+        for team in @teams { <span>{season.league.teams[team].name}</span> }
+      </div>
+    </div>
+    <div class="nights drawable">
+      for index, closure in season.closures key index {
+        if closure.venue == venue {
+          <Span season={season} closure={closure}/>
+        } else if closure.venue is none {
+          extent = scale.extent(season.league, closure.from, closure.to) else continue
+          <div
+            class="shade hatched"
+            style.left="{extent.left}%"
+            style.width="{extent.width}%"
+          ></div>
+        }
+      }
+      for team in @teams {
+        <Track season={season} team={team} away_runs={away_runs}/>
+      }
+    </div>
+  </div>
+}
+
+view Span(season: Season, closure: Closure) {
+  extent = scale.extent(season.league, closure.from, closure.to) else return
+
+  <button
+    class="plain span hatched"
+    style.left="{extent.left}%"
+    style.width="{extent.width}%"
+    aria-label={words.closure(season, closure)}
+  >
+    <span>{closure.reason}</span>
+  </button>
+}
+
+view Track(season: Season, team: TeamId, away_runs: [AwayRun]) {
+  <div class="track" role="group" aria-label={season.league.teams[team].name}>
+    for run in away_runs key run.matches[0] {
+      if run.team != team { continue }
+      places = run.matches.map(id => scale.middle(season.league, season.fixtures[id].night))
+      <div
+        class="run flagged"
+        style.left="{places[0]}%"
+        style.right="{100.0 - places[places.size - 1]}%"
+      ></div>
+    }
+    for id in season.matches_where(fixture => fixture.has_team(team)) {
+      <Peg season={season} team={team} id={id}/>
+    }
+  </div>
+}
+
+view Peg(season: Season, team: TeamId, id: MatchId) {
+  fixture = season.fixtures[id]
+  label = "{short_date(fixture.night)}: {words.pairing(season, id)}. {words.status(season, id)}."
+
+  <i
+    class="peg"
+    class.home={fixture.home == team}
+    class.played={fixture.state == :played}
+    class.lost={fixture.is_in_tray()}
+    class.rearranged={fixture.state == :booked and not season.follows_round(fixture)}
+    style.left="{scale.middle(season.league, fixture.night)}%"
+    role="img"
+    aria-label={label}
+    data-tip={label}
+  ></i>
+}

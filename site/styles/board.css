@@ -1,0 +1,133 @@
+/* The board is maple in a walnut frame, in dark mode too. */
+.board {
+  --names: 13.5rem;
+  --track: 1.75rem;
+  --maple: #ecd3a3;
+  --groove: #5b3a1738;
+  overflow: hidden;
+  isolation: isolate;
+  color: var(--ink);
+  background: var(--maple);
+  border: 6px solid #5d3a1c;
+  border-radius: 16px;
+  box-shadow: 0 6px 16px #2a16053d;
+  user-select: none;
+}
+.scroller { overflow-x: auto; scroll-padding-inline: calc(var(--names) + 1rem) 1rem }
+.lanes { position: relative; min-width: calc(var(--names) + var(--weeks) * 2.1rem); padding-bottom: 1.1rem }
+
+.lane { display: grid; grid-template-columns: var(--names) 1fr; background: var(--maple); border-bottom: 1px solid var(--groove) }
+.lane:nth-child(even) { background: #f2ddb3 }
+.names {
+  position: sticky;
+  left: 0;
+  z-index: 6;
+  display: grid;
+  grid-template-columns: 1.1fr 1fr;
+  align-items: center;
+  gap: 0.4rem;
+  padding-inline: 0.7rem 0.5rem;
+  background: inherit;
+  border-right: 1px solid var(--groove);
+}
+.names > div { min-width: 0 }
+.names b, .names span { display: block; overflow: hidden; line-height: var(--track); text-overflow: ellipsis; white-space: nowrap }
+.names b { font-family: var(--font-heading); font-size: 0.92rem }
+.names span { font-size: 0.78rem; text-align: right }
+.nights { position: relative }
+
+.lane.months { height: 1.6rem; background: #dfc088 }
+.month {
+  position: absolute;
+  overflow: hidden;
+  font: 700 0.72rem/1.6rem var(--font-heading);
+  letter-spacing: 0.1em;
+  text-indent: 0.4rem;
+  text-overflow: ellipsis;
+  text-transform: uppercase;
+}
+.month + .month { border-left: 1px solid #5b3a1780 }
+
+.mats { height: 3.4rem }
+.mat { position: absolute; top: 0.35rem; z-index: 3; display: grid; justify-items: center; gap: 2px; width: auto; translate: -50%; color: inherit; background: none }
+.mat b {
+  display: grid;
+  place-items: center;
+  width: 1.9rem;
+  height: 1.9rem;
+  color: var(--ivory);
+  font: 700 0.9rem var(--font-heading);
+  background: #1f5c43;
+  border-radius: 8px;
+  box-shadow: inset 0 0 0 2px #1f5c43, inset 0 0 0 3px #e6c374aa, 0 2px 3px #2a160566;
+}
+.mat small { padding-inline: 1px; color: inherit; font-size: 0.62rem; line-height: 1.3; letter-spacing: -0.02em; white-space: nowrap; background: #f2ddb3 }
+.mat.over b { color: #5d4526; background: #dcc08c; box-shadow: inset 0 1px 2px #2a160540 }
+
+/* Each night is a small hole, and each league night a larger one. */
+.track {
+  position: relative;
+  height: var(--track);
+  background:
+    radial-gradient(circle, #4a2c0e99 2px, transparent 2.8px) 0 0 / calc(100% / var(--weeks)) 100%,
+    radial-gradient(circle, #4a2c0e38 0.7px, transparent 1.3px) 0 0 / calc(100% / var(--weeks) / 7) 100%;
+  pointer-events: none;
+}
+
+.peg {
+  --color: var(--ivory);
+  display: block;
+  width: 15px;
+  height: 15px;
+  background: radial-gradient(circle at 35% 30%, #ffffff8c, transparent 55%), var(--color);
+  border-radius: 50%;
+  box-shadow: 0 0 0 1px #3a220b99, 1px 2px 2px #2a160573;
+}
+.track .peg { position: absolute; top: 50%; z-index: 2; translate: -50% -50%; pointer-events: auto }
+.peg.home { --color: var(--red) }
+.peg.played { width: 11px; height: 11px; background: #f7ead0; box-shadow: 0 0 0 1px #7d5f38 }
+.peg.played.home { background: #7d5f38 }
+.peg.rearranged { box-shadow: 0 0 0 2.5px var(--blue), 1px 3px 3px #2a160573 }
+.peg.lost { z-index: 1; background: radial-gradient(circle, var(--ink) 2px, var(--maple) 2.8px); border: 1.5px dashed var(--red); box-shadow: none }
+
+.flagged { background: #f7a823; border: 1px solid #a35f00; border-radius: 1rem }
+.run { position: absolute; inset-block: 2px; margin-inline: -12px }
+
+.hatched { background: repeating-linear-gradient(135deg, #3b3f4a66 0 2px, #3b3f4a26 2px 7px) }
+.shade { position: absolute; inset-block: 0; opacity: 0.45; pointer-events: none }
+.span { position: absolute; inset-block: 1px; z-index: 1; min-width: 0; min-height: 0; border: 1.5px solid #3b3f4a; border-radius: 5px }
+.span span {
+  position: absolute;
+  top: -0.45rem;
+  left: 50%;
+  max-width: 100%;
+  overflow: hidden;
+  padding-inline: 0.3rem;
+  translate: -50%;
+  color: var(--ivory);
+  font-size: 0.64rem;
+  line-height: 0.8rem;
+  text-overflow: ellipsis;
+  white-space: nowrap;
+  background: #3b3f4a;
+  border-radius: 3px;
+}
+
+.overlay { position: absolute; inset: 0 0 0 var(--names); pointer-events: none }
+.today { position: absolute; inset-block: 5rem 0; border-left: 1.5px solid var(--blue) }
+.today span { position: absolute; bottom: 0; padding-inline: 0.35rem; translate: -50%; color: white; font-size: 0.66rem; line-height: 1rem; background: var(--blue); border-radius: 3px; white-space: nowrap }
+
+.key { display: flex; flex-wrap: wrap; gap: 0.3rem 1.1rem; margin: 0; padding: 0.2rem 0.7rem 0.5rem; font-size: 0.75rem; list-style: none }
+.key li { display: flex; align-items: center; gap: 0.4rem; margin: 0 }
+.swatch { width: 1.6rem; height: 0.9rem }
+
+@media (prefers-reduced-motion: no-preference) {
+  .mat, .track .peg { transition: left 120ms ease-out }
+}
+
+@media (width < 50rem) {
+  .board { --names: 8.6rem }
+  .names { gap: 0.2rem; padding-inline: 0.3rem; grid-template-columns: 1fr 1.3fr }
+  .names b { max-height: var(--track); font-size: 0.7rem; line-height: 0.85rem; white-space: normal }
+  .names span { font-size: 0.7rem }
+}
