@@ -29,6 +29,7 @@ main { display: grid; grid-template-columns: minmax(0, 1fr); gap: 1rem; max-widt
 }
 .sign h1 { color: var(--brass); font-size: 1.5rem; line-height: 1.15; letter-spacing: 0.01em; overflow-wrap: anywhere }
 .sign hgroup p { margin: 0; color: #cfe0d5; font-size: 0.8rem }
+.tools { --gap: 0.25rem; margin-left: auto }
 
 @media (width < 50rem) {
   main, .sign { padding-inline: 0.6rem }

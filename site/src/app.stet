@@ -1,16 +1,64 @@
+import icons { Icon }
+import widgets/shortcuts { Command }
+import widgets/toasts
 import widgets/tooltips
 import ./ui/board { Board }
+import ./ui/dragging
 import ./ui/planner
 
+type Shortcut = undo | redo
+
+const commands = [
+  Command { id: Shortcut.undo, label: "Undo", keys: "mod+z" },
+  Command { id: Shortcut.redo, label: "Redo", keys: "mod+shift+z" },
+  Command { id: Shortcut.redo, label: "Redo", keys: "mod+y" },
+]
+
 view Page() {
-  <div class="app">
+  var listener = shortcuts.Listener()
+
+  fn press(key: KeyEvent) {
+    if key.key == "Escape" { dragging.cancel() }
+    shortcut = @listener.press(key, commands) else return
+    match shortcut {
+      :undo => planner.undo_change()
+      :redo => planner.redo_change()
+    }
+  }
+
+  <div class="app" on.keydown={press(event)}>
     <header class="sign dark">
       <hgroup>
         <h1>{planner.league.name}</h1>
         <p>"Fixture calendar, {planner.league.years()}"</p>
       </hgroup>
+      <Tools/>
     </header>
     <main><Board/></main>
+    <toasts.ToastList/>
     <tooltips.Tooltips/>
+  </div>
+}
+
+view Tools() {
+  <div class="row tools">
+    <button
+      class="ghost icon"
+      aria-label="Undo"
+      data-tip="Undo"
+      disabled={not planner.can_undo}
+      on.click={planner.undo_change()}
+    >
+      <Icon name={icons.undo_2}/>
+    </button>
+    <button
+      class="ghost icon"
+      aria-label="Redo"
+      data-tip="Redo"
+      disabled={not planner.can_redo}
+      on.click={planner.redo_change()}
+    >
+      <Icon name={icons.redo_2}/>
+    </button>
   </div>
 }

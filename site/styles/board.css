@@ -117,9 +117,36 @@
 .today { position: absolute; inset-block: 5rem 0; border-left: 1.5px solid var(--blue) }
 .today span { position: absolute; bottom: 0; padding-inline: 0.35rem; translate: -50%; color: white; font-size: 0.66rem; line-height: 1rem; background: var(--blue); border-radius: 3px; white-space: nowrap }
 
-.key { display: flex; flex-wrap: wrap; gap: 0.3rem 1.1rem; margin: 0; padding: 0.2rem 0.7rem 0.5rem; font-size: 0.75rem; list-style: none }
+.board footer { display: flex; flex-wrap: wrap; justify-content: space-between; gap: 0.3rem 2rem; padding: 0.2rem 0.7rem 0.5rem; font-size: 0.78rem }
+.board footer p { margin: 0; font-style: italic }
+.key { display: flex; flex-wrap: wrap; gap: 0.3rem 1.1rem; margin: 0; padding: 0; list-style: none }
 .key li { display: flex; align-items: center; gap: 0.4rem; margin: 0 }
 .swatch { width: 1.6rem; height: 0.9rem }
+
+/* Dragging. Where the board has to scroll, a finger on a lane scrolls it and doesn't draw. */
+.mat:not(.over), .span { cursor: grab; touch-action: none }
+.drawable { cursor: crosshair }
+.edge { position: absolute; inset-block: 0; width: min(12px, 40% + 4px); cursor: ew-resize }
+.edge-start { left: -5px }
+.edge-end { right: -5px }
+.caption {
+  position: absolute;
+  inset: 0 0 auto;
+  z-index: 7;
+  margin: 0;
+  color: var(--ivory);
+  font-size: 0.85rem;
+  font-weight: 600;
+  line-height: 1.6rem;
+  text-align: center;
+  background: var(--ink);
+  pointer-events: none;
+}
+.caption.refused { background: var(--red) }
+
+@media (width >= 68rem) {
+  .drawable { touch-action: pan-y }
+}
 
 @media (prefers-reduced-motion: no-preference) {
   .mat, .track .peg { transition: left 120ms ease-out }

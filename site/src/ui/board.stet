@@ -2,18 +2,24 @@
 import ../calendar { month_name }
 import ../runs
 import ../scale
+import ./dragging
 import ./lanes { Lane }
 import ./mats { Mats }
 import ./planner
 
 pub view Board() {
-  live season = planner.season
+  live season = dragging.preview?.season else planner.season
   live league = planner.league
   live away_runs = runs.away_runs(@season)
 
   <section class="board light" aria-label="Season board">
     <div id="board" class="scroller">
-      <div class="lanes" style.--weeks={scale.weeks(@league)}>
+      <div
+        class="lanes"
+        style.--weeks={scale.weeks(@league)}
+        on.pointerup={dragging.release(event)}
+        on.pointercancel={dragging.cancel()}
+      >
         <Months/>
         <Mats season={@season}/>
         <Lane season={@season} venue={none} away_runs={@away_runs}/>
@@ -29,7 +35,13 @@ pub view Board() {
         </div>
       </div>
     </div>
-    <Key/>
+    <footer>
+      <Key/>
+      <p class="wide-only">"Drag a round to move it. Drag along a pub's lane to close the pub."</p>
+    </footer>
+    if dragging.preview is some(preview) {
+      <p class="caption" class.refused={preview.is_refused}>{preview.caption}</p>
+    }
   </section>
 }
 

@@ -1,11 +1,13 @@
 // A pub's lane on the board, which has its teams' tracks and its closures.
 import ../calendar { short_date }
 import ../fixtures { Closure, MatchId }
+import ../gesture { Part }
 import ../league { PubId, TeamId }
 import ../runs { AwayRun }
 import ../scale
 import ../season { Season }
 import ../words
+import ./dragging
 
 // The lane with no venue is for closures of every pub.
 pub view Lane(season: Season, venue: PubId?, away_runs: [AwayRun]) {
@@ -18,10 +20,14 @@ pub view Lane(season: Season, venue: PubId?, away_runs: [AwayRun]) {
         for team in @teams { <span>{season.league.teams[team].name}</span> }
       </div>
     </div>
-    <div class="nights drawable">
+    <div
+      class="nights drawable"
+      on.pointerdown={dragging.grab(:lane(venue), event)}
+      on.pointermove={dragging.follow(event)}
+    >
       for index, closure in season.closures key index {
         if closure.venue == venue {
-          <Span season={season} closure={closure}/>
+          <Span season={season} index={index} closure={closure}/>
         } else if closure.venue is none {
           extent = scale.extent(season.league, closure.from, closure.to) else continue
           <div
@@ -38,7 +44,7 @@ pub view Lane(season: Season, venue: PubId?, away_runs: [AwayRun]) {
   </div>
 }
 
-view Span(season: Season, closure: Closure) {
+view Span(season: Season, index: Size, closure: Closure) {
   extent = scale.extent(season.league, closure.from, closure.to) else return
 
   <button
@@ -46,7 +52,16 @@ view Span(season: Season, closure: Closure) {
     style.left="{extent.left}%"
     style.width="{extent.width}%"
     aria-label={words.closure(season, closure)}
+    on.pointerdown={dragging.grab(:closure(index, :body), event)}
+    on.pointermove={dragging.follow(event)}
   >
+    for part in [Part.start, Part.end] {
+      <i
+        class="edge edge-{part.name}"
+        on.pointerdown={dragging.grab(:closure(index, part), event)}
+        on.pointermove={}
+      ></i>
+    }
     <span>{closure.reason}</span>
   </button>
 }

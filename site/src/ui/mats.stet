@@ -1,8 +1,11 @@
 // The rounds, as a row of beer mats along the top of the board.
 import ../calendar { day_and_month, short_date }
 import ../fixtures { Round }
+import ../gesture
 import ../scale
 import ../season { Season }
+import ./dragging
+import ./planner
 
 pub view Mats(season: Season) {
   <div class="lane mats">
@@ -21,8 +24,17 @@ view Mat(season: Season, round: Round) {
     class.over={season.is_over(round)}
     style.left="{scale.middle(season.league, night)}%"
     aria-label="Round {round + 1}, {short_date(night)}"
+    on.pointerdown={dragging.grab(:round(round), event)}
+    on.pointermove={dragging.follow(event)}
+    on.keydown.left.prevent={nudge(round, false)}
+    on.keydown.right.prevent={nudge(round, true)}
   >
     <b>"{round + 1}"</b>
     <small>{day_and_month(night)}</small>
   </button>
+}
+
+fn nudge(round: Round, is_later: Bool) {
+  night = gesture.next_free_night(planner.season, round, is_later) else return
+  planner.attempt(:move_round(round, night))
 }

@@ -3,19 +3,69 @@ import json { Json }
 import locale
 import storage
 import time
+import extra/undo
+import widgets/toasts
 import ../calendar { Night }
+import ../changes { Change }
 import ../sample
 import ../season { Season }
+import ../words
 
 pub data Saved { season: Season, is_sample: Bool = false }
 pub Saved is Json
 
 pub var today = local_today()
+var history = undo.History<Saved>.new(max_steps: 200)
 
-live saved = storage.slot("season", first_visit(@today), area: :unsent)
+// This goes up at each change, so a drag or a form can tell that what it was about has gone.
+pub var revision = 0
+
+live saved =
+  storage.slot("season", first_visit(@today), area: :unsent, on.outside_change: forget_history())
 
 pub live season = @saved.value.season
 pub live league = @season.league
+pub live can_undo = @history.can_undo()
+pub live can_redo = @history.can_redo()
+
+// Makes a change and says what it did, or fails with a Refusal.
+pub fn apply(change: Change) {
+  after = changes.apply(@season, change)
+  if after == @season { return }
+  toasts.show(words.outcome(@season, change, after), duration: 4s)
+  save(Saved { ..@saved.value, season: after })
+}
+
+// Makes a change, or says why it can't be made.
+pub fn attempt(change: Change) {
+  apply(change) catch refusal { toasts.show(words.refusal(@season, refusal), kind: :warning) }
+}
+
+pub fn undo_change() {
+  var value = copy @saved.value
+  if @history.undo(edit value) { store(value) }
+}
+
+pub fn redo_change() {
+  var value = copy @saved.value
+  if @history.redo(edit value) { store(value) }
+}
+
+fn save(value: Saved) {
+  @history.record(@saved.value)
+  store(value)
+}
+
+fn store(value: Saved) {
+  @saved.set(value)
+  @revision += 1
+}
+
+// Undo mustn't erase what was done in another tab.
+fn forget_history() {
+  @history.clear()
+  @revision += 1
+}
 
 fn local_today() -> Night {
   now = Clock.now()

@@ -1,0 +1,56 @@
+// What a drag across the board means.
+import ./calendar { Night, weekday_of }
+import ./changes { Change }
+import ./fixtures { Closure, Round }
+import ./league { League, PubId }
+import ./season { Season }
+
+pub type Part = start | body | end
+pub type Grip = round(Round) | lane(PubId?) | closure(index: Size, Part)
+
+// The pointer went down on the night `from`, and is now on `to`.
+pub data Gesture { grip: Grip, from: Night, to: Night }
+
+pub fn Gesture.change(self, season: Season) -> Change {
+  match @grip {
+    :round(round) => :move_round(round, @landing(season.league, season.round_nights[round]))
+    :lane(venue) => :add_closure(Closure { venue, from: min(@from, @to), to: max(@from, @to) })
+    :closure(index, part) => :replace_closure(index, @reshape(season.closures[index], part))
+  }
+}
+
+// A round lands on the nearest night that the league plays, and a tie goes to its usual weekday.
+fn Gesture.landing(self, league: League, start: Night) -> Night {
+  if @to == @from { return start }
+  aim = start + @to - @from
+  nights = match_nights(league)
+  nights.min_by(night => ((night - aim).abs(), weekday_of(night) != league.weekday())) else start
+}
+
+fn Gesture.reshape(self, closure: Closure, part: Part) -> Closure {
+  match part {
+    :start => Closure { ..closure, from: min(@to, closure.to) }
+    :end => Closure { ..closure, to: max(@to, closure.from) }
+    :body => Closure { ..closure, from: closure.from + @to - @from, to: closure.to + @to - @from }
+  }
+}
+
+fn match_nights(league: League) -> List<Night> {
+  var nights = List<Night>()
+  for night in league.first_night..=league.last_night {
+    if league.plays_on(night) { nights.push(night) }
+  }
+
+  nights
+}
+
+// Where an arrow key takes a round. It hops over other rounds, and so disturbs none on its way.
+pub fn next_free_night(season: Season, round: Round, is_later: Bool) -> Night? {
+  start = season.round_nights[round]
+  free = match_nights(season.league).filter(night => not season.round_nights.has(night))
+  if is_later {
+    free.first_where(night => night > start)
+  } else {
+    free.last_where(night => night < start)
+  }
+}

@@ -1,0 +1,23 @@
+import ./helpers { after, crown, february, march, shut, small_season }
+
+fn dropped(from: Int, to: Int) -> Change {
+  Gesture { grip: :round(1), from: march(from), to: march(to) }.change(small_season())
+}
+
+expect dropped(2, 5) == :move_round(1, march(4))
+expect dropped(2, 10) == :move_round(1, march(9))
+
+// The mat was held by its edge.
+expect dropped(4, 11) == :move_round(1, march(9))
+
+expect next_free_night(after([:move_round(1, march(4))]), 1, true) == march(11)
+expect next_free_night(small_season(), 1, false) == february(25)
+expect next_free_night(small_season(), 0, false) is none
+
+test "one end of a closure stops at the other" {
+  season = after([:add_closure(shut(crown, march(5), march(8)))])
+  start = Gesture { grip: :closure(0, :start), from: march(5), to: march(20) }
+  expect start.change(season) == :replace_closure(0, shut(crown, march(8), march(8)))
+  end = Gesture { grip: :closure(0, :end), from: march(8), to: march(1) }
+  expect end.change(season) == :replace_closure(0, shut(crown, march(5), march(5)))
+}

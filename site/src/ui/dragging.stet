@@ -1,0 +1,71 @@
+// The drag that's under way on the board. Nothing is saved until it's let go.
+import page
+import ../calendar { Night }
+import ../changes
+import ../gesture { Gesture, Grip }
+import ../scale
+import ../season { Season }
+import ../words
+import ./planner
+
+// A press that wanders less than this many pixels is only a click.
+const slack = 4.0
+
+data Drag { gesture: Gesture, pointer: Int, start_x: F64, revision: Int }
+pub data Preview { season: Season, caption: Text, is_refused: Bool = false }
+
+var drag: Drag? = none
+
+// This outlasts the drag, so the click that the browser sends after one can be ignored.
+pub var has_moved = false
+
+// A drag is dropped if the season changes under it, as by Undo or in another tab.
+live moving: Gesture? = if @has_moved and @drag?.revision == planner.revision {
+  @drag?.gesture
+} else {
+  none
+}
+
+pub live preview: Preview? = if @moving is some(it) { preview_of(it, planner.season) } else { none }
+
+fn preview_of(it: Gesture, before: Season) -> Preview {
+  change = it.change(before)
+  after = changes.apply(before, change) catch refusal {
+    return Preview { season: before, caption: words.refusal(before, refusal), is_refused: true }
+  }
+
+  Preview { season: after, caption: words.outcome(before, change, after) }
+}
+
+fn night_under(event: PointerEvent) -> Night? {
+  nights = try page.rect("#nights")
+  scale.night_at(planner.league, (event.client_x - nights.x) / nights.width)
+}
+
+pub fn grab(grip: Grip, event: PointerEvent) {
+  event.stop_propagation()
+  if event.button != 0 { return }
+  night = night_under(event) else return
+  @has_moved = false
+  @drag = Drag {
+    gesture: Gesture { grip, from: night, to: night },
+    pointer: event.id,
+    start_x: event.client_x,
+    revision: planner.revision,
+  }
+}
+
+pub fn follow(event: PointerEvent) {
+  if edit @drag is some(held) and held.pointer == event.id {
+    held.gesture.to = night_under(event) else return
+    if (event.client_x - held.start_x).abs() >= slack { @has_moved = true }
+  }
+}
+
+pub fn release(event: PointerEvent) {
+  if @drag?.pointer != event.id { return }
+  if @moving is some(it) { planner.attempt(it.change(planner.season)) }
+  cancel()
+}
+
+pub fn cancel() { @drag = none }

@@ -1,0 +1,116 @@
+import test_tabs { BrowserTab, css, open_tab }
+import ../helpers { fleece, march, shut, the }
+import ../visits { open_after, round_dates }
+
+with test_tabs
+
+const as_drawn = "23 Feb, 2 Mar, 9 Mar, 16 Mar, 23 Mar, 30 Mar"
+const mats = ".mats .nights"
+const fleece_lane = ".lane[aria-label=Fleece] .nights"
+
+fn across(tab: BrowserTab, day: Int) -> F64 {
+  tab.bounding_box(css("#nights")).width * (F64(day) + 8.5) / 49.0
+}
+
+// Points at a day of March.
+fn point(tab: BrowserTab, lane: Str, day: Int) { tab.point_at(css(lane), across(tab, day), 25.0) }
+
+fn hold(tab: BrowserTab, lane: Str, from: Int, to: Int) {
+  point(tab, lane, from)
+  tab.pointer_down()
+  point(tab, lane, to)
+}
+
+fn sweep(tab: BrowserTab, lane: Str, from: Int, to: Int) {
+  hold(tab, lane, from, to)
+  tab.pointer_up()
+}
+
+test "a drag shows what it would do, and is saved as one step when it's let go" {
+  tab = open_after([:add_closure(shut(fleece, march(10), march(12)))])
+  hold(tab, mats, 2, 4)
+  point(tab, mats, 11)
+  expect tab.texts(css(".caption")) == ["Round 2 on Thu 11 Mar · 1 match to the tray"]
+  expect tab.count(css(".track .lost")) == 2 and tab.is_disabled("Undo")
+
+  tab.pointer_up()
+  tab.click("Undo")
+  expect round_dates(tab) == as_drawn and tab.is_disabled("Undo")
+  tab.click("Redo")
+  tab.reload()
+  expect round_dates(tab) == "23 Feb, 11 Mar, 9 Mar, 16 Mar, 23 Mar, 30 Mar"
+}
+
+test "rounds swap, but not with one that has been played" {
+  tab = open_after([:mark_played([the("AD"), the("CB")])])
+  sweep(tab, mats, 2, -5)
+  expect round_dates(tab) == as_drawn
+  expect tab.is_visible("Round 1 has been played, and stays where it is")
+  sweep(tab, mats, 2, 16)
+  expect round_dates(tab) == "23 Feb, 16 Mar, 9 Mar, 2 Mar, 23 Mar, 30 Mar"
+}
+
+test "Escape drops a drag, and so does bringing it back" {
+  tab = open_after([])
+  hold(tab, mats, 2, 11)
+  if each(true, false) { tab.press("escape") } else { point(tab, mats, 2) }
+  tab.pointer_up()
+  expect round_dates(tab) == as_drawn and tab.is_disabled("Undo")
+}
+
+test "a touch that's taken away changes nothing" {
+  tab = open_after([])
+  tab.finger_down(css(mats), across(tab, 2), 25.0)
+  tab.finger_move(css(mats), across(tab, 11), 25.0)
+  expect tab.is_visible(css(".caption"))
+  tab.cancel_touch()
+  expect round_dates(tab) == as_drawn and not tab.is_visible(css(".caption"))
+}
+
+test "a closure is drawn in either direction, slid along, and stretched" {
+  tab = open_after([])
+  sweep(tab, fleece_lane, 12, 5)
+  expect tab.name_of(css(".span")) == "Fleece closed 5 Mar – 12 Mar"
+  sweep(tab, fleece_lane, 7, 12)
+  expect tab.name_of(css(".span")) == "Fleece closed 10 Mar – 17 Mar"
+
+  tab.hover(css(".edge-end"))
+  tab.pointer_down()
+  point(tab, fleece_lane, 24)
+  tab.pointer_up()
+  expect tab.name_of(css(".span")) == "Fleece closed 10 Mar – 24 Mar"
+  expect tab.count(css(".track .lost.home")) == 2
+}
+
+test "a click on a lane closes nothing" {
+  tab = open_after([])
+  sweep(tab, fleece_lane, 5, 5)
+  expect tab.is_disabled("Undo")
+}
+
+test "a closure that's undone while it's held stays gone" {
+  tab = open_after([])
+  sweep(tab, fleece_lane, 5, 12)
+  hold(tab, fleece_lane, 7, 12)
+  tab.press("ctrl+z")
+  point(tab, fleece_lane, 14)
+  tab.pointer_up()
+  expect tab.count(css(".span")) == 0 and tab.is_enabled("Redo")
+}
+
+test "the arrow keys hop a round over the others" {
+  tab = open_after([])
+  tab.press_in("Round 2, Tue 2 Mar", "right")
+  tab.press("right")
+  expect round_dates(tab) == "23 Feb, 11 Mar, 9 Mar, 16 Mar, 23 Mar, 30 Mar"
+  tab.press("left")
+  expect tab.is_focused("Round 2, Thu 4 Mar")
+}
+
+test "Undo can't erase another tab's work" {
+  tab = open_after([])
+  tab.press_in("Round 2, Tue 2 Mar", "right")
+  open_tab("/").press_in("Round 3, Tue 9 Mar", "right")
+  expect round_dates(tab) == "23 Feb, 4 Mar, 11 Mar, 16 Mar, 23 Mar, 30 Mar"
+  expect tab.is_disabled("Undo")
+}
