@@ -1,5 +1,6 @@
 @import "stet/look";
 @import "./styles/board.css";
+@import "./styles/panels.css";
 
 @palette { color: #1f5c43; gray: warm }
 

@@ -5,6 +5,7 @@ import widgets/tooltips
 import ./ui/board { Board }
 import ./ui/dragging
 import ./ui/planner
+import ./ui/tray { Tray }
 
 type Shortcut = undo | redo
 
@@ -34,7 +35,10 @@ view Page() {
       </hgroup>
       <Tools/>
     </header>
-    <main><Board/></main>
+    <main>
+      <Board/>
+      <div class="panels"><Tray/></div>
+    </main>
     <toasts.ToastList/>
     <tooltips.Tooltips/>
   </div>

@@ -3,11 +3,15 @@ import ../calendar { short_date }
 import ../fixtures { Closure, MatchId }
 import ../gesture { Part }
 import ../league { PubId, TeamId }
+import ../replays
 import ../runs { AwayRun }
 import ../scale
 import ../season { Season }
 import ../words
 import ./dragging
+import ./planner
+import ./selection
+import ./tray
 
 // The lane with no venue is for closures of every pub.
 pub view Lane(season: Season, venue: PubId?, away_runs: [AwayRun]) {
@@ -80,6 +84,9 @@ view Track(season: Season, team: TeamId, away_runs: [AwayRun]) {
     for id in season.matches_where(fixture => fixture.has_team(team)) {
       <Peg season={season} team={team} id={id}/>
     }
+    if selection.open_match is some(id) and season.fixtures[id].home == team {
+      <Holes season={season} id={id}/>
+    }
   </div>
 }
 
@@ -98,4 +105,19 @@ view Peg(season: Season, team: TeamId, id: MatchId) {
     aria-label={label}
     data-tip={label}
   ></i>
+}
+
+// The nights that a match in the tray could have.
+view Holes(season: Season, id: MatchId) {
+  for night in replays.possible_nights(season, id, planner.today) {
+    label = "Play on {short_date(night)}"
+    <button
+      class="plain hole"
+      style.left="{scale.middle(season.league, night)}%"
+      aria-label={label}
+      data-tip={label}
+      on.pointerdown={event.stop_propagation()}
+      on.click={tray.book(id, night)}
+    ></button>
+  }
 }

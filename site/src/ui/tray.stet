@@ -1,0 +1,118 @@
+// The matches that have no night, each with the nights that it could have.
+import icons { Icon }
+import time
+import widgets/toasts
+import ../calendar { Night, short_date }
+import ../fixtures { MatchId }
+import ../replays
+import ../search
+import ../words
+import ./planner
+import ./selection
+
+const shortlist = 3
+
+pub view Tray() {
+  live waiting = planner.season.tray()
+
+  <section class="panel tray dark" aria-label="Tray" tabindex="-1">
+    <header>
+      <h2>"The tray"</h2>
+      if not @waiting.is_empty() {
+        <span class="tally">"{words.matches(@waiting.size)} waiting"</span>
+        <button class="small brass end" on.click={book_all()}>
+          <Icon name={icons.calendar_search}/>"Find nights for all"
+        </button>
+      }
+    </header>
+    if @waiting.is_empty() {
+      <p class="nothing">
+        "Every match has a night. Any that's postponed or shut out of its pub drops in here."
+      </p>
+    }
+    <ul>
+      for id in @waiting { <Slip id={id}/> }
+    </ul>
+  </section>
+}
+
+fn book_all() {
+  planner.attempt(:book(search.plan_tray(planner.season, planner.today)))
+  left = planner.season.tray().size
+  if left > 0 {
+    toasts.show("No night was found for {words.matches(left)}", kind: :warning)
+  }
+}
+
+pub fn book(id: MatchId, night: Night) { planner.attempt(:book([(id, night)])) }
+
+view Slip(id: MatchId) {
+  live best = replays.suggestions(planner.season, id, planner.today)
+  live is_open = selection.open_match == id
+  live shown: List<Night> = if @is_open {
+    @best.sorted()
+  } else {
+    @best[..min(shortlist, @best.size)]
+  }
+
+  live name = words.pairing(planner.season, id)
+
+  <li class="slip light" class.open={@is_open}>
+    <h3>{@name}</h3>
+    <p class="why">{words.why_in_tray(planner.season, id)}</p>
+    if @best.is_empty() {
+      <p class="danger">
+        "No night is free. Try another replay day or a later last night, under League."
+      </p>
+    }
+    <div class="offers">
+      for night in @shown { <Offer id={id} night={night}/> }
+      <PutBack id={id}/>
+      <button class="link small" aria-expanded={@is_open} on.click={selection.toggle_match(id)}>
+        if @is_open {
+          "Fewer"
+        } else if @best.size > shortlist {
+          "All {@best.size} nights"
+        } else {
+          "Another night"
+        }
+      </button>
+    </div>
+    if @is_open { <OwnNight id={id}/> }
+  </li>
+}
+
+view Offer(id: MatchId, night: Night) {
+  fixtures = planner.season.fixtures
+  is_tight = replays.is_back_to_back(fixtures, fixtures[id], night)
+
+  // The second click of a double click would land on the next match's button.
+  <button
+    class="small offer"
+    class.tight={is_tight}
+    data-tip={if is_tight { "A team would be out two nights running" } else { none }}
+    on.click={if event.click_count < 2 { book(id, night) }}
+  >
+    {short_date(night)}
+  </button>
+}
+
+view PutBack(id: MatchId) {
+  night = planner.season.fixtures[id].night
+
+  if planner.season.obstacle(id, night) is none {
+    <button class="link small" on.click={if event.click_count < 2 { book(id, night) }}>
+      "Put back"
+    </button>
+  }
+}
+
+// Captains sometimes agree a night that wouldn't be suggested, or have already played on one.
+view OwnNight(id: MatchId) {
+  var date: time.Date? = none
+
+  <form class="inline" on.submit={if @date is some(day) { book(id, day.day_number()) }}>
+    <label>"Or any other night" <input type="date" value={edit @date}/></label>
+    <button disabled={@date is none}>"Book"</button>
+  </form>
+}

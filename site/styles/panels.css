@@ -1,0 +1,41 @@
+/* The three panels under the board. */
+.panels { display: grid; grid-template-columns: minmax(0, 5fr) minmax(0, 6fr) minmax(0, 3.6fr); gap: 1rem; align-items: start; margin-top: 1rem }
+.panel { display: grid; grid-template-columns: minmax(0, 1fr); gap: 0.6rem; padding: 0.8rem 1rem 1rem; background: var(--card); border: 1px solid var(--border); border-radius: 14px; overflow-wrap: anywhere }
+.panel header { display: flex; flex-wrap: wrap; align-items: center; gap: 0.3rem 0.6rem; min-height: 2rem }
+.panel header .end { margin-left: auto }
+.panel h2 { margin: 0; font-size: 1.25rem }
+.panel p { margin: 0 }
+.panel ul { display: grid; gap: 0.45rem; margin: 0; padding: 0; list-style: none }
+.panel ul:empty { display: none }
+.panel li { margin: 0 }
+
+form.inline { display: flex; flex-flow: row wrap; align-items: end; gap: 0.5rem }
+form.inline label { font-size: 0.8rem }
+
+/* The tray is lined with baize, and each match in it is a slip of card. */
+.tray { background: radial-gradient(at 50% 0, #26684c, var(--baize)); border: 6px solid #5d3a1c; border-radius: 16px; padding: 0.5rem 0.7rem 0.7rem; box-shadow: inset 0 2px 10px #0007; outline: none }
+.tray h2 { color: var(--brass) }
+.tally { color: #dce9e0; font-size: 0.85rem }
+.brass { color: var(--ink); background: var(--brass); border-color: transparent }
+.brass:hover { background: #f2d694 }
+.nothing { padding: 2rem 15%; color: #dce9e0; text-align: center; border: 1.5px dashed #ffffff45; border-radius: 10px }
+
+.slip { display: flex; flex-wrap: wrap; align-items: baseline; justify-content: space-between; gap: 0.35rem 0.8rem; padding: 0.5rem 0.7rem 0.6rem; background: var(--ivory); border-radius: 8px; box-shadow: 0 2px 4px #0006 }
+.slip.open { outline: 3px solid #5fd39b }
+.slip h3 { margin: 0; font-size: 1.02rem }
+.slip p { font-size: 0.78rem }
+.slip .why { color: var(--muted-foreground) }
+.offers { display: flex; flex-basis: 100%; flex-wrap: wrap; align-items: center; gap: 0.3rem }
+.offers .link { margin-left: 0.3rem; font-size: 0.8rem }
+.offer { color: #12452f; background: #e1f2e6; border-color: #7fb596 }
+.offer:hover { color: white; background: #1f5c43 }
+.offer.tight:not(:hover) { background: none; border-style: dashed }
+
+@media (prefers-reduced-motion: no-preference) {
+  .slip { animation: drop 260ms ease-out }
+}
+@keyframes drop { from { translate: 0 -1.2rem; rotate: -1deg } }
+
+@media (width < 72rem) {
+  .panels { grid-template-columns: repeat(auto-fit, minmax(min(21rem, 100%), 1fr)) }
+}
