@@ -5,6 +5,7 @@ import widgets/tooltips
 import ./ui/board { Board }
 import ./ui/dragging
 import ./ui/planner
+import ./ui/round_panel { RoundPanel }
 import ./ui/tray { Tray }
 
 type Shortcut = undo | redo
@@ -37,7 +38,7 @@ view Page() {
     </header>
     <main>
       <Board/>
-      <div class="panels"><Tray/></div>
+      <div class="panels"><RoundPanel/><Tray/></div>
     </main>
     <toasts.ToastList/>
     <tooltips.Tooltips/>

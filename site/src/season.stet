@@ -72,6 +72,10 @@ pub fn Season.matches_where(self, passes: fn(Fixture) -> Bool) -> List<MatchId> 
 
 pub fn Season.tray(self) -> List<MatchId> { @matches_where(fixture => fixture.is_in_tray()) }
 
+pub fn Season.rounds_by_night(self) -> List<Round> {
+  List.filled_by(@round_nights.size, round => Size(round)).sorted_by(round => @round_nights[round])
+}
+
 // This is the only way for a match to leave the tray.
 fn Season.place(edit self, id: MatchId, night: Night) {
   proved require id < @fixtures.size and @fixtures[id].is_in_tray()

@@ -63,6 +63,9 @@
 }
 .mat small { padding-inline: 1px; color: inherit; font-size: 0.62rem; line-height: 1.3; letter-spacing: -0.02em; white-space: nowrap; background: #f2ddb3 }
 .mat.over b { color: #5d4526; background: #dcc08c; box-shadow: inset 0 1px 2px #2a160540 }
+.mat[aria-current="true"] { z-index: 4 }
+.mat[aria-current="true"] b { outline: 3px solid white }
+.mat[aria-current="true"] small { font-weight: 700 }
 
 /* Each night is a small hole, and each league night a larger one. */
 .track {
@@ -117,6 +120,7 @@
 }
 
 .overlay { position: absolute; inset: 0 0 0 var(--names); pointer-events: none }
+.beam { position: absolute; inset-block: 5rem 1.1rem; width: 1.6rem; translate: -50%; background: #ffffff5c; border-inline: 1px solid #fff9 }
 .today { position: absolute; inset-block: 5rem 0; border-left: 1.5px solid var(--blue) }
 .today span { position: absolute; bottom: 0; padding-inline: 0.35rem; translate: -50%; color: white; font-size: 0.66rem; line-height: 1rem; background: var(--blue); border-radius: 3px; white-space: nowrap }
 

@@ -12,6 +12,14 @@
 form.inline { display: flex; flex-flow: row wrap; align-items: end; gap: 0.5rem }
 form.inline label { font-size: 0.8rem }
 
+.round { outline: none }
+.round ul { gap: 0 }
+.round li { display: flex; align-items: center; gap: 0.6rem; padding-block: 0.35rem; border-top: 1px solid var(--border); line-height: 1.3 }
+.round li > div { display: grid; flex: 1 }
+.round li > :not(div) { flex: none; font-size: 0.8rem }
+.round b { font-weight: 600 }
+.round em { color: light-dark(var(--blue), #8db9f5); font-style: normal; font-weight: 600 }
+
 /* The tray is lined with baize, and each match in it is a slip of card. */
 .tray { background: radial-gradient(at 50% 0, #26684c, var(--baize)); border: 6px solid #5d3a1c; border-radius: 16px; padding: 0.5rem 0.7rem 0.7rem; box-shadow: inset 0 2px 10px #0007; outline: none }
 .tray h2 { color: var(--brass) }

@@ -6,6 +6,7 @@ import ./dragging
 import ./lanes { Lane }
 import ./mats { Mats }
 import ./planner
+import ./selection
 
 pub view Board() {
   live season = dragging.preview?.season else planner.season
@@ -27,6 +28,10 @@ pub view Board() {
           <Lane season={@season} venue={venue} away_runs={@away_runs}/>
         }
         <div id="nights" class="overlay">
+          <div
+            class="beam"
+            style.left="{scale.middle(@league, @season.round_nights[selection.round])}%"
+          ></div>
           if @league.has_night(planner.today) {
             <div class="today" style.left="{scale.middle(@league, planner.today)}%">
               <span>"Today"</span>

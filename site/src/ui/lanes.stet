@@ -104,6 +104,7 @@ view Peg(season: Season, team: TeamId, id: MatchId) {
     role="img"
     aria-label={label}
     data-tip={label}
+    on.pointerdown={selection.choose_round(fixture.round)}
   ></i>
 }
 

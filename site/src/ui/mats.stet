@@ -6,6 +6,7 @@ import ../scale
 import ../season { Season }
 import ./dragging
 import ./planner
+import ./selection
 
 pub view Mats(season: Season) {
   <div class="lane mats">
@@ -24,6 +25,8 @@ view Mat(season: Season, round: Round) {
     class.over={season.is_over(round)}
     style.left="{scale.middle(season.league, night)}%"
     aria-label="Round {round + 1}, {short_date(night)}"
+    aria-current={selection.round == round}
+    on.click={selection.choose_round(round)}
     on.pointerdown={dragging.grab(:round(round), event)}
     on.pointermove={dragging.follow(event)}
     on.keydown.left.prevent={nudge(round, false)}

@@ -86,12 +86,11 @@ view Offer(id: MatchId, night: Night) {
   fixtures = planner.season.fixtures
   is_tight = replays.is_back_to_back(fixtures, fixtures[id], night)
 
-  // The second click of a double click would land on the next match's button.
   <button
     class="small offer"
     class.tight={is_tight}
     data-tip={if is_tight { "A team would be out two nights running" } else { none }}
-    on.click={if event.click_count < 2 { book(id, night) }}
+    on.click={book(id, night)}
   >
     {short_date(night)}
   </button>
@@ -101,9 +100,7 @@ view PutBack(id: MatchId) {
   night = planner.season.fixtures[id].night
 
   if planner.season.obstacle(id, night) is none {
-    <button class="link small" on.click={if event.click_count < 2 { book(id, night) }}>
-      "Put back"
-    </button>
+    <button class="link small" on.click={book(id, night)}>"Put back"</button>
   }
 }
 
