@@ -32,6 +32,9 @@ main { display: grid; grid-template-columns: minmax(0, 1fr); gap: 1rem; max-widt
 .sign hgroup p { margin: 0; color: #cfe0d5; font-size: 0.8rem }
 .tools { --gap: 0.25rem; margin-left: auto }
 
+.pair { display: grid; grid-template-columns: repeat(auto-fit, minmax(9rem, 1fr)); gap: 0.8rem; align-items: start }
+.apart { margin-right: auto }
+
 @media (width < 50rem) {
   main, .sign { padding-inline: 0.6rem }
 }

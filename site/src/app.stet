@@ -3,7 +3,9 @@ import widgets/shortcuts { Command }
 import widgets/toasts
 import widgets/tooltips
 import ./ui/board { Board }
+import ./ui/closure_form { ClosureDialog }
 import ./ui/dragging
+import ./ui/notices { Closures, Flags }
 import ./ui/planner
 import ./ui/round_panel { RoundPanel }
 import ./ui/tray { Tray }
@@ -38,8 +40,13 @@ view Page() {
     </header>
     <main>
       <Board/>
-      <div class="panels"><RoundPanel/><Tray/></div>
+      <div class="panels">
+        <RoundPanel/>
+        <Tray/>
+        <div class="stack"><Flags/><Closures/></div>
+      </div>
     </main>
+    <ClosureDialog/>
     <toasts.ToastList/>
     <tooltips.Tooltips/>
   </div>

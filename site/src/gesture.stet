@@ -1,5 +1,5 @@
 // What a drag across the board means.
-import ./calendar { Night, weekday_of }
+import ./calendar { Night, night_of, weekday_of }
 import ./changes { Change }
 import ./fixtures { Closure, Round }
 import ./league { League, PubId }
@@ -31,8 +31,13 @@ fn Gesture.reshape(self, closure: Closure, part: Part) -> Closure {
   match part {
     :start => Closure { ..closure, from: min(@to, closure.to) }
     :end => Closure { ..closure, to: max(@to, closure.from) }
-    :body => Closure { ..closure, from: closure.from + @to - @from, to: closure.to + @to - @from }
+    :body => Closure { ..closure, from: @slide(closure.from), to: @slide(closure.to) }
   }
+}
+
+// A pub that has shut for good may have been given the last date that there is.
+fn Gesture.slide(self, night: Night) -> Night {
+  (night + @to - @from).clamp(night_of(0, 1, 1), night_of(9999, 12, 31))
 }
 
 fn match_nights(league: League) -> List<Night> {

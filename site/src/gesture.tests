@@ -21,3 +21,10 @@ test "one end of a closure stops at the other" {
   end = Gesture { grip: :closure(0, :end), from: march(8), to: march(1) }
   expect end.change(season) == :replace_closure(0, shut(crown, march(5), march(5)))
 }
+
+test "a closure that never ends can still be slid" {
+  for_good = night_of(9999, 12, 31)
+  season = after([:add_closure(shut(crown, march(5), for_good))])
+  slid = Gesture { grip: :closure(0, :body), from: march(9), to: march(12) }
+  expect slid.change(season) == :replace_closure(0, shut(crown, march(8), for_good))
+}

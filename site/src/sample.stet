@@ -53,7 +53,7 @@ pub fn sample_league(year: Int) -> League {
 pub fn sample_season(today: Night) -> Season {
   year = winter_to_plan(today)
   var season = Season(sample_league(year), [christmas_break(year)])
-  for id in season.matches_where(fixture => fixture.night < today) { season.mark_played(id) }
+  for id in season.overdue(today) { season.mark_played(id) }
 
   soon = on_or_after(max(today, night_of(year + 1, 1, 4)), :monday)
 

@@ -72,6 +72,11 @@ pub fn Season.matches_where(self, passes: fn(Fixture) -> Bool) -> List<MatchId> 
 
 pub fn Season.tray(self) -> List<MatchId> { @matches_where(fixture => fixture.is_in_tray()) }
 
+// These should have been played by now, but haven't been ticked.
+pub fn Season.overdue(self, today: Night) -> List<MatchId> {
+  @matches_where(fixture => fixture.state == :booked and fixture.night < today)
+}
+
 pub fn Season.rounds_by_night(self) -> List<Round> {
   List.filled_by(@round_nights.size, round => Size(round)).sorted_by(round => @round_nights[round])
 }

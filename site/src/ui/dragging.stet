@@ -15,9 +15,7 @@ data Drag { gesture: Gesture, pointer: Int, start_x: F64, revision: Int }
 pub data Preview { season: Season, caption: Text, is_refused: Bool = false }
 
 var drag: Drag? = none
-
-// This outlasts the drag, so the click that the browser sends after one can be ignored.
-pub var has_moved = false
+var has_moved = false
 
 // A drag is dropped if the season changes under it, as by Undo or in another tab.
 live moving: Gesture? = if @has_moved and @drag?.revision == planner.revision {
@@ -69,3 +67,6 @@ pub fn release(event: PointerEvent) {
 }
 
 pub fn cancel() { @drag = none }
+
+// The browser sends a click after a drag too. One that's made by a key has no count.
+pub fn ends_drag(click: PointerEvent) -> Bool { @has_moved and click.click_count > 0 }

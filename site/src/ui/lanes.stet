@@ -8,6 +8,7 @@ import ../runs { AwayRun }
 import ../scale
 import ../season { Season }
 import ../words
+import ./closure_form
 import ./dragging
 import ./planner
 import ./selection
@@ -56,6 +57,7 @@ view Span(season: Season, index: Size, closure: Closure) {
     style.left="{extent.left}%"
     style.width="{extent.width}%"
     aria-label={words.closure(season, closure)}
+    on.click={if not dragging.ends_drag(event) { closure_form.open(index) }}
     on.pointerdown={dragging.grab(:closure(index, :body), event)}
     on.pointermove={dragging.follow(event)}
   >
