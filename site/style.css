@@ -16,6 +16,7 @@
 }
 
 html, body { background: var(--paper) }
+h2 { font-family: var(--font-heading); letter-spacing: 0 }
 main { display: grid; grid-template-columns: minmax(0, 1fr); gap: 1rem; max-width: 110rem; margin: auto; padding: 1rem 1.5rem 4rem }
 
 /* The header is a painted pub sign. */

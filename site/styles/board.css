@@ -93,7 +93,7 @@
 .peg.rearranged { box-shadow: 0 0 0 2.5px var(--blue), 1px 3px 3px #2a160573 }
 .peg.lost { z-index: 1; background: radial-gradient(circle, var(--ink) 2px, var(--maple) 2.8px); border: 1.5px dashed var(--red); box-shadow: none }
 
-.hole { position: absolute; top: 50%; z-index: 4; width: 12px; min-width: 0; height: 18px; min-height: 0; translate: -50% -50%; background: #5fd39b; border: 2px solid #12452f; border-radius: 6px; box-shadow: 0 0 6px 2px #5fd39b; pointer-events: auto; cursor: pointer }
+.hole { position: absolute; top: 50%; z-index: 4; width: max(7px, 100% / var(--weeks) / 7); min-width: 0; height: 24px; min-height: 0; translate: -50% -50%; background: #5fd39b; border: 1px solid #12452f; border-radius: 4px; pointer-events: auto; cursor: pointer }
 .hole:hover { background: #12452f }
 
 .flagged { background: #f7a823; border: 1px solid #a35f00; border-radius: 1rem }

@@ -3,13 +3,14 @@
 .panel { display: grid; grid-template-columns: minmax(0, 1fr); gap: 0.6rem; padding: 0.8rem 1rem 1rem; background: var(--card); border: 1px solid var(--border); border-radius: 14px; overflow-wrap: anywhere }
 .panel header { display: flex; flex-wrap: wrap; align-items: center; gap: 0.3rem 0.6rem; min-height: 2rem }
 .panel header .end { margin-left: auto }
-.panel h2 { margin: 0; font-size: 1.25rem }
+.panel h2 { margin: 0; font-size: 1.35rem }
 .panel p { margin: 0 }
 .panel ul { display: grid; gap: 0.45rem; margin: 0; padding: 0; list-style: none }
 .panel ul:empty { display: none }
 .panel li { margin: 0 }
 
 form.inline { display: flex; flex-flow: row wrap; align-items: end; gap: 0.5rem }
+form.inline button { align-self: end }
 form.inline label { font-size: 0.8rem }
 
 .round { outline: none }
@@ -22,7 +23,7 @@ form.inline label { font-size: 0.8rem }
 
 .flags p, .closures p, .flags .link { font-size: 0.85rem; text-align: left }
 .flags li { display: flex; align-items: center; gap: 0.6rem; padding: 0.35rem 0.6rem; color: var(--ink); background: #fcd88f; border-radius: 8px }
-.flags li div, .closures li button { display: grid; gap: 0; justify-items: start; line-height: 1.3 }
+.flags li div, .closures li button { display: grid; gap: 0; justify-content: start; justify-items: start; line-height: 1.3 }
 .closures li button { width: 100%; padding: 0.15rem 0.6rem; border-left: 4px solid #7b7f8a; border-radius: 0 6px 6px 0 }
 .closures li button:hover { background: var(--muted) }
 
@@ -41,7 +42,7 @@ form.inline label { font-size: 0.8rem }
 .slip .why { color: var(--muted-foreground) }
 .offers { display: flex; flex-basis: 100%; flex-wrap: wrap; align-items: center; gap: 0.3rem }
 .offers .link { margin-left: 0.3rem; font-size: 0.8rem }
-.offer { color: #12452f; background: #e1f2e6; border-color: #7fb596 }
+.offer { color: #12452f; background: #e1f2e6; border: 1px solid #7fb596 }
 .offer:hover { color: white; background: #1f5c43 }
 .offer.tight:not(:hover) { background: none; border-style: dashed }
 

@@ -73,6 +73,7 @@ test "a closure is drawn in either direction, slid along, and stretched" {
   expect tab.name_of(css(".span")) == "Fleece closed 5 Mar – 12 Mar"
   sweep(tab, fleece_lane, 7, 12)
   expect tab.name_of(css(".span")) == "Fleece closed 10 Mar – 17 Mar"
+  expect tab.count(css("dialog")) == 0
 
   tab.hover(css(".edge-end"))
   tab.pointer_down()
@@ -113,4 +114,13 @@ test "Undo can't erase another tab's work" {
   open_tab("/").press_in("Round 3, Tue 9 Mar", "right")
   expect round_dates(tab) == "23 Feb, 4 Mar, 11 Mar, 16 Mar, 23 Mar, 30 Mar"
   expect tab.is_disabled("Undo")
+}
+
+test "a closure can be slid by a peg that stands on it" {
+  tab = open_after([:add_closure(shut(fleece, march(5), march(12)))])
+  tab.hover(css(".track .lost.home"))
+  tab.pointer_down()
+  point(tab, fleece_lane, 16)
+  tab.pointer_up()
+  expect tab.name_of(css(".span")) == "Fleece closed 12 Mar – 19 Mar"
 }

@@ -1,6 +1,6 @@
 // A pub's lane on the board, which has its teams' tracks and its closures.
 import ../calendar { short_date }
-import ../fixtures { Closure, MatchId }
+import ../fixtures { Closure, Fixture, MatchId }
 import ../gesture { Part }
 import ../league { PubId, TeamId }
 import ../replays
@@ -106,8 +106,18 @@ view Peg(season: Season, team: TeamId, id: MatchId) {
     role="img"
     aria-label={label}
     data-tip={label}
-    on.pointerdown={selection.choose_round(fixture.round)}
+    on.pointerdown={press_peg(fixture, season.league.teams[team].venue, event)}
+    on.pointermove={}
   ></i>
+}
+
+// A peg that stands on a closure mustn't stop that from being dragged.
+fn press_peg(fixture: Fixture, lane: PubId, event: PointerEvent) {
+  selection.choose_round(fixture.round)
+  under = planner.season.closures.find_last_where(
+    it => it.venue == lane and it.shuts(lane, fixture.night)
+  )
+  if under is some(index) { dragging.grab(:closure(index, :body), event) }
 }
 
 // The nights that a match in the tray could have.
