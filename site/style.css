@@ -1,6 +1,7 @@
 @import "stet/look";
 @import "./styles/board.css";
 @import "./styles/panels.css";
+@import "./styles/cards.css";
 
 @palette { color: #1f5c43; gray: warm }
 
@@ -31,6 +32,9 @@ main { display: grid; grid-template-columns: minmax(0, 1fr); gap: 1rem; max-widt
 }
 .sign h1 { color: var(--brass); font-size: 1.5rem; line-height: 1.15; letter-spacing: 0.01em; overflow-wrap: anywhere }
 .sign hgroup p { margin: 0; color: #cfe0d5; font-size: 0.8rem }
+.sign [role="tablist"] { border: 0; box-shadow: none }
+.sign [role="tab"] { color: #cfe0d5 }
+.sign [role="tab"][aria-selected="true"] { color: white; border-color: var(--brass) }
 .tools { --gap: 0.25rem; margin-left: auto }
 
 .pair { display: grid; grid-template-columns: repeat(auto-fit, minmax(9rem, 1fr)); gap: 0.8rem; align-items: start }
@@ -38,4 +42,10 @@ main { display: grid; grid-template-columns: minmax(0, 1fr); gap: 1rem; max-widt
 
 @media (width < 50rem) {
   main, .sign { padding-inline: 0.6rem }
+}
+
+@media print {
+  html, body { background: none }
+  main { padding: 0 }
+  .sign { display: none }
 }

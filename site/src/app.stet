@@ -1,14 +1,21 @@
 import icons { Icon }
 import widgets/shortcuts { Command }
+import widgets/tabs
 import widgets/toasts
 import widgets/tooltips
 import ./ui/board { Board }
 import ./ui/closure_form { ClosureDialog }
 import ./ui/dragging
+import ./ui/fixture_cards { FixtureCards }
 import ./ui/notices { Closures, Flags }
 import ./ui/planner
 import ./ui/round_panel { RoundPanel }
 import ./ui/tray { Tray }
+
+table Screen | title: Str {
+  board      | "Board"
+  cards      | "Fixture cards"
+}
 
 type Shortcut = undo | redo
 
@@ -19,6 +26,7 @@ const commands = [
 ]
 
 view Page() {
+  var screen = Screen.board
   var listener = shortcuts.Listener()
 
   fn press(key: KeyEvent) {
@@ -36,19 +44,37 @@ view Page() {
         <h1>{planner.league.name}</h1>
         <p>"Fixture calendar, {planner.league.years()}"</p>
       </hgroup>
+      <tabs.Tabs
+        id="screens"
+        aria-label="Screens"
+        items={Screen.all}
+        selected={@screen}
+        on.select={@screen = value}
+      >
+        view label(item) { {item.title} }
+      </tabs.Tabs>
       <Tools/>
     </header>
     <main>
-      <Board/>
-      <div class="panels">
-        <RoundPanel/>
-        <Tray/>
-        <div class="stack"><Flags/><Closures/></div>
-      </div>
+      <tabs.Panel id="screens">
+        match @screen {
+          :board => <Planning/>
+          :cards => <FixtureCards key={planner.league.teams.size}/>
+        }
+      </tabs.Panel>
     </main>
     <ClosureDialog/>
     <toasts.ToastList/>
     <tooltips.Tooltips/>
+  </div>
+}
+
+view Planning() {
+  <Board/>
+  <div class="panels">
+    <RoundPanel/>
+    <Tray/>
+    <div class="stack"><Flags/><Closures/></div>
   </div>
 }
 

@@ -5,7 +5,7 @@ import ./draw
 import ./fixtures {
   Closure, Fixture, MatchId, Obstacle, Round, is_closed, is_playing, matches_at, weekly_nights,
 }
-import ./league { League }
+import ./league { League, TeamId }
 import ./rules
 
 pub type Refusal =
@@ -154,6 +154,19 @@ pub fn Season.set_closures(edit self, closures: [Closure]) {
 // A match goes where its round does, until it's played, postponed or given a night of its own.
 pub fn Season.follows_round(self, fixture: Fixture) -> Bool {
   fixture.state is :booked | :displaced and fixture.night == @round_nights[fixture.round]
+}
+
+pub fn Season.has_own_night(self, fixture: Fixture) -> Bool {
+  not fixture.is_in_tray() and fixture.night != @round_nights[fixture.round]
+}
+
+// The team that sits out of a round, if there's an odd number of them.
+pub fn Season.bye_in(self, round: Round) -> TeamId? {
+  for team in 0..@league.teams.size {
+    if not @fixtures.any(it => it.round == round and it.has_team(team)) { return team }
+  }
+
+  none
 }
 
 // A round is over once it has begun and has nothing left that could move.

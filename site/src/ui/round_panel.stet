@@ -23,6 +23,9 @@ pub view RoundPanel() {
     <ul>
       for id in @ids { <MatchRow id={id}/> }
     </ul>
+    if planner.season.bye_in(@round) is some(team) {
+      <p class="muted">"{planner.league.teams[team].name} sit this round out."</p>
+    }
     if not planner.season.is_over(@round) {
       <div class="row">
         if not @due.is_empty() {
@@ -68,14 +71,13 @@ view MatchRow(id: MatchId) {
   season = planner.season
   fixture = season.fixtures[id]
   name = words.pairing(season, id)
-  has_own_night = not fixture.is_in_tray() and fixture.night != season.round_nights[fixture.round]
 
   <li>
     <div>
       <b>{name}</b>
       <small class="muted">
         {words.place(season, fixture.venue)}
-        if has_own_night { ", " <em>{short_date(fixture.night)}</em> }
+        if season.has_own_night(fixture) { ", " <em>{short_date(fixture.night)}</em> }
       </small>
     </div>
     if fixture.is_in_tray() { <span class="badge warning">"In the tray"</span> }

@@ -1,0 +1,36 @@
+.card-tools { margin-bottom: 1rem }
+.card-tools select { width: auto; max-width: 100% }
+.fixture-cards { display: grid; grid-template-columns: repeat(auto-fill, minmax(min(23rem, 100%), 1fr)); gap: 1.2rem }
+
+.fixture-card {
+  padding: 1.1rem 1.1rem 0.9rem;
+  color: #221a10;
+  background: var(--ivory);
+  border-radius: 10px;
+  outline: 3px double #1f5c43;
+  outline-offset: -9px;
+  box-shadow: 0 2px 8px #2a160533;
+  overflow-wrap: anywhere;
+}
+.fixture-card header { margin-bottom: 0.4rem; font-family: var(--font-heading); text-align: center }
+.fixture-card header p { margin: 0; font-size: 0.85rem }
+.fixture-card h2 { margin: 0; color: #1f5c43; font-size: 1.6rem; line-height: 1.2 }
+.fixture-card h2::before, .fixture-card h2::after { content: "♦" / ""; margin-inline: 0.6rem; color: var(--red); font-size: 0.9rem; vertical-align: 0.2em }
+.fixture-card table { width: 100%; font-size: 0.78rem }
+.fixture-card :is(th, td) { height: auto; padding: 0.16rem 0.25rem; border-bottom: 1px solid #d9cdb4; font-size: inherit; line-height: 1.3 }
+.fixture-card th, .fixture-card td:first-child { white-space: nowrap }
+.fixture-card td:last-child { border-left: 1px solid #d9cdb4 }
+.fixture-card td b { display: block; width: 1.3em; text-align: center; border-radius: 50% }
+.fixture-card .side-home b { color: white; background: var(--red); print-color-adjust: exact }
+.fixture-card .undated td:first-child { color: var(--red); font-style: italic }
+.fixture-card .side-bye { font-style: italic }
+.fixture-card footer { display: flex; justify-content: center; gap: 1rem; margin-top: 0.4rem; color: #65583f; font-size: 0.7rem }
+
+/* Two cards go side by side on a sheet, and none is split between sheets. */
+@media print {
+  @page { margin: 10mm }
+  html { font-size: 14px }
+  .card-tools { display: none }
+  .fixture-cards { grid-template-columns: 1fr 1fr; gap: 4mm }
+  .fixture-card { background: none; border: 1px dashed #999; border-radius: 0; box-shadow: none; break-inside: avoid }
+}
