@@ -7,6 +7,7 @@ import ./ui/board { Board }
 import ./ui/closure_form { ClosureDialog }
 import ./ui/dragging
 import ./ui/fixture_cards { FixtureCards }
+import ./ui/match_list { MatchList }
 import ./ui/notices { Closures, Flags }
 import ./ui/planner
 import ./ui/round_panel { RoundPanel }
@@ -14,6 +15,7 @@ import ./ui/tray { Tray }
 
 table Screen | title: Str {
   board      | "Board"
+  matches    | "All matches"
   cards      | "Fixture cards"
 }
 
@@ -59,6 +61,7 @@ view Page() {
       <tabs.Panel id="screens">
         match @screen {
           :board => <Planning/>
+          :matches => <MatchList/>
           :cards => <FixtureCards key={planner.league.teams.size}/>
         }
       </tabs.Panel>
