@@ -2,7 +2,8 @@
 // what a drag would do before it's let go.
 import ./calendar { Night }
 import ./fixtures { Closure, MatchId, Round, first_open_week }
-import ./season { Season }
+import ./league { League }
+import ./season { Refusal, Season }
 
 pub type Change =
   | move_round(Round, Night)
@@ -14,6 +15,8 @@ pub type Change =
   | postpone(MatchId)
   | mark_played(List<MatchId>)
   | mark_unplayed(MatchId)
+  | amend(League)
+  | redraw(League, List<Closure>)
 
 // Returns the season as it would be after the change, or fails with a Refusal.
 pub fn apply(before: Season, change: Change) -> Season {
@@ -36,6 +39,9 @@ pub fn apply(before: Season, change: Change) -> Season {
     :postpone(id) => season.postpone(id)
     :mark_played(ids) => for id in ids { season.mark_played(id) }
     :mark_unplayed(id) => season.mark_unplayed(id)
+    :amend(league) => season.amend(league)
+    :redraw(_, _) if before.is_under_way() => fail Refusal.under_way
+    :redraw(league, kept) => season = Season(league, kept)
   }
 
   season

@@ -1,5 +1,5 @@
 import ./helpers {
-  after, crown, february, fleece, in_tray, march, on_night, shut, small_season, the,
+  after, crown, february, fleece, in_tray, march, on_night, shut, small_league, small_season, the,
 }
 import ./season { Refusal }
 
@@ -86,4 +86,66 @@ test "a played match can't be postponed or booked" {
   season = after([:mark_played([the("AD")])])
   expect apply(season, :postpone(the("AD"))) fails Refusal.wrong_state
   expect apply(season, :book([(the("AD"), march(4))])) fails Refusal.wrong_state
+}
+
+test "names and dates can be amended, unless that would strand a match" {
+  var league = small_league()
+  league.teams[0].name = "Anvils"
+  league.last_night = march(30)
+  expect after([:amend(league)]).fixtures == small_season().fixtures
+
+  late = after([:postpone(the("AC")), :book([(the("AC"), march(31))])])
+  expect apply(late, :amend(league)) fails Refusal.outside_season
+  league.teams[0].venue = crown
+  expect after([:amend(league)]) fails Refusal.needs_new_draw
+}
+
+test "a second table at a pub can't be taken away while it's in use" {
+  var roomy = small_league()
+  roomy.pubs[fleece].room = 2
+  (first, second) = (the("AC"), the("BD"))
+  season = after([
+    :amend(roomy),
+    :postpone(first),
+    :postpone(second),
+    :book([(first, march(11)), (second, march(11))]),
+  ])
+  expect apply(season, :amend(small_league())) fails Refusal.overfilled
+}
+
+test "the rounds can be drawn again until a match is played" {
+  expect after([:move_round(1, march(4)), :redraw(small_league(), [])]) == small_season()
+  expect after([:mark_played([the("AD")]), :redraw(small_league(), [])]) fails Refusal.under_way
+}
+
+type Offset = Int where 0 <= it < 45
+type SmallId = Int where 0 <= it < 12
+type Kind = move | delay | close | reopen | book | postpone | play | unplay
+
+fn change_for(season: Season, kind: Kind, id: SmallId, offset: Offset) -> Change {
+  night = february(23) + offset
+  match kind {
+    :move => :move_round(id / 2, night)
+    :delay => :delay_from(id / 2)
+    :reopen if not season.closures.is_empty() => :remove_closure(id % season.closures.size)
+    :close | :reopen =>
+      :add_closure(shut(if id % 4 == 3 { none } else { id % 4 }, night, night + id))
+    :book => :book([(season.tray().first() else id, night)])
+    :postpone => :postpone(id)
+    :play => :mark_played([id])
+    :unplay => :mark_unplayed(id)
+  }
+}
+
+test "no match is displaced without cause, and no rounds share a night" (
+  steps: List<(Kind, SmallId, Offset)>,
+) {
+  var season = small_season()
+  for (kind, id, offset) in steps {
+    season = apply(season, change_for(season, kind, id, offset)) catch _ { continue }
+    expect Set.of(season.round_nights).size == 6
+    for other, fixture in season.fixtures {
+      expect fixture.state != :displaced or season.obstacle(other, fixture.night) is not none
+    }
+  }
 }

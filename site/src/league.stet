@@ -53,6 +53,12 @@ pub fn League.teams_at(self, venue: PubId) -> List<TeamId> {
   found
 }
 
+pub fn League.has_same_homes(self, other: League) -> Bool {
+  @pubs.size == other.pubs.size
+    and @teams.size == other.teams.size
+    and every team in 0..@teams.size { @teams[team].venue == other.teams[team].venue }
+}
+
 // As in "2027–28".
 pub fn League.years(self) -> Text {
   (first, last) = (date_of(@first_night).year, date_of(@last_night).year)

@@ -12,6 +12,9 @@ pub type Refusal =
   | outside_season
   | round_played(Round)
   | blocked(MatchId, Night, Obstacle)
+  | under_way  // A new draw would lose matches that have been played.
+  | needs_new_draw
+  | overfilled
   | wrong_state  // The match isn't as the change expects, as when a button is pressed twice.
 
 pub type Season {
@@ -71,6 +74,8 @@ pub fn Season.matches_where(self, passes: fn(Fixture) -> Bool) -> List<MatchId> 
 }
 
 pub fn Season.tray(self) -> List<MatchId> { @matches_where(fixture => fixture.is_in_tray()) }
+
+pub fn Season.is_under_way(self) -> Bool { @fixtures.any(fixture => fixture.state == :played) }
 
 // These should have been played by now, but haven't been ticked.
 pub fn Season.overdue(self, today: Night) -> List<MatchId> {
@@ -195,5 +200,17 @@ pub fn Season.set_round_nights(edit self, wanted: [Int]) {
   }
 
   @round_nights = nights
+  @put_back()
+}
+
+// Changes what can change without a new draw, which is anything but who plays where.
+pub fn Season.amend(edit self, league: League) {
+  claim rules.played_matches_stay(old @fixtures, @fixtures)
+
+  if not league.has_same_homes(@league) { fail Refusal.needs_new_draw }
+  if not rules.no_pub_is_overfilled(@fixtures, league.pubs) { fail Refusal.overfilled }
+  if not @fixtures.all(it => league.has_night(it.night)) { fail Refusal.outside_season }
+  if not @round_nights.all(night => league.has_night(night)) { fail Refusal.outside_season }
+  @league = league
   @put_back()
 }

@@ -52,6 +52,9 @@ pub fn refusal(season: Season, it: Refusal) -> Text {
     :outside_season => "That would put a match outside the season"
     :round_played(round) => "Round {round + 1} has been played, and stays where it is"
     :blocked(id, night, why) => obstacle(season, id, night, why)
+    :under_way => "Matches have been played, so the rounds can't be drawn again"
+    :needs_new_draw => "That would need a new draw"
+    :overfilled => "A pub already has more matches on one night than that leaves room for"
     :wrong_state => "That match has changed since"
   }
 }
@@ -91,5 +94,7 @@ fn deed(before: Season, change: Change, after: Season) -> Text {
     :postpone(id) => "{pairing(before, id)} postponed"
     :mark_played(ids) => "{matches(ids.size)} played"
     :mark_unplayed(id) => "{pairing(before, id)} not played"
+    :amend(_) => "League saved"
+    :redraw(_, _) => "{after.round_nights.size} rounds drawn"
   }
 }
