@@ -37,6 +37,10 @@ pub fn Closure.shuts(self, venue: PubId, night: Int) -> Bool {
   (@venue is none or @venue == venue) and @from <= night <= @to
 }
 
+pub fn Closure.touches(self, league: League) -> Bool {
+  @from <= league.last_night and league.first_night <= @to
+}
+
 pub fn Closure.is_for(self, league: League) -> Bool {
   if @venue is some(venue) { venue < league.pubs.size } else { true }
 }

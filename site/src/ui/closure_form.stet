@@ -47,7 +47,7 @@ view ClosureForm(index: Size?, start: Closure) {
     to = @last?.day_number() else return
     if to < from {
       @problem = "The last night can't be before the first."
-    } else if to < planner.league.first_night or from > planner.league.last_night {
+    } else if not (Closure { venue: @venue, from, to }).touches(planner.league) {
       @problem = "Those nights are all outside the season."
     } else {
       closure = Closure { venue: @venue, from, to, reason: @reason.trim() }

@@ -1,0 +1,150 @@
+// A league as it's being typed, and how that becomes a real one.
+import time
+import unicode
+import ./calendar { Night, Weekday, date_of, long_date }
+import ./changes { Change }
+import ./draw
+import ./fixtures { Closure, weekly_nights }
+import ./league { League, Pub, PubId, Room, RunLength, Team, max_nights, max_teams }
+import ./sample { christmas_break, sample_league }
+import ./season { Season }
+
+// `was` is the pub's place in the league that the draft began from.
+pub data PubDraft { was: PubId? = none, name: Text = "", room: Room = 1, teams: List<Text> = [""] }
+
+pub data Draft {
+  name: Text,
+  pubs: List<PubDraft>,
+  first: time.Date?,
+  last: time.Date?,
+  spare_days: List<Weekday>,
+  long_run: RunLength,
+}
+
+pub data Mistake { message: Text }
+
+pub fn of(league: League) -> Draft {
+  var pubs = List<PubDraft>()
+  for id, Pub { name, room } in league.pubs {
+    teams = league.teams_at(id).map(team => league.teams[team].name)
+    pubs.push(PubDraft { was: id, name, room, teams })
+  }
+
+  League { name, spare_days, long_run, .. } = league
+  Draft {
+    name,
+    pubs,
+    spare_days,
+    long_run,
+    first: date_of(league.first_night),
+    last: date_of(league.last_night),
+  }
+}
+
+pub fn blank(year: Int) -> Draft {
+  Draft { ..of(sample_league(year)), name: "", pubs: List.filled(4, PubDraft {}) }
+}
+
+// The same league 52 weeks on, which keeps its night of the week.
+pub fn following(league: League) -> Draft {
+  draft = of(league)
+  Draft { ..draft, first: draft.first?.plus_days(52 * 7), last: draft.last?.plus_days(52 * 7) }
+}
+
+// A team that's left blank is named after its pub, with a letter if the pub has several.
+pub fn PubDraft.usual_name(self, team: Size) -> Text {
+  name = unicode.trim(@name)
+  if @teams.size == 1 or name.is_empty() { name } else { "{name} {Char(u8(65 + team % 26))}" }
+}
+
+fn PubDraft.team_name(self, team: Size) -> Text {
+  typed = unicode.trim(@teams[team])
+  if typed.is_empty() { @usual_name(team) } else { typed }
+}
+
+// Rows with nothing typed in them are left out.
+fn Draft.filled_pubs(self) -> List<PubDraft> {
+  @pubs.filter(it => not (it.name.is_blank() and it.teams.all(team => team.is_blank())))
+}
+
+fn insist(holds: Bool, message: Str) {
+  if not holds { fail Mistake { message } }
+}
+
+fn check_names(names: [Text], kind: Str) {
+  var seen = Set<Text>()
+  for name in names {
+    insist(not name.is_empty(), "Every {kind} needs a name.")
+    insist(not seen.has(unicode.name_key(name)), "There are two {kind}s called {name}.")
+    seen.add(unicode.name_key(name))
+  }
+}
+
+fn Draft.nights(self) -> (Night, Night) {
+  (some(first), some(last)) = (@first, @last)
+    else fail Mistake { message: "Give the first and last nights." }
+  insist(2000 <= first.year < 3000, "Check the year of the first night.")
+  insist(first < last, "The last night has to come after the first.")
+  insist(time.days_between(first, last) < max_nights, "A season can't be longer than a year.")
+  (first.day_number(), last.day_number())
+}
+
+fn Draft.league(self) -> League {
+  var pubs = List<Pub>(), teams = List<Team>()
+  for venue, it in @filled_pubs() {
+    pubs.push(Pub { name: unicode.trim(it.name), room: it.room })
+    for team in 0..it.teams.size { teams.push(Team { name: it.team_name(team), venue }) }
+  }
+
+  name = unicode.trim(@name)
+  insist(not name.is_empty(), "The league needs a name.")
+  check_names(pubs.map(it => it.name), "pub")
+  check_names(teams.map(it => it.name), "team")
+  insist(2 <= teams.size <= max_teams, "A league has from 2 to {max_teams} teams.")
+  (first_night, last_night) = @nights()
+  League {
+    name,
+    pubs,
+    teams,
+    first_night,
+    last_night,
+    spare_days: @spare_days,
+    long_run: @long_run,
+  }
+}
+
+fn holidays(league: League) -> List<Closure> {
+  [christmas_break(date_of(league.first_night).year)].filter(closure => closure.touches(league))
+}
+
+fn check_length(league: League, closures: [Closure]) {
+  rounds = draw.round_count(league.teams.size)
+  end = weekly_nights(closures, league.first_night, rounds)[rounds - 1]
+  until = Night.of(end).map(night => long_date(night)) else "the pubs reopen"
+  insist(end <= league.last_night, "{rounds} weekly rounds need the season to last until {until}.")
+}
+
+pub fn Draft.new_season(self) -> Season {
+  league = @league()
+  check_length(league, holidays(league))
+  Season(league, holidays(league))
+}
+
+// The rounds are drawn again only if the first night, the pubs or their numbers of teams change.
+pub fn Draft.change(self, season: Season) -> Change {
+  (before, league, pubs) = (season.league, @league(), @filled_pubs())
+  has_same_pubs = league.has_same_homes(before) and pubs.all(it => it.was is not none)
+  if has_same_pubs and league.first_night == before.first_night { return :amend(league) }
+
+  var kept = holidays(league).filter(closure => not closure.touches(before))
+  for closure in season.closures.filter(it => it.touches(league)) {
+    if closure.venue is none {
+      kept.push(closure)
+    } else if pubs.find_where(it => it.was == closure.venue) is some(venue) {
+      kept.push(Closure { ..closure, venue })
+    }
+  }
+
+  check_length(league, kept)
+  :redraw(league, kept)
+}

@@ -1,0 +1,46 @@
+import ./calendar { night_of }
+import ./helpers { after, crown, drovers, march, shut, small_league, small_season }
+
+fn mistake(spoil: fn(edit Draft)) -> Text {
+  var draft = of(small_league())
+  spoil(edit draft)
+  _ = draft.change(small_season()) catch Mistake(found) { return found.message }
+  ""
+}
+
+expect of(small_league()).change(small_season()) == :amend(small_league())
+
+expect mistake(it => it.name = " ") == "The league needs a name."
+expect mistake(it => it.pubs[1].name = "") == "Every pub needs a name."
+expect mistake(it => it.pubs[1].name = "fleece ") == "There are two pubs called fleece."
+expect mistake(it => it.pubs[1].teams[0] = "ACES") == "There are two teams called ACES."
+expect mistake(it => it.pubs.remove_range(0, 2)) == "A league has from 2 to 20 teams."
+expect mistake(it => it.pubs[0].teams.grow_by(17, "")) == "A league has from 2 to 20 teams."
+expect mistake(it => it.last = none) == "Give the first and last nights."
+expect mistake(it => it.first = time.Date.of(27, 2, 23)) == "Check the year of the first night."
+expect mistake(it => it.last = it.first) == "The last night has to come after the first."
+expect mistake(it => it.last = time.Date.of(2028, 2, 24)) == "A season can't be longer than a year."
+
+expect mistake(it => it.pubs[1].teams.push(""))
+  == "10 weekly rounds need the season to last until Tuesday 27 April."
+
+test "a new season skips blank rows, names teams after their pubs, and breaks for Christmas" {
+  var draft = Draft { ..blank(2027), name: "Wolds" }
+  draft.pubs[1] = PubDraft { name: "Star", teams: ["", ""] }
+  draft.pubs[3].name = "Plough"
+  season = draft.new_season()
+  expect season.league.teams.map(it => "{it.name} {it.venue}")
+    == ["Star A 0", "Star B 0", "Plough 1"]
+  expect season.closures.map(it => (it.from, it.to))
+    == [(night_of(2027, 12, 21), night_of(2028, 1, 3))]
+}
+
+test "closures stay with their pubs when another pub leaves" {
+  season = after([
+    :add_closure(shut(crown, march(1), march(2))),
+    :add_closure(shut(drovers, march(3), march(4))),
+  ])
+  var draft = of(season.league)
+  _ = draft.pubs.remove(crown)
+  expect draft.change(season) is :redraw(_, kept) and kept == [shut(1, march(3), march(4))]
+}
