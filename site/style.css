@@ -2,6 +2,7 @@
 @import "./styles/board.css";
 @import "./styles/panels.css";
 @import "./styles/cards.css";
+@import "./styles/forms.css";
 
 @palette { color: #1f5c43; gray: warm }
 
@@ -36,9 +37,8 @@ main { display: grid; grid-template-columns: minmax(0, 1fr); gap: 1rem; max-widt
 .sign [role="tab"] { color: #cfe0d5 }
 .sign [role="tab"][aria-selected="true"] { color: white; border-color: var(--brass) }
 .tools { --gap: 0.25rem; margin-left: auto }
-
-.pair { display: grid; grid-template-columns: repeat(auto-fit, minmax(9rem, 1fr)); gap: 0.8rem; align-items: start }
-.apart { margin-right: auto }
+.tools > small { color: #cfe0d5 }
+.tools > .brass { margin-inline: 0.4rem 0.8rem }
 
 @media (width < 50rem) {
   main, .sign { padding-inline: 0.6rem }

@@ -1,4 +1,4 @@
-import icons { Icon }
+import widgets/dialog
 import widgets/shortcuts { Command }
 import widgets/tabs
 import widgets/toasts
@@ -7,10 +7,12 @@ import ./ui/board { Board }
 import ./ui/closure_form { ClosureDialog }
 import ./ui/dragging
 import ./ui/fixture_cards { FixtureCards }
+import ./ui/league_form { LeagueDialog }
 import ./ui/match_list { MatchList }
 import ./ui/notices { Closures, Flags }
 import ./ui/planner
 import ./ui/round_panel { RoundPanel }
+import ./ui/toolbar { Toolbar }
 import ./ui/tray { Tray }
 
 table Screen | title: Str {
@@ -55,7 +57,7 @@ view Page() {
       >
         view label(item) { {item.title} }
       </tabs.Tabs>
-      <Tools/>
+      <Toolbar/>
     </header>
     <main>
       <tabs.Panel id="screens">
@@ -67,6 +69,8 @@ view Page() {
       </tabs.Panel>
     </main>
     <ClosureDialog/>
+    <LeagueDialog/>
+    <dialog.ConfirmDialog/>
     <toasts.ToastList/>
     <tooltips.Tooltips/>
   </div>
@@ -78,28 +82,5 @@ view Planning() {
     <RoundPanel/>
     <Tray/>
     <div class="stack"><Flags/><Closures/></div>
-  </div>
-}
-
-view Tools() {
-  <div class="row tools">
-    <button
-      class="ghost icon"
-      aria-label="Undo"
-      data-tip="Undo"
-      disabled={not planner.can_undo}
-      on.click={planner.undo_change()}
-    >
-      <Icon name={icons.undo_2}/>
-    </button>
-    <button
-      class="ghost icon"
-      aria-label="Redo"
-      data-tip="Redo"
-      disabled={not planner.can_redo}
-      on.click={planner.redo_change()}
-    >
-      <Icon name={icons.redo_2}/>
-    </button>
   </div>
 }

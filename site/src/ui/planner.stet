@@ -4,6 +4,7 @@ import locale
 import storage
 import time
 import extra/undo
+import widgets/dialog
 import widgets/toasts
 import ../calendar { Night }
 import ../changes { Change }
@@ -25,6 +26,7 @@ live saved =
 
 pub live season = @saved.value.season
 pub live league = @season.league
+pub live is_sample = @saved.value.is_sample
 pub live can_undo = @history.can_undo()
 pub live can_redo = @history.can_redo()
 
@@ -33,12 +35,28 @@ pub fn apply(change: Change) {
   after = changes.apply(@season, change)
   if after == @season { return }
   toasts.show(words.outcome(@season, change, after), duration: 4s)
-  save(Saved { ..@saved.value, season: after })
+
+  // A sample that has been renamed is someone's own league.
+  save(Saved { season: after, is_sample: @is_sample and after.league.name == @league.name })
 }
 
 // Makes a change, or says why it can't be made.
 pub fn attempt(change: Change) {
   apply(change) catch refusal { toasts.show(words.refusal(@season, refusal), kind: :warning) }
+}
+
+// Asks first, unless nothing has been saved yet. Returns false if the answer is no.
+pub fn replace_season(next: Season) -> Bool {
+  is_agreed = @saved.found is none
+    or await dialog.confirm(
+      "Replace {@league.name}, {@league.years()}?",
+      detail: "This page holds one season. To keep this one, save a backup from the League menu first.",
+      accept: "Replace it",
+      decline: "Keep it",
+      is_destructive: true,
+    )
+  if is_agreed { save(Saved { season: next }) }
+  is_agreed
 }
 
 pub fn undo_change() {

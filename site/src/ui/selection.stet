@@ -20,6 +20,11 @@ fn next_round() -> Round {
     else order[order.size - 1]
 }
 
+pub fn reset() {
+  @chosen_round = next_round()
+  @chosen_match = none
+}
+
 pub fn choose_round(chosen: Round) { @chosen_round = chosen }
 
 pub fn toggle_match(id: MatchId) {

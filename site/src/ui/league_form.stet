@@ -1,0 +1,102 @@
+// The dialog for changing the league, or for starting a new season in place of this one.
+import widgets/dialog
+import ../drafts { Draft, Mistake }
+import ../sample
+import ../season { Refusal }
+import ../words
+import ./league_fields { LeagueFields }
+import ./planner
+import ./selection
+
+pub table Purpose | title: Str              | action_label: Str {
+  amend           | "Teams, pubs and dates" | "Save"
+  next_season     | "Next season"           | "Draw the rounds"
+  new_league      | "A new league"          | "Draw the rounds"
+}
+
+var open_for: Purpose? = none
+
+pub fn open(purpose: Purpose) { @open_for = purpose }
+
+fn close() { @open_for = none }
+
+fn first_draft(purpose: Purpose) -> Draft {
+  match purpose {
+    :amend => drafts.of(planner.league)
+    :next_season => drafts.following(planner.league)
+    :new_league => drafts.blank(sample.winter_to_plan(planner.today))
+  }
+}
+
+// The form starts over if another tab changes the league.
+pub view LeagueDialog() {
+  if @open_for is some(purpose) { <LeagueForm key={planner.league} purpose={purpose}/> }
+}
+
+view LeagueForm(purpose: Purpose) {
+  var draft = first_draft(purpose)
+  var problem = ""
+
+  action submit() {
+    skip if running
+
+    @problem = ""
+    await save(@draft, purpose) catch e {
+      @problem = match e {
+        Mistake(mistake) => mistake.message
+        Refusal(refusal) => "{words.refusal(planner.season, refusal)}."
+      }
+    }
+  }
+
+  action leave() {
+    skip if running
+
+    is_untouched = @draft == first_draft(purpose)
+    if is_untouched
+        or await dialog.confirm(
+          "Discard what you've typed?",
+          accept: "Discard",
+          decline: "Go back",
+        ) {
+      close()
+    }
+  }
+
+  <dialog.AlertDialog class="league" aria-label={purpose.title} on.close={leave()}>
+    <form on.submit={submit()}>
+      <h2>{purpose.title}</h2>
+      <LeagueFields
+        draft={edit @draft}
+        is_locked={purpose == :amend and planner.season.is_under_way()}
+      />
+      if not @problem.is_empty() { <p class="alert danger" role="alert">{@problem}</p> }
+      <footer>
+        <button type="button" on.click={close()}>"Cancel"</button>
+        <button class="primary">{purpose.action_label}</button>
+      </footer>
+    </form>
+  </dialog.AlertDialog>
+}
+
+fn save(draft: Draft, purpose: Purpose) {
+  if purpose == :amend {
+    change = draft.change(planner.season)
+    if change is :redraw(_, _) and not await may_redraw() { return }
+    planner.apply(change)
+  } else {
+    if not await planner.replace_season(draft.new_season()) { return }
+    selection.reset()
+  }
+
+  close()
+}
+
+fn may_redraw() -> Bool {
+  await dialog.confirm(
+    "Draw the rounds again?",
+    detail: "This change needs a new draw. Closures are kept, but moved rounds and replays aren't.",
+    accept: "Draw again",
+    decline: "Go back",
+  )
+}

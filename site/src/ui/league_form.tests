@@ -1,0 +1,82 @@
+import test_tabs { BrowserTab, css, open_tab }
+import ../helpers { march, the }
+import ../visits { open_after, round_dates }
+
+with test_tabs
+
+fn edit_league(tab: BrowserTab) {
+  tab.click("League")
+  tab.click("Teams, pubs and dates…")
+}
+
+test "a secretary sets up her own league in place of the sample" {
+  tab = open_tab("/")
+  tab.click("Set up your own")
+  tab.type("Pub 1", "Star")
+  tab.click("Add a team at pub 1")
+  tab.type("Pub 2", "Plough")
+  tab.type("Team 1 at pub 2", "Ploughmen")
+  tab.click("Draw the rounds")
+  expect tab.is_visible("The league needs a name.")
+
+  tab.type("League name", "Wolds")
+  tab.click("Draw the rounds")
+  tab.reload()
+  expect tab.texts(css(".names span")) == ["Star A", "Star B", "Ploughmen"]
+  expect round_dates(tab) == "19 Oct, 26 Oct, 2 Nov, 9 Nov, 16 Nov, 23 Nov"
+  expect tab.is_visible("Star A sit this round out.") and not tab.is_visible("Set up your own")
+}
+
+test "in mid-season, names and replay days can change but the teams can't" {
+  tab = open_after([:mark_played([the("AD")]), :postpone(the("AC"))])
+  edit_league(tab)
+  expect tab.is_disabled("First night") and not tab.is_visible("Add a pub")
+  tab.type("Team 1 at pub 1", "Anvils")
+  tab.click("Thu")
+  tab.click("Fri")
+  tab.type("Flag runs of", "4 away or more")
+  tab.click("Save")
+  expect tab.texts(css(".slip h3, .offer"))
+    == ["Anvils v Cobblers", "Fri 5 Mar", "Fri 12 Mar", "Fri 19 Mar"]
+  expect tab.count(css(".track .played")) == 2
+  expect tab.is_visible("No team faces 4 away matches in a row.")
+}
+
+test "dropping a team asks before it draws again" {
+  tab = open_after([:move_round(1, march(4)), :postpone(the("DC"))])
+  tab.click("All 7 nights")
+  edit_league(tab)
+  tab.click("Add a pub")
+  tab.click("Remove team 1 at pub 2")
+  tab.click("Save")
+  tab.click("Go back")
+  expect tab.count(css(".track")) == 4
+  tab.click("Save")
+  tab.click("Draw again")
+  expect tab.texts(css(".names span")) == ["Aces", "Bobbins", "Dyers"]
+  tab.click("Undo")
+  expect tab.count(css(".track")) == 4 and round_dates(tab).contains(" 4 Mar")
+}
+
+test "next season keeps the teams, and replaces this one only if she agrees" {
+  tab = open_after([:mark_played([the("AD")])])
+  tab.click("League")
+  tab.click("Start next season…")
+  tab.click("Draw the rounds")
+  tab.click("Keep it")
+  expect tab.count(css(".track .played")) == 2
+  tab.click("Draw the rounds")
+  tab.click("Replace it")
+  expect round_dates(tab) == "22 Feb, 29 Feb, 7 Mar, 14 Mar, 21 Mar, 28 Mar"
+  expect tab.count(css(".track .played")) == 0 and tab.texts(css(".round h2")) == ["Round 1"]
+}
+
+test "Escape asks before it throws away a half-filled form" {
+  tab = open_after([])
+  edit_league(tab)
+  tab.type("League name", "Wolds")
+  tab.press("escape")
+  tab.click("Discard")
+  edit_league(tab)
+  expect tab.value("League name") == "Dale League"
+}
