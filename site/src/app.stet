@@ -3,6 +3,7 @@ import widgets/shortcuts { Command }
 import widgets/tabs
 import widgets/toasts
 import widgets/tooltips
+import ./ui/backups { BackupDialog }
 import ./ui/board { Board }
 import ./ui/closure_form { ClosureDialog }
 import ./ui/dragging
@@ -60,6 +61,11 @@ view Page() {
       <Toolbar/>
     </header>
     <main>
+      if planner.is_unreadable {
+        <p class="alert warning">
+          "Your saved season couldn't be read. If you have a backup, open it from the League menu."
+        </p>
+      }
       <tabs.Panel id="screens">
         match @screen {
           :board => <Planning/>
@@ -70,6 +76,7 @@ view Page() {
     </main>
     <ClosureDialog/>
     <LeagueDialog/>
+    <BackupDialog/>
     <dialog.ConfirmDialog/>
     <toasts.ToastList/>
     <tooltips.Tooltips/>

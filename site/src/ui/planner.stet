@@ -27,6 +27,7 @@ live saved =
 pub live season = @saved.value.season
 pub live league = @season.league
 pub live is_sample = @saved.value.is_sample
+pub live is_unreadable = @saved.is_unreadable
 pub live can_undo = @history.can_undo()
 pub live can_redo = @history.can_redo()
 

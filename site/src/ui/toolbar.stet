@@ -1,6 +1,7 @@
 // The buttons at the end of the header.
 import icons { Icon }
 import widgets/menus { Menu, MenuItem }
+import ./backups
 import ./league_form
 import ./planner
 
@@ -35,6 +36,9 @@ pub view Toolbar() {
       <MenuItem on.click={league_form.open(:amend)}>"Teams, pubs and dates…"</MenuItem>
       <MenuItem on.click={league_form.open(:next_season)}>"Start next season…"</MenuItem>
       <MenuItem on.click={league_form.open(:new_league)}>"Start a new league…"</MenuItem>
+      <hr/>
+      <MenuItem on.click={backups.download()}>"Save a backup"</MenuItem>
+      <MenuItem on.click={backups.open()}>"Open a backup…"</MenuItem>
     </Menu>
   </div>
 }
