@@ -19,12 +19,15 @@ pub fn Gesture.change(self, season: Season) -> Change {
   }
 }
 
-// A round lands on the nearest night that the league plays, and a tie goes to its usual weekday.
+// A round lands on the nearest night that the league plays. A night is only a few pixels wide, so
+// the usual night of the week also catches a drop that's one off.
 fn Gesture.landing(self, league: League, start: Night) -> Night {
   if @to == @from { return start }
   aim = start + @to - @from
   nights = match_nights(league)
-  nights.min_by(night => ((night - aim).abs(), weekday_of(night) != league.weekday())) else start
+  usual =
+    nights.first_where(night => weekday_of(night) == league.weekday() and (night - aim).abs() <= 1)
+  usual else nights.min_by(night => (night - aim).abs()) else start
 }
 
 fn Gesture.reshape(self, closure: Closure, part: Part) -> Closure {

@@ -28,3 +28,12 @@ test "a closure that never ends can still be slid" {
   slid = Gesture { grip: :closure(0, :body), from: march(9), to: march(12) }
   expect slid.change(season) == :replace_closure(0, shut(crown, march(8), for_good))
 }
+
+test "a drop that just misses Tuesday lands on it, though Monday can still be reached" {
+  var league = small_season().league
+  league.spare_days = [:monday]
+  expect Gesture { grip: :round(1), from: march(2), to: march(8) }.landing(league, march(2))
+    == march(9)
+  expect Gesture { grip: :round(1), from: march(2), to: march(7) }.landing(league, march(2))
+    == march(8)
+}

@@ -4,6 +4,7 @@ import ./league { League }
 
 // The board is a whole number of weeks wide, with a league night in the middle of each.
 const margin = 3
+const mat_nights = 6
 
 pub data Extent { left: F64, width: F64 }
 
@@ -35,4 +36,17 @@ pub fn night_at(league: League, fraction: F64) -> Night {
 pub fn months(league: League) -> List<(Night, Night)> {
   all = date_of(league.first_night).year_month().through(date_of(league.last_night).year_month())
   all.map(month => (month.first_day().day_number(), month.last_day().day_number()))
+}
+
+// A mat is nearly a week wide, so one that would cover another goes in a row below it.
+// The nights have to be in order, and the result has the row of each.
+pub fn mat_rows(nights: [Night]) -> List<Size> {
+  var rows = List<Size>(), last_in_row = List<Night>()
+  for night in nights {
+    row = last_in_row.find_where(last => night - last >= mat_nights) else last_in_row.size
+    if row == last_in_row.size { last_in_row.push(night) } else { last_in_row[row] = night }
+    rows.push(row)
+  }
+
+  rows
 }

@@ -4,6 +4,7 @@
   --track: 1.75rem;
   --maple: #ecd3a3;
   --groove: #5b3a1738;
+  position: relative;
   overflow: hidden;
   isolation: isolate;
   color: var(--ink);
@@ -48,8 +49,8 @@
 }
 .month + .month { border-left: 1px solid #5b3a1780 }
 
-.mats { height: 3.4rem }
-.mat { position: absolute; top: 0.35rem; z-index: 3; display: grid; justify-items: center; gap: 2px; width: auto; translate: -50%; color: inherit; background: none }
+.mats { height: calc(0.4rem + var(--rows) * 3rem) }
+.mat { position: absolute; top: calc(0.35rem + var(--row) * 3rem); z-index: 3; display: grid; justify-items: center; gap: 2px; width: auto; translate: -50%; color: inherit; background: none }
 .mat b {
   display: grid;
   place-items: center;
