@@ -34,6 +34,8 @@ form.inline label { font-size: 0.8rem }
 .brass { color: var(--ink); background: var(--brass); border-color: transparent }
 .brass:hover { background: #f2d694 }
 .nothing { padding: 2rem 15%; color: #dce9e0; text-align: center; border: 1.5px dashed #ffffff45; border-radius: 10px }
+.tray > h3 { margin: 0.2rem 0 0; color: var(--brass); font: 700 1.05rem var(--font-heading) }
+.replays li { display: grid; grid-template-columns: 6.5rem 1fr; color: var(--ivory) }
 
 .slip { display: flex; flex-wrap: wrap; align-items: baseline; justify-content: space-between; gap: 0.35rem 0.8rem; padding: 0.5rem 0.7rem 0.6rem; background: var(--ivory); border-radius: 8px; box-shadow: 0 2px 4px #0006 }
 .slip.open { outline: 3px solid #5fd39b }

@@ -33,7 +33,25 @@ pub view Tray() {
     <ul>
       for id in @waiting { <Slip id={id}/> }
     </ul>
+    <Replays/>
   </section>
+}
+
+// The captains have to be told about these.
+view Replays() {
+  season = planner.season
+  ids = season.matches_where(it => it.state == :booked and season.has_own_night(it))
+
+  if ids.is_empty() { return }
+
+  <h3>"Rearranged"</h3>
+  <ul class="replays">
+    for id in ids {
+      <li>
+        <b>{short_date(season.fixtures[id].night)}</b><span>{words.pairing(season, id)}</span>
+      </li>
+    }
+  </ul>
 }
 
 fn book_all() {

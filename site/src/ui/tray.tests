@@ -65,6 +65,8 @@ test "the search books what it can in one step, and owns up to the rest" {
   tab.click("Find nights for all")
   expect tab.is_visible("2 matches booked") and tab.is_visible("No night was found for 5 matches")
   expect tab.count(css(".slip .danger")) == 5
+  expect tab.texts(css(".replays li > *"))
+    == ["Thu 4 Mar", "Cobblers v Bobbins", "Thu 11 Mar", "Cobblers v Dyers"]
   tab.click("Undo")
   expect tab.is_visible("7 matches waiting")
 }
