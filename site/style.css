@@ -35,17 +35,18 @@ main { display: grid; grid-template-columns: minmax(0, 1fr); gap: 1rem; max-widt
 .sign hgroup p { margin: 0; color: #cfe0d5; font-size: 0.8rem }
 .sign [role="tablist"] { border: 0; box-shadow: none }
 .sign [role="tab"] { color: #cfe0d5 }
-.sign [role="tab"][aria-selected="true"] { color: white; border-color: var(--brass) }
+.sign [role="tab"][aria-selected="true"] { color: white }
 .tools { --gap: 0.25rem; margin-left: auto }
 .tools > small { color: #cfe0d5 }
 .tools > .brass { margin-inline: 0.4rem 0.8rem }
 
 @media (width < 50rem) {
   main, .sign { padding-inline: 0.6rem }
+  .sign { gap: 0.2rem 1rem }
 }
 
 @media print {
   html, body { background: none }
   main { padding: 0 }
-  .sign { display: none }
+  .sign, .toasts { display: none }
 }

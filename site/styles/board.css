@@ -133,15 +133,19 @@
 
 /* Dragging. Where the board has to scroll, a finger on a lane scrolls it and doesn't draw. */
 .mat:not(.over), .span { cursor: grab; touch-action: none }
-.drawable { cursor: crosshair }
+.drawable { min-height: var(--track); cursor: crosshair }
 .edge { position: absolute; inset-block: 0; width: min(12px, 40% + 4px); cursor: ew-resize }
 .edge-start { left: -5px }
 .edge-end { right: -5px }
 .caption {
-  position: absolute;
-  inset: 0 0 auto;
+  position: fixed;
+  inset: 3.4rem 1rem auto;
   z-index: 7;
-  margin: 0;
+  width: fit-content;
+  margin: 0 auto;
+  padding: 0.15rem 1rem;
+  border: 2px solid var(--brass);
+  border-radius: 1rem;
   color: var(--ivory);
   font-size: 0.85rem;
   font-weight: 600;

@@ -9,6 +9,8 @@
 .panel ul:empty { display: none }
 .panel li { margin: 0 }
 
+.match-list { max-width: 64rem; margin: auto; padding: 1rem 1.2rem; background: var(--background); border: 1px solid var(--border); border-radius: 14px }
+
 form.inline { display: flex; flex-flow: row wrap; align-items: end; gap: 0.5rem }
 form.inline button { align-self: end }
 form.inline label { font-size: 0.8rem }

@@ -1,4 +1,5 @@
 // The whole winter as a cribbage board, with a track for each team and a peg for each match.
+import page
 import ../calendar { month_name }
 import ../runs
 import ../scale
@@ -12,6 +13,13 @@ pub view Board() {
   live season = dragging.preview?.season else planner.season
   live league = planner.league
   live away_runs = runs.away_runs(@season)
+
+  // Where the board has to scroll, it starts with the chosen round near its left edge.
+  task show_chosen_round {
+    await next_draw()
+    (some(nights), some(beam)) = (page.rect("#nights"), page.rect(".beam")) else return
+    Window.scroll("board", (beam.x - nights.x - 2.0 * beam.width).to_int_clamped(0, 10_000), 0)
+  }
 
   <section class="board light" aria-label="Season board">
     <div id="board" class="scroller">
@@ -57,7 +65,7 @@ view Months() {
       for (first, last) in scale.months(planner.league) key first {
         extent = scale.extent(planner.league, first, last) else continue
         <span class="month" style.left="{extent.left}%" style.width="{extent.width}%">
-          {month_name(first)}
+          if extent.width < 11.0 { {month_name(first).first_bytes(3)} } else { {month_name(first)} }
         </span>
       }
     </div>

@@ -70,8 +70,8 @@ view LeagueForm(purpose: Purpose) {
         draft={edit @draft}
         is_locked={purpose == :amend and planner.season.is_under_way()}
       />
-      if not @problem.is_empty() { <p class="alert danger" role="alert">{@problem}</p> }
       <footer>
+        if not @problem.is_empty() { <p class="alert danger" role="alert">{@problem}</p> }
         <button type="button" on.click={close()}>"Cancel"</button>
         <button class="primary">{purpose.action_label}</button>
       </footer>

@@ -45,13 +45,15 @@ pub view MatchList() {
   live entries = planner.season.matches_where(_ => true).map(id => entry_for(planner.season, id))
   live table = data_table.table(@entries, entry => "{entry.id}", @columns)
 
-  <DataTable table={@table} label="Matches">
-    view cell(entry, field) {
-      if field == "night" {
-        {short_date(entry.night.day_number())}
-      } else {
-        {@table.cell_text(entry, field)}
+  <div class="match-list">
+    <DataTable table={@table} label="Matches">
+      view cell(entry, field) {
+        if field == "night" {
+          {short_date(entry.night.day_number())}
+        } else {
+          {@table.cell_text(entry, field)}
+        }
       }
-    }
-  </DataTable>
+    </DataTable>
+  </div>
 }

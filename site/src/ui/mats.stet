@@ -9,8 +9,9 @@ import ./planner
 import ./selection
 
 pub view Mats(season: Season) {
-  live order = season.rounds_by_night()
-  live rows = scale.mat_rows(season.round_nights.sorted())
+  // The rows follow the saved season, so the board doesn't jump up and down during a drag.
+  live order = planner.season.rounds_by_night()
+  live rows = scale.mat_rows(planner.season.round_nights.sorted())
 
   <div class="lane mats" style.--rows={(@rows.max() else 0) + 1}>
     <div class="names"><b>"Rounds"</b></div>

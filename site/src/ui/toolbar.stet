@@ -8,7 +8,7 @@ import ./planner
 pub view Toolbar() {
   <div class="row tools">
     if planner.is_sample {
-      <small>"This is a sample league."</small>
+      <small class="wide-only">"This is a sample league."</small>
       <button class="small brass" on.click={league_form.open(:new_league)}>
         "Set up your own"
       </button>
