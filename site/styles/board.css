@@ -28,11 +28,13 @@
   align-items: center;
   gap: 0.4rem;
   padding-inline: 0.7rem 0.5rem;
+  margin-bottom: -1px;
   background: inherit;
+  border-bottom: inherit;
   border-right: 1px solid var(--groove);
 }
 .names > div { min-width: 0 }
-.names b, .names span { display: block; overflow: hidden; line-height: var(--track); text-overflow: ellipsis; white-space: nowrap }
+.names b, .names span { display: grid; align-content: safe center; height: var(--track); overflow: hidden; line-height: calc(var(--track) / 2); overflow-wrap: anywhere }
 .names b { font-family: var(--font-heading); font-size: 0.92rem }
 .names span { font-size: 0.78rem; text-align: right }
 .nights { position: relative }
@@ -167,6 +169,6 @@
 @media (width < 50rem) {
   .board { --names: 8.6rem }
   .names { gap: 0.2rem; padding-inline: 0.3rem; grid-template-columns: 1fr 1.3fr }
-  .names b { max-height: var(--track); font-size: 0.7rem; line-height: 0.85rem; white-space: normal }
+  .names b { font-size: 0.7rem }
   .names span { font-size: 0.7rem }
 }

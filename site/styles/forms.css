@@ -11,6 +11,7 @@ dialog.league footer .alert { width: 100%; margin: 0 }
 .pub-row { display: grid; grid-template-columns: minmax(0, 1fr) 8rem minmax(0, 1.2fr) 5.5rem; gap: 0.5rem; align-items: start; padding-block: 0.45rem; border-bottom: 1px solid var(--border) }
 .pub-row.headings { font-size: 0.85rem }
 .pub-row :is(input, select) { width: 100%; min-width: 0 }
+.pub-row > small { grid-column: 1 / -1 }
 .teams { display: grid; gap: 0.3rem }
 .teams > div { display: flex; gap: 0.2rem }
 

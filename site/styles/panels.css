@@ -20,6 +20,8 @@ form.inline label { font-size: 0.8rem }
 .round li { display: flex; align-items: center; gap: 0.6rem; padding-block: 0.35rem; border-top: 1px solid var(--border); line-height: 1.3 }
 .round li > div { display: grid; flex: 1 }
 .round li > :not(div) { flex: none; font-size: 0.8rem }
+.round label { align-items: center }
+.round label input { margin-block: 0 }
 .round b { font-weight: 600 }
 .round em { color: light-dark(var(--blue), #8db9f5); font-style: normal; font-weight: 600 }
 

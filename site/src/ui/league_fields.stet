@@ -112,5 +112,8 @@ view PubFields(edit inn: PubDraft, number: Int, is_locked: Bool, on.remove) {
         <Icon name={icons.plus}/>"Team"
       </button>
     }
+    if @inn.teams.size > 2 * @inn.room {
+      <small class="warning">"That's too many teams to take turns, so some home matches will start in the tray."</small>
+    }
   </div>
 }

@@ -80,3 +80,12 @@ test "Escape asks before it throws away a half-filled form" {
   edit_league(tab)
   expect tab.value("League name") == "Dale League"
 }
+
+test "a pub with too many teams gets a warning, until it has more room" {
+  tab = open_after([])
+  edit_league(tab)
+  tab.click("Add a team at pub 1")
+  expect tab.count(css(".pub-row .warning")) == 1
+  tab.type("Room at pub 1", "2 matches")
+  expect tab.count(css(".pub-row .warning")) == 0
+}
