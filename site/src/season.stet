@@ -5,7 +5,7 @@ import ./draw
 import ./fixtures {
   Closure, Fixture, MatchId, Obstacle, Round, is_closed, is_playing, matches_at, weekly_nights,
 }
-import ./league { League, TeamId }
+import ./league { League, PubId, TeamId }
 import ./rules
 
 pub type Refusal =
@@ -32,6 +32,24 @@ pub type Season {
   claim every closure in @closures { closure.is_for(@league) }
 
 pub Season is Json
+
+// Whatever the night, nobody turns up to find the tables taken or their opponents elsewhere. This
+// uses none of the helpers that the rules share with the code.
+pub proof fn no_wasted_journeys(season: Season, night: Night, venue: PubId, team: TeamId) {
+  require venue < season.league.pubs.size
+  claim season.league.pubs[venue].room >= season.fixtures.count(
+    it => it.night == night and it.state is :booked | :played and it.venue == venue
+  )
+  claim every one, first in season.fixtures {
+    every other, second in season.fixtures {
+      one == other or not (needs(first, team, night) and needs(second, team, night))
+    }
+  }
+}
+
+spec fn needs(it: Fixture, team: TeamId, night: Night) -> Bool {
+  it.night == night and it.state is :booked | :played and (it.home == team or it.away == team)
+}
 
 // Draws the rounds a week apart from the first night. Whatever doesn't fit starts in the tray.
 pub fn Season.new(league: League, closures: [Closure]) -> Season {
@@ -185,6 +203,10 @@ pub fn Season.set_round_nights(edit self, wanted: [Int]) {
   require wanted.size == @round_nights.size
   claim rules.played_matches_stay(old @fixtures, @fixtures)
   claim if succeeds { @round_nights == wanted } else { identical(self, old self) }
+  claim fails or every id, before in old @fixtures {
+    @fixtures[id].night
+      == if (old self).follows_round(before) { wanted[before.round] } else { before.night }
+  }
 
   nights = in_season(wanted, @league)
   for round, night in nights {

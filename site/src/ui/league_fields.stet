@@ -113,7 +113,9 @@ view PubFields(edit inn: PubDraft, number: Int, is_locked: Bool, on.remove) {
       </button>
     }
     if @inn.teams.size > 2 * @inn.room {
-      <small class="warning">"That's too many teams to take turns, so some home matches will start in the tray."</small>
+      <small class="warning">
+        "That's too many teams to take turns, so some home matches will start in the tray."
+      </small>
     }
   </div>
 }
