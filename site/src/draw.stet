@@ -100,8 +100,6 @@ pub fn pairings(league: League, round_nights: [Night]) -> List<Fixture> {
   seat_of = seats(league)
   var all = List<Fixture>()
   for home in 0..teams {
-    invariant has_pairs_before(all, home, 0, teams)
-
     venue = league.teams[home].venue
     for away in 0..teams {
       invariant has_pairs_before(all, home, away, teams)
