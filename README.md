@@ -57,10 +57,9 @@ These hold for what's done to a season.
 
 site/src has the rules, in files with no vars or views. Start with rules.stet and season.stet. site/src/ui has the state and the views, and site/styles has the styles.
 
-The page uses Stet's look, dialog, toasts, tabs, menus, tooltips, shortcuts, icons, extra/undo and extra/data_table. These parts were left out:
+The page uses Stet's look, dialog, toasts, tabs, menus, tooltips, shortcuts, icons, uploads, extra/undo and extra/data_table. These parts were left out:
 
 - extra/data_table, for the fixture cards alone, which are for paper and mustn't sort, page or reflow.
 - extra/sortable, since rounds are dropped on dates, with gaps between them, and not put in order.
 - extra/zoomable, since a drag on the board draws a closure and can't also pan.
-- uploads, since a backup is read in the page and sent nowhere.
 - combobox, since no list is too long for a select.

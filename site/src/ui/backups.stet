@@ -1,6 +1,7 @@
 // A season as a file, to keep safe or to hand to next year's secretary.
 import browser
 import json
+import uploads
 import widgets/dialog
 import ../season { Season }
 import ./planner
@@ -25,7 +26,6 @@ pub view BackupDialog() {
 
 view BackupForm() {
   var is_unreadable = false
-  var files_read = 0
 
   action restore(file: File) {
     skip if running
@@ -33,9 +33,6 @@ view BackupForm() {
     text = await Files.read_text(file)
     found = json.try_decode<Season>(text else "")
     @is_unreadable = found is none
-
-    // A new key replaces the field, so that the same file can be chosen again.
-    @files_read += 1
     if found is some(season) and await planner.replace_season(season) {
       selection.reset()
       @is_open = false
@@ -44,15 +41,12 @@ view BackupForm() {
 
   <form on.submit={@is_open = false}>
     <h2>"Open a backup"</h2>
-    <label>
-      "Backup file"
-      <input
-        type="file"
-        accept=".json"
-        key={@files_read}
-        on.change={for file in event.files { restore(file) }}
-      />
-    </label>
+    <uploads.DropZone class="empty" on.files={for file in value { restore(file) }}>
+      <p>"Drop a backup here, or"</p>
+      <uploads.FileButton accept=".json" on.files={for file in value { restore(file) }}>
+        "Choose a file"
+      </uploads.FileButton>
+    </uploads.DropZone>
     if @is_unreadable {
       <p class="alert danger" role="alert">
         "That file isn't a season, or it breaks the league's rules."

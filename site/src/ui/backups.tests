@@ -8,7 +8,7 @@ fn restore(tab: BrowserTab, contents: [u8]) {
   tab.click("League")
   tab.click("Open a backup…")
   tab.add_file("season.json", "application/json", contents)
-  tab.type("Backup file", "season.json")
+  tab.type("Choose a file", "season.json")
 }
 
 test "a backup opens in another browser" {
