@@ -1,5 +1,6 @@
 import ./changes { apply }
-import ./helpers { after, crown, fleece, march, shut, small_season, the }
+import ./helpers { after, crown, fleece, id_of, march, shut, small_league, small_season, the }
+import ./league { Team }
 
 type SmallId = Int where 0 <= it < 12
 type DaysLeft = Int where 0 <= it < 12
@@ -31,6 +32,21 @@ test "a match gives up its best night to one that has no other" {
 test "a match whose pub never reopens is left out" {
   season = after([:postpone(the("CD")), :add_closure(shut(fleece, march(1), march(31) + 8))])
   expect plan_tray(season, march(1)) == [(the("CD"), march(11))]
+}
+
+test "a pub's second table goes to only one more match" {
+  var league = small_league()
+  league.last_night += 28
+  league.pubs[fleece].room = 2
+  league.teams.extend([
+    Team { name: "Ewes", venue: fleece },
+    Team { name: "Fullers", venue: crown },
+  ])
+
+  var season = Season(league, [])
+  for pair in ["AC", "BD", "EF"] { season.postpone(id_of(season, pair)) }
+  season.book(id_of(season, "AC"), league.last_night)
+  expect plan_tray(season, league.last_night).size == 1
 }
 
 test "the plan can be booked, and none books more" (ids: [SmallId; 5], days_left: DaysLeft) {

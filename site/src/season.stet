@@ -204,8 +204,9 @@ pub fn Season.set_round_nights(edit self, wanted: [Int]) {
   claim rules.played_matches_stay(old @fixtures, @fixtures)
   claim if succeeds { @round_nights == wanted } else { identical(self, old self) }
   claim fails or every id, before in old @fixtures {
-    @fixtures[id].night
-      == if (old self).follows_round(before) { wanted[before.round] } else { before.night }
+    is_left =
+      before.state is :played | :postponed or before.night != (old @round_nights)[before.round]
+    @fixtures[id].night == if is_left { before.night } else { wanted[before.round] }
   }
 
   nights = in_season(wanted, @league)

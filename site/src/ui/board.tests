@@ -41,3 +41,12 @@ test "today moves on if the page is left open" {
   wait(24h)
   expect day_of(tab, css(".today")) == "2.0"
 }
+
+test "only a closure of every pub shades the other lanes" {
+  tab = open_after([
+    :add_closure(shut(fleece, march(3), march(8))),
+    :add_closure(shut(none, march(10), march(12))),
+  ])
+  expect tab.count(css(".shade")) == 3
+  expect day_of(tab, css(".lane[aria-label=Crown] .shade")) == "11.0"
+}

@@ -55,3 +55,9 @@ test "rounds are put back a week until the season runs out" {
   expect round_dates(tab) == "23 Feb, 9 Mar, 16 Mar, 23 Mar, 30 Mar, 6 Apr"
   expect tab.is_visible("That would put a match outside the season")
 }
+
+test "tonight's matches can be ticked, but aren't overdue" {
+  tab = open_after([:move_round(0, march(1))])
+  expect tab.texts(css(".round h2")) == ["Round 1"]
+  expect tab.count(css(".round input")) == 2 and tab.count(css(".flags button")) == 0
+}
