@@ -71,6 +71,14 @@ test "a replay keeps its night when its round moves, and when another round land
   expect in_tray(crowded) == ["BD", "CA"]
 }
 
+test "a replay keeps its night when its tick is taken back, though a round is waiting for it" {
+  crowded =
+    after([:postpone(the("DC")), :book([(the("DC"), february(25))]), :move_round(0, february(25))])
+  unticked = apply(apply(crowded, :mark_played([the("DC")])), :mark_unplayed(the("DC")))
+  expect on_night(unticked, february(25)) == ["DC"]
+  expect unticked == crowded
+}
+
 test "a booking is refused with what's in its way" {
   (first, second) = (the("AC"), the("BD"))
   season =

@@ -153,13 +153,27 @@ pub fn Season.mark_played(edit self, id: MatchId) {
 
 // Takes back a mistaken tick. The match stays on its night, unless its pub is shut by now.
 pub fn Season.mark_unplayed(edit self, id: MatchId) {
+  require id < @fixtures.size
+  spec was = old @fixtures[id]
+  claim succeeds == (was.state == :played)
+  claim if succeeds {
+    is_shut = is_closed(@closures, was.venue, was.night)
+    @fixtures[id] == Fixture { ..was, state: if is_shut { :displaced } else { :booked } }
+  } else {
+    identical(self, old self)
+  }
   claim every other, before in old @fixtures {
     other == id or before.state != :played or @fixtures.get(other) == before
   }
 
-  if @fixtures[id].state != :played { fail Refusal.wrong_state }
-  @fixtures[id].state = :displaced
-  @put_back()
+  Fixture { state, venue, night, .. } = @fixtures[id]
+  if state != :played { fail Refusal.wrong_state }
+  if is_closed(@closures, venue, night) {
+    @fixtures[id].state = :displaced
+    @put_back()
+  } else {
+    @fixtures[id].state = :booked
+  }
 }
 
 pub fn Season.set_closures(edit self, closures: [Closure]) {
