@@ -71,6 +71,35 @@ test "a replay keeps its night when its round moves, and when another round land
   expect in_tray(crowded) == ["BD", "CA"]
 }
 
+test "a replay stays behind when its own round visits its night" {
+  replayed = after([:postpone(the("AC")), :book([(the("AC"), march(4))])])
+  visited = apply(replayed, :move_round(1, march(4)))
+  expect on_night(visited, march(4)) == ["AC", "DB"]
+  expect on_night(apply(visited, :move_round(1, march(2))), march(4)) == ["AC"]
+}
+
+test "a match that's booked on its round's night goes with the round again" {
+  season = after([
+    :postpone(the("AC")),
+    :book([(the("AC"), march(4))]),
+    :postpone(the("AC")),
+    :book([(the("AC"), march(2))]),
+    :move_round(1, march(11)),
+  ])
+  expect on_night(season, march(11)) == ["AC", "DB"]
+}
+
+test "a match that's unticked after its round has left it keeps its night from then on" {
+  season = after([
+    :mark_played([the("AD")]),
+    :move_round(0, march(4)),
+    :mark_unplayed(the("AD")),
+    :move_round(0, february(23)),
+    :move_round(0, march(4)),
+  ])
+  expect on_night(season, february(23)) == ["AD"]
+}
+
 test "a replay keeps its night when its tick is taken back, though a round is waiting for it" {
   crowded =
     after([:postpone(the("DC")), :book([(the("DC"), february(25))]), :move_round(0, february(25))])

@@ -20,6 +20,8 @@ pub data Fixture {
   round: Round,
   night: Night,
   state: State,
+  // It has a night of its own, which it keeps even if its round comes to that night and goes again.
+  is_rearranged: Bool = false,
 }
 
 // A closure with no venue shuts every pub. Both of its ends are included.
@@ -30,6 +32,9 @@ pub type Obstacle = closed | playing(TeamId) | full
 pub fn Fixture.is_in_tray(self) -> Bool { @state is :displaced | :postponed }
 
 pub fn Fixture.is_on(self, night: Int) -> Bool { @night == night and not @is_in_tray() }
+
+// A match goes where its round does, until it's played, postponed or given a night of its own.
+pub fn Fixture.follows_round(self) -> Bool { @state is :booked | :displaced and not @is_rearranged }
 
 pub fn Fixture.has_team(self, team: TeamId) -> Bool { @home == team or @away == team }
 

@@ -1,4 +1,5 @@
 // What must be true of every season. The Season type claims each of these.
+import ./calendar { Night }
 import ./fixtures { Closure, Fixture, is_closed, matches_at }
 import ./league { League, Pub }
 
@@ -44,6 +45,13 @@ pub fn no_pub_is_overfilled(fixtures: [Fixture], pubs: [Pub]) -> Bool {
 // A closure that's drawn afterward doesn't undo a match that was played.
 pub fn no_closed_pub_is_booked(fixtures: [Fixture], closures: [Closure]) -> Bool {
   fixtures.all(it => it.state != :booked or not is_closed(closures, it.venue, it.night))
+}
+
+// A match is on its round's night, unless it has been played, postponed or rearranged.
+pub fn no_match_strays(fixtures: [Fixture], round_nights: [Night]) -> Bool {
+  fixtures.all(it => {
+    it.state is :played | :postponed or it.is_rearranged or round_nights.get(it.round) == it.night
+  })
 }
 
 pub fn played_matches_stay(before: [Fixture], after: [Fixture]) -> Bool {

@@ -7,6 +7,7 @@ import ./fixtures {
 }
 import ./league { League, PubId, TeamId }
 import ./rules
+import ./season_v1 { SeasonV1 }
 
 pub type Refusal =
   | outside_season
@@ -30,8 +31,25 @@ pub type Season {
   claim rules.no_closed_pub_is_booked(@fixtures, @closures)
   claim every night in @round_nights { @league.has_night(night) }
   claim every closure in @closures { closure.is_for(@league) }
+  claim rules.no_match_strays(@fixtures, @round_nights)
 
-pub Season is Json
+// A backup is a Season by itself, so it's marked as saved, and records its version.
+pub Season is Json {
+  is_saved = true
+  version = 2
+
+  fn upgrade(take old: SeasonV1) -> Season {
+    Season {
+      league: old.league,
+      round_nights: old.round_nights,
+      fixtures: old.fixtures.map(it => Fixture {
+        ..it,
+        is_rearranged: it.night != old.round_nights[it.round],
+      }),
+      closures: old.closures,
+    }
+  }
+}
 
 // Whatever the night, nobody turns up to find the tables taken or their opponents elsewhere. This
 // uses none of the helpers that the rules share with the code.
@@ -105,21 +123,23 @@ pub fn Season.rounds_by_night(self) -> List<Round> {
 }
 
 // This is the only way for a match to leave the tray.
-fn Season.place(edit self, id: MatchId, night: Night) {
+fn Season.place(edit self, id: MatchId, night: Night, is_rearranged: Bool) {
   proved require id < @fixtures.size and @fixtures[id].is_in_tray()
   proved require @league.has_night(night) and @obstacle(id, night) is none
+  proved require is_rearranged or night == @round_nights[@fixtures[id].round]
 
-  @fixtures[id] = Fixture { ..@fixtures[id], night, state: :booked }
+  @fixtures[id] = Fixture { ..@fixtures[id], night, state: :booked, is_rearranged }
 }
 
 // Returns each displaced match to its night, if nothing is in its way now.
 fn Season.put_back(edit self) {
   for id in 0..@fixtures.size {
-    night = @fixtures[id].night
-    if @fixtures[id].state == :displaced and @obstacle(id, night) is none { @place(id, night) }
+    Fixture { state, night, is_rearranged, .. } = @fixtures[id]
+    if state == :displaced and @obstacle(id, night) is none { @place(id, night, is_rearranged) }
   }
 }
 
+// A match that's booked on its round's night rejoins the round. On any other, it's rearranged.
 pub fn Season.book(edit self, id: MatchId, night: Night) {
   require id < @fixtures.size
   claim rules.played_matches_stay(old @fixtures, @fixtures)
@@ -128,12 +148,13 @@ pub fn Season.book(edit self, id: MatchId, night: Night) {
       and @league.has_night(night)
       and @obstacle(id, night) is none)
   claim if succeeds { @fixtures[id].is_on(night) } else { identical(self, old self) }
+  claim fails or @fixtures[id].is_rearranged == (night != @round_nights[@fixtures[id].round])
   claim every other, before in old @fixtures { other == id or @fixtures.get(other) == before }
 
   if not @fixtures[id].is_in_tray() { fail Refusal.wrong_state }
   if not @league.has_night(night) { fail Refusal.outside_season }
   if @obstacle(id, night) is some(obstacle) { fail Refusal.blocked(id, night, obstacle) }
-  @place(id, night)
+  @place(id, night, night != @round_nights[@fixtures[id].round])
 }
 
 pub fn Season.postpone(edit self, id: MatchId) {
@@ -158,16 +179,22 @@ pub fn Season.mark_unplayed(edit self, id: MatchId) {
   claim succeeds == (was.state == :played)
   claim if succeeds {
     is_shut = is_closed(@closures, was.venue, was.night)
-    @fixtures[id] == Fixture { ..was, state: if is_shut { :displaced } else { :booked } }
+    @fixtures[id] == Fixture {
+      ..was,
+      state: if is_shut { :displaced } else { :booked },
+      is_rearranged: was.is_rearranged or was.night != @round_nights[was.round],
+    }
   } else {
     identical(self, old self)
   }
+
   claim every other, before in old @fixtures {
     other == id or before.state != :played or @fixtures.get(other) == before
   }
 
-  Fixture { state, venue, night, .. } = @fixtures[id]
+  Fixture { state, venue, round, night, .. } = @fixtures[id]
   if state != :played { fail Refusal.wrong_state }
+  if night != @round_nights[round] { @fixtures[id].is_rearranged = true }
   if is_closed(@closures, venue, night) {
     @fixtures[id].state = :displaced
     @put_back()
@@ -188,13 +215,10 @@ pub fn Season.set_closures(edit self, closures: [Closure]) {
   @put_back()
 }
 
-// A match goes where its round does, until it's played, postponed or given a night of its own.
-pub fn Season.follows_round(self, fixture: Fixture) -> Bool {
-  fixture.state is :booked | :displaced and fixture.night == @round_nights[fixture.round]
-}
-
+// This includes a played match whose round has since moved.
 pub fn Season.has_own_night(self, fixture: Fixture) -> Bool {
-  not fixture.is_in_tray() and fixture.night != @round_nights[fixture.round]
+  not fixture.is_in_tray()
+    and (fixture.is_rearranged or fixture.night != @round_nights[fixture.round])
 }
 
 // The team that sits out of a round, if there's an odd number of them.
@@ -209,7 +233,7 @@ pub fn Season.bye_in(self, round: Round) -> TeamId? {
 // A round is over once it has begun and has nothing left that could move.
 pub fn Season.is_over(self, round: Round) -> Bool {
   @fixtures.any(it => it.round == round and it.state == :played)
-    and not @fixtures.any(it => it.round == round and @follows_round(it))
+    and not @fixtures.any(it => it.round == round and it.follows_round())
 }
 
 // Moves any number of rounds at once. A match that's already on one of the new nights keeps it.
@@ -217,9 +241,9 @@ pub fn Season.set_round_nights(edit self, wanted: [Int]) {
   require wanted.size == @round_nights.size
   claim rules.played_matches_stay(old @fixtures, @fixtures)
   claim if succeeds { @round_nights == wanted } else { identical(self, old self) }
+  claim every id, before in old @fixtures { @fixtures[id].is_rearranged == before.is_rearranged }
   claim fails or every id, before in old @fixtures {
-    is_left =
-      before.state is :played | :postponed or before.night != (old @round_nights)[before.round]
+    is_left = before.state is :played | :postponed or before.is_rearranged
     @fixtures[id].night == if is_left { before.night } else { wanted[before.round] }
   }
 
@@ -231,7 +255,7 @@ pub fn Season.set_round_nights(edit self, wanted: [Int]) {
   for id in 0..@fixtures.size {
     fixture = @fixtures[id]
     night = nights[fixture.round]
-    if @follows_round(fixture) and night != fixture.night {
+    if fixture.follows_round() and night != fixture.night {
       @fixtures[id] = Fixture { ..fixture, night, state: :displaced }
     }
   }

@@ -35,6 +35,8 @@ test "a season reads back, unless it has been edited to break a rule" {
   (sound, broken) = each(
     (`"home":0,"away":1`, `"home":0,"away":2`),
     (`"round":1,"night":20879`, `"round":1,"night":20872`),
+    (`20879,`, `20872,`),
+    (`"round":1,"night":20879`, `"round":1,"night":20881`),
     (`"venue":2,"round"`, `"venue":1,"round"`),
     (`"round":5`, `"round":6`),
     (`"closures":[]`, `"closures":[{"from":20872,"to":20872}]`),

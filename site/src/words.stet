@@ -24,7 +24,7 @@ pub fn status(season: Season, id: MatchId) -> Text {
   fixture = season.fixtures[id]
   match fixture.state {
     :played => "Played"
-    :booked => if season.follows_round(fixture) { "To play" } else { "Rearranged" }
+    :booked => if fixture.is_rearranged { "Rearranged" } else { "To play" }
     :displaced | :postponed => "In the tray"
   }
 }

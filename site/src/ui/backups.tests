@@ -1,5 +1,5 @@
 import test_tabs { BrowserTab, css, open_tab }
-import ../helpers { march }
+import ../helpers { march, the }
 import ../visits { open_after, round_dates }
 
 with test_tabs
@@ -20,6 +20,46 @@ test "a backup opens in another browser" {
   other = open_tab("/", browser: "laptop")
   restore(other, tab.downloads()[0].body)
   expect round_dates(other) == "23 Feb, 4 Mar, 9 Mar, 16 Mar, 23 Mar, 30 Mar"
+}
+
+test "a replay on its round's night is still a replay after a reload, and in a backup" {
+  tab = open_after([:postpone(the("AC")), :book([(the("AC"), march(4))])])
+  tab.press_in("Round 2, Tue 2 Mar", "right")
+  tab.reload()
+  tab.click("League")
+  tab.click("Save a backup")
+
+  other = open_tab("/", browser: "laptop")
+  restore(other, tab.downloads()[0].body)
+  expect other.texts(css(".replays li > *")) == ["Thu 4 Mar", "Aces v Cobblers"]
+  other.press_in("Round 2, Thu 4 Mar", "left")
+  expect other.texts(css(".replays li > *")) == ["Thu 4 Mar", "Aces v Cobblers"]
+}
+
+// The first version wrote this. Round 1 is on 23 February, and its match is replayed on the 25th.
+const first_version = """
+  \{"league":\{"name":"Dale League","pubs":[\{"name":"Fleece","room":1}],
+  "teams":[\{"name":"Aces","venue":0},\{"name":"Bobbins","venue":0}],
+  "first_night":20872,"last_night":20916,"spare_days":["thursday"],"long_run":3},
+  "round_nights":[20872,20879],
+  "fixtures":[\{"home":0,"away":1,"venue":0,"round":0,"night":20874,"state":"booked"},
+  \{"home":1,"away":0,"venue":0,"round":1,"night":20879,"state":"booked"}],"closures":[]}
+  """
+
+test "a season from the first version keeps its replays, in the browser or in a backup" {
+  tab = open_tab("/")
+  if each(true, false) {
+    restore(tab, first_version)
+  } else {
+    tab.store(:unsent, "season", "\{\"season\":{first_version},\"is_sample\":false}")
+    tab.reload()
+  }
+
+  tab.press_in("Round 1, Tue 23 Feb", "right")
+  tab.press_in("Round 1, Thu 25 Feb", "left")
+  tab.press_in("Round 2, Tue 2 Mar", "right")
+  expect round_dates(tab) == "23 Feb, 4 Mar"
+  expect tab.texts(css(".replays li > *")) == ["Thu 25 Feb", "Aces v Bobbins"]
 }
 
 test "a file that isn't a season changes nothing" {

@@ -101,7 +101,7 @@ view Peg(season: Season, team: TeamId, id: MatchId) {
     class.home={fixture.home == team}
     class.played={fixture.state == :played}
     class.lost={fixture.is_in_tray()}
-    class.rearranged={fixture.state == :booked and not season.follows_round(fixture)}
+    class.rearranged={fixture.state == :booked and fixture.is_rearranged}
     style.left="{scale.middle(season.league, fixture.night)}%"
     role="img"
     aria-label={label}

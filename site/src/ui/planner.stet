@@ -13,7 +13,7 @@ import ../season { Season }
 import ../words
 
 pub data Saved { season: Season, is_sample: Bool = false }
-pub Saved is Json
+pub Saved is Json { is_saved = true }
 
 pub var today = local_today()
 var history = undo.History<Saved>.new(max_steps: 200)
