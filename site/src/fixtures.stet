@@ -1,6 +1,6 @@
 // Matches, closures, and what can keep a match off a night.
 import ./calendar { Night }
-import ./league { League, PubId, TeamId }
+import ./league { League, Pub, PubId, TeamId }
 
 // Matches and rounds are known by their places in the season's lists.
 pub type MatchId = Size
@@ -60,6 +60,21 @@ pub fn is_playing(fixtures: [Fixture], team: TeamId, night: Int) -> Bool {
 
 pub fn matches_at(fixtures: [Fixture], venue: PubId, night: Int) -> Int {
   fixtures.count(fixture => fixture.is_on(night) and fixture.venue == venue)
+}
+
+// Says what stops a match that's in the tray from being played on this night.
+pub fn obstacle_to(
+  it: Fixture,
+  night: Night,
+  fixtures: [Fixture],
+  pubs: [Pub],
+  closures: [Closure],
+) -> Obstacle? {
+  if is_closed(closures, it.venue, night) { return :closed }
+  if is_playing(fixtures, it.home, night) { return :playing(it.home) }
+  if is_playing(fixtures, it.away, night) { return :playing(it.away) }
+  if matches_at(fixtures, it.venue, night) >= pubs[it.venue].room { return :full }
+  none
 }
 
 // Starting at `night` and going a week at a time, returns the first that isn't in a closure of

@@ -1,6 +1,6 @@
 // What must be true of every season. The Season type claims each of these.
 import ./calendar { Night }
-import ./fixtures { Closure, Fixture, is_closed, matches_at }
+import ./fixtures { Closure, Fixture, is_closed, is_playing, matches_at }
 import ./league { League, Pub }
 
 // Each team is at home to each other team exactly once, and never to itself.
@@ -52,6 +52,22 @@ pub fn no_match_strays(fixtures: [Fixture], round_nights: [Night]) -> Bool {
   fixtures.all(it => {
     it.state is :played | :postponed or it.is_rearranged or round_nights.get(it.round) == it.night
   })
+}
+
+// A match is only displaced while its pub is shut or full, or one of its teams is playing.
+pub fn none_displaced_without_cause(fixtures: [Fixture], pubs: [Pub], closures: [Closure]) -> Bool {
+  fixtures.all(it => {
+    it.state != :displaced
+      or is_closed(closures, it.venue, it.night)
+      or is_playing(fixtures, it.home, it.night)
+      or is_playing(fixtures, it.away, it.night)
+      or (it.venue < pubs.size and matches_at(fixtures, it.venue, it.night) >= pubs[it.venue].room)
+  })
+}
+
+// All that may happen to a match that a change isn't about: if it was displaced, it may go back.
+pub spec fn is_left_alone(before: Fixture, after: Fixture) -> Bool {
+  after == before or (before.state == :displaced and after == Fixture { ..before, state: :booked })
 }
 
 pub fn played_matches_stay(before: [Fixture], after: [Fixture]) -> Bool {

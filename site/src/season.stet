@@ -3,9 +3,10 @@ import json { Json }
 import ./calendar { Night }
 import ./draw
 import ./fixtures {
-  Closure, Fixture, MatchId, Obstacle, Round, is_closed, is_playing, matches_at, weekly_nights,
+  Closure, Fixture, MatchId, Obstacle, Round, is_closed, obstacle_to, weekly_nights,
 }
 import ./league { League, PubId, TeamId }
+import ./placing { put_back }
 import ./rules
 import ./season_v1 { SeasonV1 }
 
@@ -32,6 +33,7 @@ pub type Season {
   claim every night in @round_nights { @league.has_night(night) }
   claim every closure in @closures { closure.is_for(@league) }
   claim rules.no_match_strays(@fixtures, @round_nights)
+  claim rules.none_displaced_without_cause(@fixtures, @league.pubs, @closures)
 
 // A backup is a Season by itself, so it's marked as saved, and records its version.
 pub Season is Json {
@@ -39,15 +41,11 @@ pub Season is Json {
   version = 2
 
   fn upgrade(take old: SeasonV1) -> Season {
-    Season {
-      league: old.league,
-      round_nights: old.round_nights,
-      fixtures: old.fixtures.map(it => Fixture {
-        ..it,
-        is_rearranged: it.night != old.round_nights[it.round],
-      }),
-      closures: old.closures,
-    }
+    SeasonV1 { league, round_nights, closures, .. } = old
+    var fixtures =
+      old.fixtures.map(it => Fixture { ..it, is_rearranged: it.night != round_nights[it.round] })
+    put_back(edit fixtures, league, closures)
+    Season { league, round_nights, fixtures, closures }
   }
 }
 
@@ -73,15 +71,10 @@ spec fn needs(it: Fixture, team: TeamId, night: Night) -> Bool {
 pub fn Season.new(league: League, closures: [Closure]) -> Season {
   weeks = weekly_nights(closures, league.first_night, draw.round_count(league.teams.size))
   round_nights = in_season(weeks, league)
-  var season = Season {
-    league,
-    round_nights,
-    fixtures: draw.pairings(league, round_nights),
-    closures: closures.filter(closure => closure.is_for(league)),
-  }
-
-  season.put_back()
-  season
+  kept = closures.filter(closure => closure.is_for(league))
+  var fixtures = draw.pairings(league, round_nights)
+  put_back(edit fixtures, league, kept)
+  Season { league, round_nights, fixtures, closures: kept }
 }
 
 fn in_season(nights: [Int], league: League) -> List<Night> {
@@ -89,14 +82,8 @@ fn in_season(nights: [Int], league: League) -> List<Night> {
   nights.map(night => Night(night))
 }
 
-// Says what stops a match that's in the tray from being played on this night.
 pub fn Season.obstacle(self, id: MatchId, night: Night) -> Obstacle? {
-  Fixture { home, away, venue, .. } = @fixtures[id]
-  if is_closed(@closures, venue, night) { return :closed }
-  if is_playing(@fixtures, home, night) { return :playing(home) }
-  if is_playing(@fixtures, away, night) { return :playing(away) }
-  if matches_at(@fixtures, venue, night) >= @league.pubs[venue].room { return :full }
-  none
+  obstacle_to(@fixtures[id], night, @fixtures, @league.pubs, @closures)
 }
 
 // Lists the matches that pass a test, in order of their nights.
@@ -122,23 +109,6 @@ pub fn Season.rounds_by_night(self) -> List<Round> {
   List.filled_by(@round_nights.size, round => Size(round)).sorted_by(round => @round_nights[round])
 }
 
-// This is the only way for a match to leave the tray.
-fn Season.place(edit self, id: MatchId, night: Night, is_rearranged: Bool) {
-  proved require id < @fixtures.size and @fixtures[id].is_in_tray()
-  proved require @league.has_night(night) and @obstacle(id, night) is none
-  proved require is_rearranged or night == @round_nights[@fixtures[id].round]
-
-  @fixtures[id] = Fixture { ..@fixtures[id], night, state: :booked, is_rearranged }
-}
-
-// Returns each displaced match to its night, if nothing is in its way now.
-fn Season.put_back(edit self) {
-  for id in 0..@fixtures.size {
-    Fixture { state, night, is_rearranged, .. } = @fixtures[id]
-    if state == :displaced and @obstacle(id, night) is none { @place(id, night, is_rearranged) }
-  }
-}
-
 // A match that's booked on its round's night rejoins the round. On any other, it's rearranged.
 pub fn Season.book(edit self, id: MatchId, night: Night) {
   require id < @fixtures.size
@@ -154,7 +124,8 @@ pub fn Season.book(edit self, id: MatchId, night: Night) {
   if not @fixtures[id].is_in_tray() { fail Refusal.wrong_state }
   if not @league.has_night(night) { fail Refusal.outside_season }
   if @obstacle(id, night) is some(obstacle) { fail Refusal.blocked(id, night, obstacle) }
-  @place(id, night, night != @round_nights[@fixtures[id].round])
+  is_rearranged = night != @round_nights[@fixtures[id].round]
+  @fixtures[id] = Fixture { ..@fixtures[id], night, state: :booked, is_rearranged }
 }
 
 pub fn Season.postpone(edit self, id: MatchId) {
@@ -162,7 +133,7 @@ pub fn Season.postpone(edit self, id: MatchId) {
 
   if @fixtures[id].state != :booked { fail Refusal.wrong_state }
   @fixtures[id].state = :postponed
-  @put_back()
+  put_back(edit @fixtures, @league, @closures)
 }
 
 pub fn Season.mark_played(edit self, id: MatchId) {
@@ -197,7 +168,7 @@ pub fn Season.mark_unplayed(edit self, id: MatchId) {
   if night != @round_nights[round] { @fixtures[id].is_rearranged = true }
   if is_closed(@closures, venue, night) {
     @fixtures[id].state = :displaced
-    @put_back()
+    put_back(edit @fixtures, @league, @closures)
   } else {
     @fixtures[id].state = :booked
   }
@@ -212,7 +183,7 @@ pub fn Season.set_closures(edit self, closures: [Closure]) {
   }
 
   @closures = closures.filter(closure => closure.is_for(@league))
-  @put_back()
+  put_back(edit @fixtures, @league, @closures)
 }
 
 // This includes a played match whose round has since moved.
@@ -261,7 +232,7 @@ pub fn Season.set_round_nights(edit self, wanted: [Int]) {
   }
 
   @round_nights = nights
-  @put_back()
+  put_back(edit @fixtures, @league, @closures)
 }
 
 // Changes what can change without a new draw, which is anything but who plays where.
@@ -273,5 +244,5 @@ pub fn Season.amend(edit self, league: League) {
   if not @fixtures.all(it => league.has_night(it.night)) { fail Refusal.outside_season }
   if not @round_nights.all(night => league.has_night(night)) { fail Refusal.outside_season }
   @league = league
-  @put_back()
+  put_back(edit @fixtures, @league, @closures)
 }

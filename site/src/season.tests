@@ -37,6 +37,7 @@ test "a season reads back, unless it has been edited to break a rule" {
     (`"round":1,"night":20879`, `"round":1,"night":20872`),
     (`20879,`, `20872,`),
     (`"round":1,"night":20879`, `"round":1,"night":20881`),
+    (`"state":"booked"`, `"state":"displaced"`),
     (`"venue":2,"round"`, `"venue":1,"round"`),
     (`"round":5`, `"round":6`),
     (`"closures":[]`, `"closures":[{"from":20872,"to":20872}]`),
