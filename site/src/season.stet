@@ -109,6 +109,13 @@ pub fn Season.rounds_by_night(self) -> List<Round> {
   List.filled_by(@round_nights.size, round => Size(round)).sorted_by(round => @round_nights[round])
 }
 
+// No round has moved, and the league and its closures are as they were.
+spec fn only_matches_differ(before: Season, after: Season) -> Bool {
+  after.league == before.league
+    and after.round_nights == before.round_nights
+    and after.closures == before.closures
+}
+
 // A match that's booked on its round's night rejoins the round. On any other, it's rearranged.
 pub fn Season.book(edit self, id: MatchId, night: Night) {
   require id < @fixtures.size
@@ -118,8 +125,12 @@ pub fn Season.book(edit self, id: MatchId, night: Night) {
       and @league.has_night(night)
       and @obstacle(id, night) is none)
   claim if succeeds { @fixtures[id].is_on(night) } else { identical(self, old self) }
-  claim fails or @fixtures[id].is_rearranged == (night != @round_nights[@fixtures[id].round])
+  spec was = old @fixtures[id]
+  claim fails
+    or @fixtures[id]
+      == Fixture { ..was, night, state: :booked, is_rearranged: night != @round_nights[was.round] }
   claim every other, before in old @fixtures { other == id or @fixtures.get(other) == before }
+  claim only_matches_differ(old self, self)
 
   if not @fixtures[id].is_in_tray() { fail Refusal.wrong_state }
   if not @league.has_night(night) { fail Refusal.outside_season }
@@ -129,7 +140,21 @@ pub fn Season.book(edit self, id: MatchId, night: Night) {
 }
 
 pub fn Season.postpone(edit self, id: MatchId) {
+  require id < @fixtures.size
+  spec was = old @fixtures[id]
   claim rules.played_matches_stay(old @fixtures, @fixtures)
+  claim succeeds == (was.state == :booked)
+  claim if succeeds {
+    @fixtures[id] == Fixture { ..was, state: :postponed }
+  } else {
+    identical(self, old self)
+  }
+
+  claim every other, before in old @fixtures {
+    other == id or rules.is_left_alone(before, @fixtures[other])
+  }
+
+  claim only_matches_differ(old self, self)
 
   if @fixtures[id].state != :booked { fail Refusal.wrong_state }
   @fixtures[id].state = :postponed
@@ -137,7 +162,18 @@ pub fn Season.postpone(edit self, id: MatchId) {
 }
 
 pub fn Season.mark_played(edit self, id: MatchId) {
+  require id < @fixtures.size
+  spec was = old @fixtures[id]
   claim rules.played_matches_stay(old @fixtures, @fixtures)
+  claim succeeds == (was.state == :booked)
+  claim if succeeds {
+    @fixtures[id] == Fixture { ..was, state: :played }
+  } else {
+    identical(self, old self)
+  }
+
+  claim every other, before in old @fixtures { other == id or @fixtures.get(other) == before }
+  claim only_matches_differ(old self, self)
 
   if @fixtures[id].state != :booked { fail Refusal.wrong_state }
   @fixtures[id].state = :played
@@ -160,8 +196,10 @@ pub fn Season.mark_unplayed(edit self, id: MatchId) {
   }
 
   claim every other, before in old @fixtures {
-    other == id or before.state != :played or @fixtures.get(other) == before
+    other == id or rules.is_left_alone(before, @fixtures[other])
   }
+
+  claim only_matches_differ(old self, self)
 
   Fixture { state, venue, round, night, .. } = @fixtures[id]
   if state != :played { fail Refusal.wrong_state }
@@ -176,6 +214,16 @@ pub fn Season.mark_unplayed(edit self, id: MatchId) {
 
 pub fn Season.set_closures(edit self, closures: [Closure]) {
   claim rules.played_matches_stay(old @fixtures, @fixtures)
+  claim @closures == closures.filter(closure => closure.is_for(@league))
+  claim every id, before in old @fixtures {
+    if before.state == :booked and is_closed(closures, before.venue, before.night) {
+      @fixtures[id] == Fixture { ..before, state: :displaced }
+    } else {
+      rules.is_left_alone(before, @fixtures[id])
+    }
+  }
+
+  claim @league == old @league and @round_nights == old @round_nights
 
   for id in 0..@fixtures.size {
     Fixture { state, venue, night, .. } = @fixtures[id]
@@ -211,12 +259,25 @@ pub fn Season.is_over(self, round: Round) -> Bool {
 pub fn Season.set_round_nights(edit self, wanted: [Int]) {
   require wanted.size == @round_nights.size
   claim rules.played_matches_stay(old @fixtures, @fixtures)
+  claim succeeds == every round, night in wanted {
+    @league.has_night(night)
+      and (night == (old @round_nights)[round] or not (old self).is_over(round))
+  }
+
   claim if succeeds { @round_nights == wanted } else { identical(self, old self) }
-  claim every id, before in old @fixtures { @fixtures[id].is_rearranged == before.is_rearranged }
   claim fails or every id, before in old @fixtures {
     is_left = before.state is :played | :postponed or before.is_rearranged
-    @fixtures[id].night == if is_left { before.night } else { wanted[before.round] }
+    now = @fixtures[id]
+    if is_left or wanted[before.round] == (old @round_nights)[before.round] {
+      rules.is_left_alone(before, now)
+    } else {
+      now.night == wanted[before.round]
+        and now.state is :booked | :displaced
+        and now == Fixture { ..before, night: now.night, state: now.state }
+    }
   }
+
+  claim @league == old @league and @closures == old @closures
 
   nights = in_season(wanted, @league)
   for round, night in nights {
@@ -238,6 +299,14 @@ pub fn Season.set_round_nights(edit self, wanted: [Int]) {
 // Changes what can change without a new draw, which is anything but who plays where.
 pub fn Season.amend(edit self, league: League) {
   claim rules.played_matches_stay(old @fixtures, @fixtures)
+  claim succeeds
+    == old (league.has_same_homes(@league)
+      and rules.no_pub_is_overfilled(@fixtures, league.pubs)
+      and every it in @fixtures { league.has_night(it.night) }
+      and every night in @round_nights { league.has_night(night) })
+  claim if succeeds { @league == league } else { identical(self, old self) }
+  claim every id, before in old @fixtures { rules.is_left_alone(before, @fixtures[id]) }
+  claim @round_nights == old @round_nights and @closures == old @closures
 
   if not league.has_same_homes(@league) { fail Refusal.needs_new_draw }
   if not rules.no_pub_is_overfilled(@fixtures, league.pubs) { fail Refusal.overfilled }
