@@ -1,7 +1,7 @@
 // Everything that the secretary can do to a season. A change is a value, so the board can show
 // what a drag would do before it's let go.
 import ./calendar { Night }
-import ./fixtures { Closure, MatchId, Round, first_open_week }
+import ./fixtures { Closure, MatchId, Round, first_open_week, is_closed }
 import ./league { League }
 import ./season { Refusal, Season }
 
@@ -18,6 +18,49 @@ pub type Change =
   | amend(League)
   | redraw(League, List<Closure>)
 
+// What a captain relies on, whichever change is made, short of a new draw.
+spec fn springs_no_surprise(before: Season, change: Change, after: Season, id: MatchId) -> Bool {
+  (was, now) = (before.fixtures[id], after.fixtures[id])
+  is_rebooked = was.state is :displaced | :postponed
+    and change is :book(bookings)
+    and bookings.has((id, now.night))
+  is_ticked = change is :mark_played(ids) and ids.has(id)
+  is_carried = was.state is :booked | :displaced
+    and not was.is_rearranged
+    and after.round_nights[was.round] != before.round_nights[was.round]
+  is_shut = is_closed(after.closures, was.venue, was.night)
+  has_lost_its_night = was.state is :booked | :played and now.state is :displaced | :postponed
+
+  (now.home, now.away, now.venue, now.round) == (was.home, was.away, was.venue, was.round)
+    and (now.night == was.night or is_rebooked or is_carried)
+    and (not has_lost_its_night or change == :postpone(id) or is_shut or is_carried)
+    and (not was.is_rearranged or now.is_rearranged or is_rebooked)
+    and (was.state != :postponed or now == was or is_rebooked)
+    and (now.state != :played or now == was or is_ticked)
+}
+
+// The secretary gets what she asked for. A move disturbs no round but the one that it swaps with.
+spec fn is_carried_out(before: Season, change: Change, after: Season) -> Bool {
+  closures = before.closures
+  match change {
+    :move_round(round, night) => after.round_nights[round] == night
+      and every other, was in before.round_nights {
+        now = after.round_nights[other]
+        other == round or now == was or (was == night and now == before.round_nights[round])
+      }
+    :delay_from(round) => after.round_nights[round] >= before.round_nights[round] + 7
+    :add_closure(it) => not it.is_for(before.league) or after.closures == closures + [it]
+    :replace_closure(at, it) =>
+      not it.is_for(before.league) or after.closures == closures.with_item_at(at, it)
+    :remove_closure(at) => after.closures == closures[..at] + closures[at + 1..]
+    :book(bookings) => bookings.all(((id, night)) => after.fixtures[id].is_on(night))
+    :postpone(id) => after.fixtures[id].state == :postponed
+    :mark_played(ids) => ids.all(id => after.fixtures[id].state == :played)
+    :mark_unplayed(id) => after.fixtures[id].state is :booked | :displaced
+    :amend(league) | :redraw(league, _) => after.league == league
+  }
+}
+
 // Returns the season as it would be after the change, or fails with a Refusal.
 pub fn apply(before: Season, change: Change) -> Season {
   claim if succeeds {
@@ -25,6 +68,14 @@ pub fn apply(before: Season, change: Change) -> Season {
       fixture.state != :played or change == :mark_unplayed(id) or result.fixtures.get(id) == fixture
     }
   }
+
+  claim fails
+    or change is :redraw(_, _)
+    or every id in 0..before.fixtures.size { springs_no_surprise(before, change, result, id) }
+  claim fails
+    or change is :move_round(_, _) | :delay_from(_) | :redraw(_, _)
+    or result.round_nights == before.round_nights
+  claim fails or is_carried_out(before, change, result)
 
   var season = before
   closures = before.closures
@@ -56,6 +107,11 @@ fn moved(season: Season, round: Round, night: Night) -> List<Int> {
 
 // The round goes to the next week that's open, and any round that was there does the same in turn.
 fn delayed(season: Season, round: Round) -> List<Int> {
+  require round < season.round_nights.size
+  claim result.size == season.round_nights.size
+  claim result[round] >= season.round_nights[round] + 7
+  claim every other, night in season.round_nights { result[other] >= night }
+
   var nights = season.round_nights.map(it => Int(it)), moving = round
   loop {
     night = first_open_week(season.closures, nights[moving] + 7)
