@@ -3,6 +3,7 @@
 import ./calendar { Night }
 import ./fixtures { Closure, MatchId, Round, first_open_week, is_closed }
 import ./league { League }
+import ./rules
 import ./season { Refusal, Season }
 
 pub type Change =
@@ -76,6 +77,9 @@ pub fn apply(before: Season, change: Change) -> Season {
     or change is :move_round(_, _) | :delay_from(_) | :redraw(_, _)
     or result.round_nights == before.round_nights
   claim fails or is_carried_out(before, change, result)
+  claim if succeeds and rules.no_rounds_share_a_night(before.round_nights) {
+    rules.no_rounds_share_a_night(result.round_nights)
+  }
 
   var season = before
   closures = before.closures
@@ -111,9 +115,17 @@ fn delayed(season: Season, round: Round) -> List<Int> {
   claim result.size == season.round_nights.size
   claim result[round] >= season.round_nights[round] + 7
   claim every other, night in season.round_nights { result[other] >= night }
+  spec were_apart = rules.no_rounds_share_a_night(season.round_nights)
+  claim if were_apart { rules.no_rounds_share_a_night(result) }
 
   var nights = season.round_nights.map(it => Int(it)), moving = round
   loop {
+    invariant not were_apart or every later in 0..nights.size {
+      every earlier in 0..later {
+        earlier == moving or later == moving or nights[earlier] != nights[later]
+      }
+    }
+
     night = first_open_week(season.closures, nights[moving] + 7)
     bumped = nights.find(night)
     nights[moving] = night

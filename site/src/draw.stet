@@ -93,7 +93,9 @@ pub fn pairings(league: League, round_nights: [Night]) -> List<Fixture> {
   require every night in round_nights { league.has_night(night) }
   claim rules.all_meet_home_and_away(result, league.teams.size)
   claim every it in result {
-    it.state == :displaced and rules.belongs_to(it, league, round_nights.size)
+    it.state == :displaced
+      and not it.is_rearranged
+      and rules.belongs_to(it, league, round_nights.size)
   }
 
   teams = league.teams.size

@@ -90,6 +90,9 @@ pub fn first_open_week(closures: [Closure], night: Int) -> Int {
 
 pub fn weekly_nights(closures: [Closure], first: Night, count: Size) -> List<Int> {
   claim result.size == count
+  claim every later in 0..count {
+    every earlier in 0..later { result[earlier] + 7 <= result[later] }
+  }
 
   var nights = List<Int>(), next: Int = first
   for _ in 0..count {

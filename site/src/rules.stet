@@ -47,6 +47,12 @@ pub fn no_closed_pub_is_booked(fixtures: [Fixture], closures: [Closure]) -> Bool
   fixtures.all(it => it.state != :booked or not is_closed(closures, it.venue, it.night))
 }
 
+pub spec fn no_rounds_share_a_night(nights: [Int]) -> Bool {
+  every later in 0..nights.size {
+    every earlier in 0..later { nights[earlier] != nights[later] }
+  }
+}
+
 // A match is on its round's night, unless it has been played, postponed or rearranged.
 pub fn no_match_strays(fixtures: [Fixture], round_nights: [Night]) -> Bool {
   fixtures.all(it => {

@@ -69,6 +69,10 @@ spec fn needs(it: Fixture, team: TeamId, night: Night) -> Bool {
 
 // Draws the rounds a week apart from the first night. Whatever doesn't fit starts in the tray.
 pub fn Season.new(league: League, closures: [Closure]) -> Season {
+  claim fails or rules.no_rounds_share_a_night(result.round_nights)
+  claim fails
+    or every it in result.fixtures { it.state is :booked | :displaced and not it.is_rearranged }
+
   weeks = weekly_nights(closures, league.first_night, draw.round_count(league.teams.size))
   round_nights = in_season(weeks, league)
   kept = closures.filter(closure => closure.is_for(league))
