@@ -108,6 +108,13 @@ test "a replay keeps its night when its tick is taken back, though a round is wa
   expect unticked == crowded
 }
 
+test "a replay goes back ahead of a round that's waiting for its night" {
+  crowded =
+    after([:postpone(the("DC")), :book([(the("DC"), february(25))]), :move_round(0, february(25))])
+  snowed = apply(crowded, :add_closure(shut(none, february(25), february(25))))
+  expect on_night(apply(snowed, :remove_closure(0)), february(25)) == ["DC"]
+}
+
 test "a booking is refused with what's in its way" {
   (first, second) = (the("AC"), the("BD"))
   season =

@@ -11,7 +11,8 @@ spec fn keeps_the_rules(fixtures: [Fixture], league: League, closures: [Closure]
     and rules.no_closed_pub_is_booked(fixtures, closures)
 }
 
-// Returns each displaced match to its night, if nothing is in its way now.
+// Returns each displaced match to its night, if nothing is in its way now. Replays go first,
+// since a round that lands on a replay's night gives way to it.
 pub fn put_back(edit fixtures: List<Fixture>, league: League, closures: [Closure]) {
   proved require keeps_the_rules(fixtures, league, closures)
   claim keeps_the_rules(fixtures, league, closures)
@@ -20,10 +21,20 @@ pub fn put_back(edit fixtures: List<Fixture>, league: League, closures: [Closure
   claim fixtures.size == old fixtures.size
   claim every id, before in old fixtures { rules.is_left_alone(before, fixtures[id]) }
 
+  offer_nights(edit fixtures, league, closures, only_replays: true)
+  offer_nights(edit fixtures, league, closures)
+}
+
+fn offer_nights(
+  edit fixtures: List<Fixture>,
+  league: League,
+  closures: [Closure],
+  only_replays: Bool = false,
+) {
   for id in 0..fixtures.size {
     it = fixtures[id]
-    if it.state == :displaced
-        and obstacle_to(it, it.night, fixtures, league.pubs, closures) is none {
+    if it.state != :displaced or (only_replays and not it.is_rearranged) { continue }
+    if obstacle_to(it, it.night, fixtures, league.pubs, closures) is none {
       fixtures[id].state = :booked
     }
   }
