@@ -1,6 +1,7 @@
 import ./helpers {
   after, crown, february, fleece, in_tray, march, on_night, shut, small_league, small_season, the,
 }
+import ./histories { History }
 import ./season { Refusal }
 
 test "a round takes its matches to its new night" {
@@ -27,6 +28,16 @@ test "a round that's over can't be moved, or swapped with" {
   expect apply(over, :move_round(3, february(23))) fails Refusal.round_played(0)
 }
 
+test "a round is over if only a replay is left, but not if a displaced match could move with it" {
+  played = after([:mark_played([the("AD")])])
+  shut_out = apply(played, :add_closure(shut(crown, february(23), february(23))))
+  expect on_night(apply(shut_out, :move_round(0, march(4))), march(4)) == ["CB"]
+
+  replayed = apply(shut_out, :book([(the("CB"), march(11))]))
+  expect apply(replayed, :move_round(0, march(4))) fails Refusal.round_played(0)
+}
+
+expect after([:postpone(the("AD")), :postpone(the("CB")), :move_round(0, march(4))]) succeeds
 expect after([:move_round(0, february(22))]) fails Refusal.outside_season
 
 test "a delay bumps each round to the next open week, as far as the first spare one" {
@@ -157,6 +168,15 @@ test "a second table at a pub can't be taken away while it's in use" {
   expect apply(season, :amend(small_league())) fails Refusal.overfilled
 }
 
+test "a second table at a pub brings back the matches that it had no room for" {
+  var league = small_league()
+  league.teams[2].venue = fleece
+  crowded = Season(league, [])
+  expect crowded.tray().size == 3
+  league.pubs[fleece].room = 2
+  expect apply(crowded, :amend(league)) == Season(league, [])
+}
+
 test "the rounds can be drawn again until a match is played" {
   expect after([:move_round(1, march(4)), :redraw(small_league(), [])]) == small_season()
   expect after([:mark_played([the("AD")]), :redraw(small_league(), [])]) fails Refusal.under_way
@@ -190,6 +210,56 @@ test "no match is displaced without cause, and no rounds share a night" (
     expect Set.of(season.round_nights).size == 6
     for other, fixture in season.fixtures {
       expect fixture.state != :displaced or season.obstacle(other, fixture.night) is not none
+    }
+  }
+}
+
+// This shares nothing with the code that finds obstacles.
+fn is_in_the_way(season: Season, id: MatchId) -> Bool {
+  it = season.fixtures[id]
+  teams = [it.home, it.away]
+  others =
+    season.fixtures.filter(other => other.night == it.night and other.state is :booked | :played)
+  others.any(other => teams.has(other.home) or teams.has(other.away))
+    or others.count(other => other.venue == it.venue) == season.league.pubs[it.venue].room
+    or season.closures.any(
+      closure => (closure.venue else it.venue) == it.venue
+        and closure.from <= it.night <= closure.to
+    )
+}
+
+test "in any league, and as pubs gain and lose room, no match is displaced without cause" (
+  history: History,
+) {
+  var season = history.first_season()
+  for step in history.steps {
+    season = apply(season, step.change(season)) catch _ { continue }
+    for id in season.matches_where(it => it.state == :displaced) {
+      expect is_in_the_way(season, id)
+    }
+  }
+}
+
+test "a tick that's taken straight back changes nothing" (history: History) {
+  season = history.last_season()
+  for id in season.matches_where(it => it.state == :booked) {
+    expect apply(apply(season, :mark_played([id])), :mark_unplayed(id)) == season
+  }
+}
+
+test "a delay moves only the rounds that are bumped, each to its next open week" (
+  history: History,
+) {
+  before = history.last_season()
+  for round in 0..before.round_nights.size {
+    nights = delayed(before, round)
+    for other, was in before.round_nights {
+      if nights[other] == was { continue }
+      expect other == round or nights.has(was)
+
+      var next = was + 7
+      while before.closures.any(it => it.venue is none and it.from <= next <= it.to) { next += 7 }
+      expect nights[other] == next
     }
   }
 }

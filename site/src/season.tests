@@ -1,4 +1,5 @@
 import ./helpers { crown, february, in_tray, march, on_night, shut, small_league, small_season }
+import ./histories { History }
 
 test "the rounds are a week apart, and the Fleece's two teams take turns at home" {
   season = small_season()
@@ -44,4 +45,9 @@ test "a season reads back, unless it has been edited to break a rule" {
     (`"closures":[]`, `"closures":[{"venue":9,"from":1,"to":1}]`),
   )
   expect json.try_decode<Season>(text.replace(sound, broken)) is none
+}
+
+test "whatever has been done to a season, it reads back" (history: History) {
+  season = history.last_season()
+  expect json.try_decode<Season>(json.encode(season)) == season
 }

@@ -1,0 +1,70 @@
+// Generated leagues, and changes to make to them. There are few pubs and few nights, so that
+// matches often get in each other's way.
+import ./changes { Change, apply }
+import ./helpers { shut, small_league }
+import ./league { League, Pub, Room, Team }
+import ./season { Season }
+
+const pub_count = 3
+
+pub type Venue = Int where 0 <= it < pub_count
+pub type TeamCount = Int where 2 <= it <= 8
+pub type Pick = Int where 0 <= it < 56
+pub type Kind = move | delay | close | reshape | reopen | book | postpone | play | unplay | set_room
+pub data Step { kind: Kind, which: Pick, when: Pick }
+
+pub data History {
+  teams: TeamCount,
+  venues: [Venue; 8],
+  rooms: [Room; pub_count],
+  steps: [Step; 40],
+}
+
+pub fn History.first_season(self) -> Season {
+  league = League {
+    ..small_league(),
+    pubs: List.filled_by(pub_count, id => Pub { name: "Pub {id}", room: @rooms[id] }),
+    teams: List.filled_by(@teams, id => Team { name: "Team {id}", venue: @venues[id] }),
+    last_night: small_league().first_night + 16 * 7,
+  }
+
+  Season(league, [])
+}
+
+// A change that's refused is passed over, as it is on the page.
+pub fn History.last_season(self) -> Season {
+  var season = @first_season()
+  for step in @steps { season = apply(season, step.change(season)) catch _ { continue } }
+  season
+}
+
+pub fn Step.change(self, season: Season) -> Change {
+  // This is a Tuesday or a Thursday in the first four weeks.
+  night = season.league.first_night + @when % 4 * 7 + @when / 4 % 2 * 2
+  venue = @which % (pub_count + 1)
+  closure = shut(if venue == pub_count { none } else { venue }, night, night + @which % 9)
+  round = @which % min(season.round_nights.size, 5)
+  closures = season.closures.size
+  booked = @choose(season.matches_where(it => it.state == :booked))
+  match @kind {
+    :move => :move_round(round, night)
+    :delay => :delay_from(round)
+    :reshape if closures > 0 => :replace_closure(@which % closures, closure)
+    :reopen if closures > 0 => :remove_closure(@which % closures)
+    :close | :reshape | :reopen => :add_closure(closure)
+    :book => :book([(@choose(season.tray()), night)])
+    :postpone => :postpone(booked)
+    :play => :mark_played([booked])
+    :unplay => :mark_unplayed(@choose(season.matches_where(it => it.state == :played)))
+    :set_room => {
+      var league = season.league
+      league.pubs[@which % pub_count].room = 1 + @when % 3
+      :amend(league)
+    }
+  }
+}
+
+// Picks one of the earliest few, or else match 0, for which the change should be refused.
+fn Step.choose(self, ids: [Size]) -> Size {
+  if ids.is_empty() { 0 } else { ids[@which % min(ids.size, 8)] }
+}
