@@ -34,7 +34,10 @@ pub fn History.first_season(self) -> Season {
 // A change that's refused is passed over, as it is on the page.
 pub fn History.last_season(self) -> Season {
   var season = @first_season()
-  for step in @steps { season = apply(season, step.change(season)) catch _ { continue } }
+  for step in @steps {
+    season = apply(season, step.change(season)) catch _ { continue }
+  }
+
   season
 }
 

@@ -41,6 +41,10 @@ pub fn League.weekday(self) -> Weekday { weekday_of(@first_night) }
 
 // Whether the night is in the season, and on a day of the week that the league plays.
 pub fn League.plays_on(self, night: Int) -> Bool {
+  claim result
+    == (@first_night <= night <= @last_night
+      and ((night - @first_night) % 7 == 0 or @spare_days.has(weekday_of(night))))
+
   @has_night(night) and (weekday_of(night) == @weekday() or @spare_days.has(weekday_of(night)))
 }
 

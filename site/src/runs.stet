@@ -7,6 +7,16 @@ pub data AwayRun { team: TeamId, matches: List<MatchId> }
 
 // A team's matches in the order that they're played. Those in the tray have no place in it.
 pub fn diary(season: Season, team: TeamId) -> List<MatchId> {
+  claim every id in result { id < season.fixtures.size }
+  claim every id, it in season.fixtures {
+    is_due = (it.home == team or it.away == team) and it.state is :booked | :played
+    result.count(listed => listed == id) == if is_due { 1 } else { 0 }
+  }
+
+  claim every at in 1..result.size {
+    season.fixtures[result[at - 1]].night <= season.fixtures[result[at]].night
+  }
+
   season.matches_where(fixture => fixture.has_team(team) and not fixture.is_in_tray())
 }
 

@@ -63,6 +63,28 @@ pub proof fn no_wasted_journeys(season: Season, night: Night, venue: PubId, team
   }
 }
 
+// Nobody is sent to a locked door, or kept at home for nothing. This too uses no shared helper.
+pub proof fn booked_just_when_it_can_be(season: Season, id: MatchId) {
+  require id < season.fixtures.size
+
+  spec it = season.fixtures[id]
+  spec is_shut = any closure in season.closures {
+    (closure.venue else it.venue) == it.venue and closure.from <= it.night <= closure.to
+  }
+
+  spec is_team_busy = any other in season.fixtures {
+    needs(other, it.home, it.night) or needs(other, it.away, it.night)
+  }
+
+  spec is_full = season.league.pubs[it.venue].room == season.fixtures.count(
+    other => other.night == it.night
+      and other.state is :booked | :played
+      and other.venue == it.venue
+  )
+  claim if it.state == :booked { not is_shut }
+  claim if it.state == :displaced { is_shut or is_team_busy or is_full }
+}
+
 spec fn needs(it: Fixture, team: TeamId, night: Night) -> Bool {
   it.night == night and it.state is :booked | :played and (it.home == team or it.away == team)
 }
@@ -100,7 +122,11 @@ pub fn Season.matches_where(self, passes: fn(Fixture) -> Bool) -> List<MatchId> 
   found.sorted_by(id => @fixtures[id].night)
 }
 
-pub fn Season.tray(self) -> List<MatchId> { @matches_where(fixture => fixture.is_in_tray()) }
+pub fn Season.tray(self) -> List<MatchId> {
+  claim every id, it in @fixtures { result.has(id) == (it.state is :displaced | :postponed) }
+
+  @matches_where(fixture => fixture.is_in_tray())
+}
 
 pub fn Season.is_under_way(self) -> Bool { @fixtures.any(fixture => fixture.state == :played) }
 
