@@ -1,5 +1,7 @@
 import ./calendar { night_of }
-import ./helpers { after, crown, drovers, march, shut, small_league, small_season }
+import ./changes { apply }
+import ./helpers { after, crown, drovers, fleece, march, shut, small_league, small_season, the }
+import ./season { Refusal }
 
 fn mistake(spoil: fn(edit Draft)) -> Text {
   var draft = of(small_league())
@@ -43,4 +45,17 @@ test "closures stay with their pubs when another pub leaves" {
   var draft = of(season.league)
   _ = draft.pubs.remove(crown)
   expect draft.change(season) is :redraw(_, kept) and kept == [shut(1, march(3), march(4))]
+}
+
+test "after the first tick, the first night and the teams' pubs are settled" {
+  season = after([:mark_played([the("AD")])])
+  var draft = of(season.league)
+  if each(true, false) {
+    draft.first = time.Date.of(2027, 2, 16)
+  } else {
+    draft.pubs[fleece].teams = ["Aces"]
+    draft.pubs[crown].teams.push("Bobbins")
+  }
+
+  expect apply(season, draft.change(season)) fails Refusal.under_way
 }

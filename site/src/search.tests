@@ -1,5 +1,6 @@
 import ./changes { apply }
 import ./helpers { after, crown, fleece, id_of, march, shut, small_league, small_season, the }
+import ./histories { History }
 import ./league { Team }
 
 type SmallId = Int where 0 <= it < 12
@@ -57,4 +58,15 @@ test "the plan can be booked, and none books more" (ids: [SmallId; 5], days_left
   plan = plan_tray(season, today)
   expect apply(season, :book(plan)).tray().size == season.tray().size - plan.size
   expect plan.size == most_bookable(season, season.tray(), today)
+}
+
+test "in any league, the plan can be booked, and leaves out no match that still has a night" (
+  history: History,
+  days_left: DaysLeft,
+) {
+  set_time_limit(120s)
+  season = history.last_season()
+  today = season.league.last_night - 7 * days_left
+  booked = apply(season, :book(plan_tray(season, today)))
+  for id in booked.tray() { expect replays.possible_nights(booked, id, today).is_empty() }
 }
