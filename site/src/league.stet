@@ -41,11 +41,13 @@ pub fn League.weekday(self) -> Weekday { weekday_of(@first_night) }
 
 // Whether the night is in the season, and on a day of the week that the league plays.
 pub fn League.plays_on(self, night: Int) -> Bool {
-  claim result
-    == (@first_night <= night <= @last_night
-      and ((night - @first_night) % 7 == 0 or @spare_days.has(weekday_of(night))))
-
   @has_night(night) and (weekday_of(night) == @weekday() or @spare_days.has(weekday_of(night)))
+}
+
+pub proof fn plays_weekly_and_on_spare_days(league: League, night: Night) {
+  spec is_its_day =
+    (night - league.first_night) % 7 == 0 or league.spare_days.has(weekday_of(night))
+  claim league.plays_on(night) == (league.first_night <= night <= league.last_night and is_its_day)
 }
 
 pub fn League.teams_at(self, venue: PubId) -> List<TeamId> {
