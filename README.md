@@ -27,20 +27,35 @@ These hold for every season, however it has been changed. A saved season or a ba
 - Every pair of teams meets exactly twice, once at each one's pub. A match in the tray counts, though it has no night yet.
 - No team has two matches on one night, and no pub has more than it has room for.
 - No match that's still to play is booked at a closed pub.
+- A match is only displaced while its pub is closed or full that night, or one of its teams is playing.
+- A match has its round's night, unless it's played, postponed or rearranged.
 
-These hold for what's done to a season.
+These hold for each change to a season. Undo, Redo, a new season and opening a backup replace the whole season, and are outside these proofs.
 
-- No change moves or alters a played match, except taking back its own tick. Undo, a new season and opening a backup replace the whole season, and are outside this proof.
-- A round that's moved takes its own matches, apart from those that are played, postponed or rearranged, and no others.
-- A suggested night never overfills a pub, gives a team two matches or falls in a closure. Every such night on the league's days is suggested, from today to the season's end, apart from the one that the match lost. Working out the league's days is only tested.
+- No change moves or alters a played match, except taking back its own tick. Then it keeps its night, and only drops into the tray if its pub is closed.
+- A round that's moved takes its own matches, apart from those that are played, postponed or rearranged, and no others. A match is rearranged once it's booked or unticked off its round's night, and stays so until it's booked again, wherever its round goes.
+- Short of a new draw, a match only changes its night if it's booked from the tray or goes with its round. It only drops into the tray if it's postponed, its pub is closed or it goes with its round. A postponed match waits until it's booked, and only a tick makes a match played.
+- A change that's accepted is carried out. Moving a round disturbs no other round but the one that it swaps with, and no change puts two rounds on one night, if none shared one before.
+- A booked match can always be postponed or ticked, a tick taken back, and a match in the tray booked on any free night of the season. The page's wait for a match's night before it offers the tick is only tested.
+- Rounds can be moved anywhere in the season unless they're over. Telling that a round is over is only tested.
+
+These hold for what's worked out from a season.
+
+- The tray has just the displaced and postponed matches.
+- A suggested night never overfills a pub, gives a team two matches or falls in a closure. Every such night on the league's days is suggested, from today to the season's end, apart from the one that the match lost. A date's day of the week is only tested.
 - The draw's table of seats gives no seat two matches in a round, and never has opposite seats at home together.
-- Given a team's homes and aways in order, exactly the long runs are found. Putting them in order is only tested.
+- A team's matches are put in order of their nights, and given its homes and aways in order, exactly the long runs are found. Joining those two, and leaving out the runs that have been played, is only tested.
+
+No proof says that the page never panics. An index that isn't proved to be in range is checked as it runs.
 
 ## What's only tested
 
+Besides examples, the tests make 40 generated changes to generated leagues of 2 to 8 teams, whose pubs gain and lose room.
+
 - That teams who share a pub get opposite seats, and that nobody is drawn away three times running.
-- That a match is only displaced while something is in its way, and which rounds a swap or a delay moves.
+- Which rounds a delay bumps, and that a displaced replay goes back ahead of a round's matches.
 - The order of the suggestions, and the search for the whole tray. On small trays it books as many as trying every way does. On a large, tight one it settles for its best so far, so it may leave out a match that could have fitted.
+- That a season reads back as it was saved, and that one from the first version keeps its replays.
 - The cards, the forms, dragging, saving, Undo, and all that the page shows.
 
 ## Choices that the brief left open
@@ -48,14 +63,16 @@ These hold for what's done to a season.
 - A league has 2 to 20 teams and lasts at most a year. With an odd number, one team sits out of each round.
 - Rounds are weekly from the first night. A new season closes every pub from 21 December to 3 January, and the draw skips those weeks.
 - A displaced match goes back by itself when its night is free again. A postponed one waits to be booked.
-- If a round lands on a replay's night, the replay stays, and the round's matches that clash with it go to the tray.
+- If a round lands on a replay's night, the replay stays, and the round's matches that clash with it go to the tray. If both are displaced, the replay goes back first.
+- A match that's booked on its own round's night rejoins the round, and moves with it again.
+- The first version didn't record which matches were rearranged, so in a season that it saved, they're those that are off their rounds' nights.
 - The best nights are those that don't have a team out two nights running, and then those nearest to the night that was lost. They take no account of away runs.
 - A long run is three away matches, unless you change that. Matches in the tray don't break a run, and being "away" to the team that shares your pub counts. A run that has all been played isn't flagged.
 - A match can be ticked from its night on. After the first tick, the teams, their pubs and the first night are settled, though names, room and the other settings can still change. So a team can't leave, or move to another pub, in mid-season.
 
 ## The code
 
-site/src has the rules, in files with no vars or views. Start with rules.stet and season.stet. site/src/ui has the state and the views, and site/styles has the styles.
+site/src has the rules, in files with no vars or views. Start with rules.stet, season.stet and changes.stet. site/src/ui has the state and the views, and site/styles has the styles.
 
 The page uses Stet's look, dialog, toasts, tabs, menus, tooltips, shortcuts, icons, uploads, extra/undo and extra/data_table. These parts were left out:
 
