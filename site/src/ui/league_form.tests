@@ -89,3 +89,15 @@ test "a pub with too many teams gets a warning, until it has more room" {
   tab.type("Room at pub 1", "2 matches")
   expect tab.count(css(".pub-row .warning")) == 0
 }
+
+test "replacing a pub's first team doesn't hand its matches to the second unasked" {
+  tab = open_after([:postpone(the("AC")), :book([(the("AC"), march(4))])])
+  edit_league(tab)
+  tab.click("Remove team 1 at pub 1")
+  tab.click("Add a team at pub 1")
+  tab.type("Team 2 at pub 1", "Ewes")
+  tab.click("Save")
+  expect tab.texts(css(".replays li > *")) == ["Thu 4 Mar", "Aces v Cobblers"]
+  tab.click("Draw again")
+  expect tab.texts(css(".names span")) == ["Bobbins", "Ewes", "Cobblers", "Dyers"]
+}
