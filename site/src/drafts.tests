@@ -1,7 +1,10 @@
 import ./calendar { night_of }
 import ./changes { apply }
+import ./fixtures { Fixture }
 import ./helpers { after, crown, drovers, fleece, march, shut, small_league, small_season, the }
+import ./histories { History, Pick }
 import ./season { Refusal }
+import ./words
 
 fn mistake(spoil: fn(edit Draft)) -> Text {
   var draft = of(small_league())
@@ -58,4 +61,51 @@ test "after the first tick, the first night and the teams' pubs are settled" {
   }
 
   expect apply(season, draft.change(season)) fails Refusal.under_way
+}
+
+type Edit = add_team | remove_team | replace_team | add_pub
+
+// Does what the form's buttons do. Whatever is added is called `name`.
+fn make_edit(edit draft: Draft, kind: Edit, pick: Pick, name: Str) {
+  if kind == :add_pub or draft.pubs.is_empty() {
+    draft.pubs.push(PubDraft { name })
+    return
+  }
+
+  at = pick % draft.pubs.size
+  edit teams = draft.pubs[at].teams
+  leaver = pick / 4 % max(teams.size, 1)
+  if kind != :remove_team { teams.push(name) }
+  if kind != :add_team and not teams.is_empty() { _ = teams.remove(leaver) }
+  if teams.is_empty() { _ = draft.pubs.remove(at) }
+}
+
+// The matches between teams that are also in the other league, as their captains know them.
+fn shared_matches(season: Season, other: League) -> List<(Text, Text, Night, Text)> {
+  is_shared = season.league.teams.map(team => other.teams.any(it => it.name == team.name))
+  ids = season.matches_where(it => is_shared[it.home] and is_shared[it.away])
+  ids.map(id => {
+    Fixture { venue, night, .. } = season.fixtures[id]
+    (words.pairing(season, id), words.place(season, venue), night, words.status(season, id))
+  })
+}
+
+test "whoever joins or leaves, the others keep their matches unless there's a new draw" (
+  history: History,
+  edits: [(Edit, Pick); 3],
+) {
+  // The form lists teams pub by pub.
+  var in_order = history
+  in_order.venues.sort()
+  before = in_order.last_season()
+
+  var draft = of(before.league)
+  expect draft.change(before) == :amend(before.league)
+  for number, (kind, pick) in edits {
+    make_edit(edit draft, kind, pick, "New {number}")
+    change = draft.change(before) catch Mistake(_) { continue }
+    if change is :redraw(_, _) { continue }
+    now = apply(before, change)
+    expect shared_matches(now, before.league) == shared_matches(before, now.league)
+  }
 }
