@@ -5,12 +5,19 @@ import ./calendar { Night, Weekday, date_of, long_date }
 import ./changes { Change }
 import ./draw
 import ./fixtures { Closure, weekly_nights }
-import ./league { League, Pub, PubId, Room, RunLength, Team, max_nights, max_teams }
+import ./league { League, Pub, PubId, Room, RunLength, Team, TeamId, max_nights, max_teams }
 import ./sample { christmas_break, sample_league }
 import ./season { Season }
 
-// `was` is the pub's place in the league that the draft began from.
-pub data PubDraft { was: PubId? = none, name: Text = "", room: Room = 1, teams: List<Text> = [""] }
+// `was` is the team's or the pub's place in the league that the draft began from.
+pub data TeamDraft { was: TeamId? = none, name: Text = "" }
+
+pub data PubDraft {
+  was: PubId? = none,
+  name: Text = "",
+  room: Room = 1,
+  teams: List<TeamDraft> = [TeamDraft {}],
+}
 
 pub data Draft {
   name: Text,
@@ -26,7 +33,7 @@ pub data Mistake { message: Text }
 pub fn of(league: League) -> Draft {
   var pubs = List<PubDraft>()
   for id, Pub { name, room } in league.pubs {
-    teams = league.teams_at(id).map(team => league.teams[team].name)
+    teams = league.teams_at(id).map(team => TeamDraft { was: team, name: league.teams[team].name })
     pubs.push(PubDraft { was: id, name, room, teams })
   }
 
@@ -58,13 +65,13 @@ pub fn PubDraft.usual_name(self, team: Size) -> Text {
 }
 
 fn PubDraft.team_name(self, team: Size) -> Text {
-  typed = unicode.trim(@teams[team])
+  typed = unicode.trim(@teams[team].name)
   if typed.is_empty() { @usual_name(team) } else { typed }
 }
 
 // Rows with nothing typed in them are left out.
 fn Draft.filled_pubs(self) -> List<PubDraft> {
-  @pubs.filter(it => not (it.name.is_blank() and it.teams.all(team => team.is_blank())))
+  @pubs.filter(it => not (it.name.is_blank() and it.teams.all(team => team.name.is_blank())))
 }
 
 fn insist(holds: Bool, message: Str) {
@@ -130,11 +137,19 @@ pub fn Draft.new_season(self) -> Season {
   Season(league, holidays(league))
 }
 
-// The rounds are drawn again only if the first night, the pubs or their numbers of teams change.
+// Matches know their pubs and teams by place, so one that moved would get another's matches. A new
+// team may take over the place, and the matches, of one that has left.
+fn keep_their_places(pubs: [PubDraft]) -> Bool {
+  teams = pubs.flat_map(it => it.teams)
+  (every id, it in pubs { it.was == id })
+    and (every id, it in teams { it.was is none or it.was == id })
+}
+
+// The rounds are drawn again only if the first night changes, or who plays where.
 pub fn Draft.change(self, season: Season) -> Change {
   (before, league, pubs) = (season.league, @league(), @filled_pubs())
-  has_same_pubs = league.has_same_homes(before) and pubs.all(it => it.was is not none)
-  if has_same_pubs and league.first_night == before.first_night { return :amend(league) }
+  has_same_places = league.has_same_homes(before) and keep_their_places(pubs)
+  if has_same_places and league.first_night == before.first_night { return :amend(league) }
 
   var kept = holidays(league).filter(closure => not closure.touches(before))
   for closure in season.closures.filter(it => it.touches(league)) {

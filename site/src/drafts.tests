@@ -18,20 +18,23 @@ expect of(small_league()).change(small_season()) == :amend(small_league())
 expect mistake(it => it.name = " ") == "The league needs a name."
 expect mistake(it => it.pubs[1].name = "") == "Every pub needs a name."
 expect mistake(it => it.pubs[1].name = "fleece ") == "There are two pubs called fleece."
-expect mistake(it => it.pubs[1].teams[0] = "ACES") == "There are two teams called ACES."
+expect mistake(it => it.pubs[1].teams[0].name = "ACES") == "There are two teams called ACES."
 expect mistake(it => it.pubs.remove_range(0, 2)) == "A league has from 2 to 20 teams."
-expect mistake(it => it.pubs[0].teams.grow_by(17, "")) == "A league has from 2 to 20 teams."
+
+expect mistake(it => it.pubs[0].teams.grow_by(17, TeamDraft {}))
+  == "A league has from 2 to 20 teams."
+
 expect mistake(it => it.last = none) == "Give the first and last nights."
 expect mistake(it => it.first = time.Date.of(27, 2, 23)) == "Check the year of the first night."
 expect mistake(it => it.last = it.first) == "The last night has to come after the first."
 expect mistake(it => it.last = time.Date.of(2028, 2, 24)) == "A season can't be longer than a year."
 
-expect mistake(it => it.pubs[1].teams.push(""))
+expect mistake(it => it.pubs[1].teams.push(TeamDraft {}))
   == "10 weekly rounds need the season to last until Tuesday 27 April."
 
 test "a new season skips blank rows, names teams after their pubs, and breaks for Christmas" {
   var draft = Draft { ..blank(2027), name: "Wolds" }
-  draft.pubs[1] = PubDraft { name: "Star", teams: ["", ""] }
+  draft.pubs[1] = PubDraft { name: "Star", teams: [TeamDraft {}, TeamDraft {}] }
   draft.pubs[3].name = "Plough"
   season = draft.new_season()
   expect season.league.teams.map(it => "{it.name} {it.venue}")
@@ -56,11 +59,17 @@ test "after the first tick, the first night and the teams' pubs are settled" {
   if each(true, false) {
     draft.first = time.Date.of(2027, 2, 16)
   } else {
-    draft.pubs[fleece].teams = ["Aces"]
-    draft.pubs[crown].teams.push("Bobbins")
+    draft.pubs[fleece].teams.truncate(1)
+    draft.pubs[crown].teams.push(TeamDraft { name: "Bobbins" })
   }
 
   expect apply(season, draft.change(season)) fails Refusal.under_way
+}
+
+test "a new team can take over a leaver's matches, if that moves nobody else" {
+  var draft = of(small_league())
+  draft.pubs[fleece].teams[1] = TeamDraft { name: "Ewes" }
+  expect draft.change(small_season()) is :amend(_)
 }
 
 type Edit = add_team | remove_team | replace_team | add_pub
@@ -75,7 +84,7 @@ fn make_edit(edit draft: Draft, kind: Edit, pick: Pick, name: Str) {
   at = pick % draft.pubs.size
   edit teams = draft.pubs[at].teams
   leaver = pick / 4 % max(teams.size, 1)
-  if kind != :remove_team { teams.push(name) }
+  if kind != :remove_team { teams.push(TeamDraft { name }) }
   if kind != :add_team and not teams.is_empty() { _ = teams.remove(leaver) }
   if teams.is_empty() { _ = draft.pubs.remove(at) }
 }

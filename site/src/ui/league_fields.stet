@@ -1,7 +1,7 @@
 // The fields of the league's form.
 import icons { Icon }
 import ../calendar { Weekday, weekday_of }
-import ../drafts { Draft, PubDraft }
+import ../drafts { Draft, PubDraft, TeamDraft }
 import ../league { max_room }
 import ../words
 
@@ -87,7 +87,7 @@ view PubFields(edit inn: PubDraft, number: Int, is_locked: Bool, on.remove) {
           <input
             aria-label="Team {team + 1} at pub {number}"
             placeholder={if @inn.name.is_blank() { "Team's name" } else { @inn.usual_name(team) }}
-            value={edit @inn.teams[team]}
+            value={edit @inn.teams[team].name}
           />
           if not is_locked {
             <button
@@ -107,7 +107,7 @@ view PubFields(edit inn: PubDraft, number: Int, is_locked: Bool, on.remove) {
         type="button"
         class="ghost"
         aria-label="Add a team at pub {number}"
-        on.click={@inn.teams.push("")}
+        on.click={@inn.teams.push(TeamDraft {})}
       >
         <Icon name={icons.plus}/>"Team"
       </button>
