@@ -5,9 +5,14 @@ import ./changes { Change }
 import ./helpers { after }
 import ./season { Season }
 
+// Saves a season as another tab would. A tab that the browser has frozen doesn't hear of it.
+pub fn save_elsewhere(tab: BrowserTab, season: Season, is_heard: Bool = true) {
+  tab.store(:unsent, "season", "\{\"season\":{json.encode(season)}}", is_heard: is_heard)
+}
+
 pub fn open_season(season: Season) -> BrowserTab {
   tab = open_tab("/")
-  tab.store(:unsent, "season", "\{\"season\":{json.encode(season)}}")
+  save_elsewhere(tab, season)
   tab.reload()
   tab
 }
