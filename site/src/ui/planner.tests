@@ -1,5 +1,5 @@
-import test_tabs { css, open_tab }
-import ../helpers { after, the }
+import test_tabs { BrowserTab, css, open_tab }
+import ../helpers { after, drovers, march, shut, small_season, the }
 import ../visits { open_after, save_elsewhere }
 
 with test_tabs
@@ -33,4 +33,57 @@ test "a new draw keeps a closure that another tab added while it was asking" {
   tab.click("Save")
   tab.click("Draw again")
   expect tab.texts(css(".closures b")) == ["Fleece"] and tab.count(css(".track")) == 3
+}
+
+type Way = postpone | search | closure | amend | redraw | next_season | backup | undo | redo
+
+// Does all but the last step of one way to save, and returns the button that finishes it.
+fn begin(tab: BrowserTab, way: Way) -> Text {
+  tab.click("Postpone Dyers v Bobbins")
+  match way {
+    :postpone => "Postpone Aces v Cobblers"
+    :search => "Find nights for all"
+    :closure => {
+      tab.click("Close a pub")
+      "Save"
+    }
+    :amend | :redraw => {
+      tab.click("League")
+      tab.click("Teams, pubs and dates…")
+      tab.type("League name", "Wolds")
+      if way == :amend { return "Save" }
+      tab.type("First night", "2027-02-16")
+      tab.click("Save")
+      "Draw again"
+    }
+    :next_season => {
+      tab.click("League")
+      tab.click("Start next season…")
+      tab.click("Draw the rounds")
+      "Replace it"
+    }
+    :backup => {
+      tab.click("League")
+      tab.click("Open a backup…")
+      tab.add_file("season.json", "application/json", json.encode(small_season()))
+      tab.type("Choose a file", "season.json")
+      "Replace it"
+    }
+    :undo => "Undo"
+    :redo => {
+      tab.click("Undo")
+      "Redo"
+    }
+  }
+}
+
+test "no way of saving erases what another tab has saved since it began" {
+  set_time_limit(120s)
+  tab = open_after([])
+  button = begin(tab, Way.all[each(0..Way.all.size)])
+  theirs = after([:postpone(the("DB")), :add_closure(shut(drovers, march(5), march(6)))])
+  save_elsewhere(tab, theirs, is_heard: each(true, false))
+  if tab.is_enabled(button) { tab.click(button) }
+  tab.reload()
+  expect tab.texts(css(".closures b")).has("Drovers")
 }
