@@ -18,6 +18,7 @@ pub type Refusal =
   | needs_new_draw
   | overfilled
   | wrong_state  // The match isn't as the change expects, as when a button is pressed twice.
+  | out_of_date  // Another tab has saved since the change was worked out.
 
 pub type Season {
   pub readonly league: League,

@@ -70,10 +70,12 @@ test "a file that isn't a season changes nothing" {
   expect tab.is_disabled("Undo")
 }
 
-test "the page says so if the saved season can't be read" {
+test "the page says so if the saved season can't be read, and takes a backup in its place" {
   tab = open_after([])
   expect tab.count(css("main > .alert")) == 0
   tab.store(:unsent, "season", "fifteen four")
   tab.reload()
   expect tab.has_text(css("main > .alert"), "couldn't be read")
+  restore(tab, first_version)
+  expect tab.count(css("main > .alert")) == 0 and round_dates(tab) == "23 Feb, 2 Mar"
 }

@@ -81,9 +81,10 @@ view LeagueForm(purpose: Purpose) {
 
 fn save(draft: Draft, purpose: Purpose) {
   if purpose == :amend {
-    change = draft.change(planner.season)
+    seen = copy planner.season
+    change = draft.change(seen)
     if change is :redraw(_, _) and not await may_redraw() { return }
-    planner.apply(change)
+    planner.apply(seen, change)
   } else {
     if not await planner.replace_season(draft.new_season()) { return }
     selection.reset()

@@ -9,7 +9,7 @@ import widgets/toasts
 import ../calendar { Night }
 import ../changes { Change }
 import ../sample
-import ../season { Season }
+import ../season { Refusal, Season }
 import ../words
 
 pub data Saved { season: Season, is_sample: Bool = false }
@@ -31,23 +31,27 @@ pub live is_unreadable = @saved.is_unreadable
 pub live can_undo = @history.can_undo()
 pub live can_redo = @history.can_redo()
 
-// Makes a change and says what it did, or fails with a Refusal.
-pub fn apply(change: Change) {
-  after = changes.apply(@season, change)
-  if after == @season { return }
-  toasts.show(words.outcome(@season, change, after), duration: 4s)
+// Makes a change that was worked out from `seen` and says what it did, or fails with a Refusal.
+pub fn apply(seen: Season, change: Change) {
+  after = changes.apply(seen, change)
+  if after == seen { return }
 
   // A sample that has been renamed is someone's own league.
-  save(Saved { season: after, is_sample: @is_sample and after.league.name == @league.name })
+  is_renamed = after.league.name != seen.league.name
+  save(seen, Saved { season: after, is_sample: @is_sample and not is_renamed })
+  toasts.show(words.outcome(seen, change, after), duration: 4s)
 }
 
 // Makes a change, or says why it can't be made.
 pub fn attempt(change: Change) {
-  apply(change) catch refusal { toasts.show(words.refusal(@season, refusal), kind: :warning) }
+  apply(copy @season, change) catch refusal { warn(refusal) }
 }
 
-// Asks first, unless nothing has been saved yet. Returns false if the answer is no.
+fn warn(refusal: Refusal) { toasts.show(words.refusal(@season, refusal), kind: :warning) }
+
+// Asks first, unless nothing has been saved yet. Returns false if the season is kept.
 pub fn replace_season(next: Season) -> Bool {
+  seen = copy @season
   is_agreed = @saved.found is none
     or await dialog.confirm(
       "Replace {@league.name}, {@league.years()}?",
@@ -56,27 +60,46 @@ pub fn replace_season(next: Season) -> Bool {
       decline: "Keep it",
       is_destructive: true,
     )
-  if is_agreed { save(Saved { season: next }) }
-  is_agreed
+  if not is_agreed { return false }
+  save(seen, Saved { season: next }) catch refusal {
+    warn(refusal)
+    return false
+  }
+
+  true
 }
 
 pub fn undo_change() {
   var value = copy @saved.value
-  if @history.undo(edit value) { store(value) }
+  if @history.undo(edit value) {
+    store(copy @season, value) catch refusal { warn(refusal) }
+  }
 }
 
 pub fn redo_change() {
   var value = copy @saved.value
-  if @history.redo(edit value) { store(value) }
+  if @history.redo(edit value) {
+    store(copy @season, value) catch refusal { warn(refusal) }
+  }
 }
 
-fn save(value: Saved) {
-  @history.record(@saved.value)
-  store(value)
+fn save(seen: Season, value: Saved) {
+  previous = copy @saved.value
+  store(seen, value)
+  @history.record(previous)
 }
 
-fn store(value: Saved) {
-  @saved.set(value)
+// Replaces the saved season only if it's still the one that was seen. Another tab may have saved
+// while this one was asking a question, or was frozen by the browser and didn't hear.
+fn store(seen: Season, value: Saved) {
+  @saved.change(newest => {
+    if newest.season != seen { fail Refusal.out_of_date }
+    newest = value
+  }) catch refusal {
+    @saved.read_again()
+    fail refusal
+  }
+
   @revision += 1
 }
 

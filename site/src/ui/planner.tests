@@ -1,4 +1,4 @@
-import test_tabs { BrowserTab, css, open_tab }
+import test_tabs { BrowserTab, css, open_tab, wait }
 import ../helpers { after, drovers, march, shut, small_season, the }
 import ../visits { open_after, save_elsewhere }
 
@@ -83,7 +83,28 @@ test "no way of saving erases what another tab has saved since it began" {
   button = begin(tab, Way.all[each(0..Way.all.size)])
   theirs = after([:postpone(the("DB")), :add_closure(shut(drovers, march(5), march(6)))])
   save_elsewhere(tab, theirs, is_heard: each(true, false))
-  if tab.is_enabled(button) { tab.click(button) }
+  if tab.is_visible(button) and tab.is_enabled(button) { tab.click(button) }
   tab.reload()
   expect tab.texts(css(".closures b")).has("Drovers")
+}
+
+test "changes that couldn't be saved aren't taken for another tab's" {
+  tab = open_after([])
+  tab.set_storage_full(true)
+  tab.click("Postpone Dyers v Bobbins")
+  tab.click("Postpone Aces v Cobblers")
+  expect tab.count(css(".slip")) == 2
+
+  tab.set_storage_full(false)
+  tab.click("Find nights for all")
+  tab.reload()
+  expect tab.count(css(".replays li")) == 2
+}
+
+test "the sample can be changed after it has moved on with the date" {
+  wait(24h * 308)  // This is Monday 3 January, the night before round 10.
+  tab = open_tab("/")
+  wait(48h)
+  tab.click("Find nights for all")
+  expect tab.is_enabled("Undo")
 }
