@@ -1,6 +1,6 @@
 import test_tabs { BrowserTab, css, open_tab }
-import ../helpers { march, the }
-import ../visits { open_after, round_dates }
+import ../helpers { march, small_season, the }
+import ../visits { open_after, round_dates, save_elsewhere }
 
 with test_tabs
 
@@ -100,4 +100,24 @@ test "replacing a pub's first team doesn't hand its matches to the second unaske
   expect tab.texts(css(".replays li > *")) == ["Thu 4 Mar", "Aces v Cobblers"]
   tab.click("Draw again")
   expect tab.texts(css(".names span")) == ["Bobbins", "Ewes", "Cobblers", "Dyers"]
+}
+
+test "a half-typed new league outlasts a change to the old one in another tab" {
+  tab = open_tab("/")
+  tab.click("Set up your own")
+  tab.type("Pub 1", "Star")
+  save_elsewhere(tab, small_season())
+  expect tab.value("Pub 1") == "Star"
+}
+
+test "the browser asks before a reload throws away a half-typed league, and not otherwise" {
+  tab = open_tab("/")
+  tab.click("Set up your own")
+  tab.reload()
+  expect tab.browser_messages().is_empty()
+
+  tab.click("Set up your own")
+  tab.type("Pub 1", "Star")
+  tab.reload()
+  expect tab.browser_messages() == ["Leave site?"]
 }
