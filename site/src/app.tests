@@ -1,8 +1,8 @@
-import test_tabs { css, open_tab }
-import ./helpers { fleece, march, shut, small_league, the }
+import test_tabs { BrowserTab, css, open_tab }
+import ./helpers { after, fleece, march, shut, small_league, the }
 import ./league { League, Pub, Team, max_teams }
 import ./season { Season }
-import ./visits { middle_of, open_after, open_season }
+import ./visits { middle_of, open_after, open_season, save_elsewhere }
 
 with test_tabs
 
@@ -50,4 +50,38 @@ test "nothing that's pressed at random makes the page panic" {
   set_time_limit(120s)
   tab = open_after([:postpone(the("AC")), :add_closure(shut(fleece, march(8), march(17)))])
   tab.run_random_steps(100)
+}
+
+type Form = new_league | next_season | amend | new_closure | old_closure
+
+// Opens a form, and returns one of its fields.
+fn open_form(tab: BrowserTab, form: Form) -> Text {
+  if form is :new_league | :next_season | :amend { tab.click("League") }
+  tab.click(match form {
+    :new_league => "Start a new league…"
+    :next_season => "Start next season…"
+    :amend => "Teams, pubs and dates…"
+    :new_closure => "Close a pub"
+    :old_closure => "Fleece closed 3 Mar – 8 Mar"
+  })
+
+  if form is :new_closure | :old_closure { "Reason" } else { "League name" }
+}
+
+test "no form loses typing unasked, unless another tab changes the very thing that it edits" {
+  set_time_limit(120s)
+  form = Form.all[each(0..Form.all.size)]
+  var season = after([:add_closure(shut(fleece, march(3), march(8)))])
+  tab = open_season(season)
+  field = open_form(tab, form)
+  tab.type(field, "Half typed")
+
+  season.postpone(the("AC"))
+  season.set_closures(season.closures + [shut(none, march(20), march(21))])
+  if form != :amend { season.amend(League { ..small_league(), name: "Wolds" }) }
+  save_elsewhere(tab, season)
+  expect tab.value(field) == "Half typed"
+
+  tab.reload()
+  expect tab.browser_messages() == ["Leave site?"]
 }
