@@ -1,25 +1,35 @@
 // The dialog for adding a closure without a pointer, or for changing one.
+import router
 import time
 import widgets/dialog
 import ../calendar { date_of }
 import ../changes { Change }
 import ../fixtures { Closure }
-import ../league { PubId }
+import ../league { Pub, PubId }
+import ../words
 import ./planner
 
-// A new closure has no index. The dialog goes if the season changes, since indexes may have too.
-data Editing { index: Size?, revision: Int }
+// A new closure has no index.
+data Editing { index: Size?, start: Closure, pubs: List<Pub> }
 
 var editing: Editing? = none
 
-pub fn open(index: Size?) { @editing = Editing { index, revision: planner.revision } }
+// The form knows its closure and the pubs by their places, so it goes if another tab changes those.
+live is_stale = @editing is some(it)
+  and (it.pubs != planner.league.pubs
+    or (it.index is some(at) and planner.season.closures.get(at) != it.start))
+
+task close_when_stale {
+  run while @is_stale
+
+  close()
+}
+
+pub fn open(index: Size?) {
+  @editing = Editing { index, start: closure_at(index), pubs: planner.league.pubs }
+}
 
 fn close() { @editing = none }
-
-fn finish(change: Change) {
-  close()
-  planner.attempt(change)
-}
 
 fn closure_at(index: Size?) -> Closure {
   if index is some(at) { return planner.season.closures[at] }
@@ -28,9 +38,9 @@ fn closure_at(index: Size?) -> Closure {
 }
 
 pub view ClosureDialog() {
-  if @editing is some(it) and it.revision == planner.revision {
+  if @editing is some(it) and not @is_stale {
     <dialog.Dialog aria-label="Closure" on.close={close()}>
-      <ClosureForm index={it.index} start={closure_at(it.index)}/>
+      <ClosureForm index={it.index} start={it.start}/>
     </dialog.Dialog>
   }
 }
@@ -41,6 +51,25 @@ view ClosureForm(index: Size?, start: Closure) {
   var last: time.Date? = date_of(start.to)
   var reason = start.reason
   var problem = ""
+  live is_untouched = @venue == start.venue
+    and @first == date_of(start.from)
+    and @last == date_of(start.to)
+    and @reason == start.reason
+
+  task guard_typing {
+    run while not @is_untouched
+
+    await router.ask_before_leaving("Discard what you've typed?")
+  }
+
+  fn finish(change: Change) {
+    planner.apply(copy planner.season, change) catch refusal {
+      @problem = "{words.refusal(planner.season, refusal)}."
+      return
+    }
+
+    close()
+  }
 
   fn submit() {
     from = @first?.day_number() else return

@@ -1,6 +1,6 @@
 import test_tabs { BrowserTab, css }
-import ../helpers { crown, fleece, march, shut }
-import ../visits { open_after }
+import ../helpers { after, crown, fleece, march, shut, the }
+import ../visits { open_after, open_season, save_elsewhere }
 
 with test_tabs
 
@@ -47,4 +47,28 @@ test "nights that make no sense are refused, and a form that's left is forgotten
   expect tab.is_visible("Every pub is open all season.")
   tab.click("Close a pub")
   expect tab.value("First night closed") == "2027-03-01"
+}
+
+test "the form goes for good if another tab puts a different closure in its place" {
+  both = after([
+    :add_closure(shut(fleece, march(3), march(8))),
+    :add_closure(shut(crown, march(8), march(17))),
+  ])
+  tab = open_season(both)
+  tab.click(css(".closures li:first-child button"))
+  expect tab.count(css("dialog")) == 1
+  save_elsewhere(tab, after([:add_closure(both.closures[1])]))
+  expect tab.count(css("dialog")) == 0
+  save_elsewhere(tab, both)
+  expect tab.count(css("dialog")) == 0
+}
+
+test "a closure that's refused as out of date can be saved again without retyping it" {
+  tab = open_after([])
+  tab.click("Close a pub")
+  save_elsewhere(tab, after([:postpone(the("AC"))]), is_heard: false)
+  save_nights(tab, "2027-03-09", "2027-03-15")
+  expect tab.has_text(css("dialog .alert"), "changed in another tab")
+  tab.click("Save")
+  expect tab.texts(css(".slip h3")) == ["Aces v Cobblers", "Bobbins v Aces"]
 }

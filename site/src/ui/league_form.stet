@@ -1,4 +1,5 @@
 // The dialog for changing the league, or for starting a new season in place of this one.
+import router
 import widgets/dialog
 import ../drafts { Draft, Mistake }
 import ../sample
@@ -28,14 +29,27 @@ fn first_draft(purpose: Purpose) -> Draft {
   }
 }
 
-// The form starts over if another tab changes the league.
+// The form starts over if another tab changes the league that it's amending.
 pub view LeagueDialog() {
-  if @open_for is some(purpose) { <LeagueForm key={planner.league} purpose={purpose}/> }
+  if @open_for is some(purpose) {
+    <LeagueForm
+      key={if purpose == :amend { some(planner.league) } else { none }}
+      purpose={purpose}
+    />
+  }
 }
 
 view LeagueForm(purpose: Purpose) {
-  var draft = first_draft(purpose)
+  var start = first_draft(purpose)
+  var draft = @start
   var problem = ""
+  live is_untouched = @draft == @start
+
+  task guard_typing {
+    run while not @is_untouched
+
+    await router.ask_before_leaving("Discard what you've typed?")
+  }
 
   action submit() {
     skip if running
@@ -52,8 +66,7 @@ view LeagueForm(purpose: Purpose) {
   action leave() {
     skip if running
 
-    is_untouched = @draft == first_draft(purpose)
-    if is_untouched
+    if @is_untouched
         or await dialog.confirm(
           "Discard what you've typed?",
           accept: "Discard",

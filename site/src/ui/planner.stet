@@ -18,7 +18,7 @@ pub Saved is Json { is_saved = true }
 pub var today = local_today()
 var history = undo.History<Saved>.new(max_steps: 200)
 
-// This goes up at each change, so a drag or a form can tell that what it was about has gone.
+// This goes up at each change, so a drag can tell that what it was about has gone.
 pub var revision = 0
 
 live saved =

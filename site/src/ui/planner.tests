@@ -83,7 +83,7 @@ test "no way of saving erases what another tab has saved since it began" {
   button = begin(tab, Way.all[each(0..Way.all.size)])
   theirs = after([:postpone(the("DB")), :add_closure(shut(drovers, march(5), march(6)))])
   save_elsewhere(tab, theirs, is_heard: each(true, false))
-  if tab.is_visible(button) and tab.is_enabled(button) { tab.click(button) }
+  if tab.is_enabled(button) { tab.click(button) }
   tab.reload()
   expect tab.texts(css(".closures b")).has("Drovers")
 }
