@@ -19,3 +19,11 @@ test "a search finds one pub's matches, by date" with test_tabs {
     "Thu 25 Mar|Cobblers|Dyers|Crown|Rearranged|3",
   ]
 }
+
+test "a search for a night finds its matches" with test_tabs {
+  tab = open_after([])
+  tab.click("All matches")
+  tab.type(css("input[type=search]"), "Tue 9 Mar")
+  wait(1s)
+  expect tab.texts(css("tbody tr > :nth-child(2)")) == ["Bobbins", "Cobblers"]
+}
