@@ -11,6 +11,7 @@ import ./planner
 pub data Entry {
   id: Int,
   night: time.Date,
+  night_text: Text,
   round: Int,
   home: Text,
   away: Text,
@@ -25,6 +26,7 @@ fn entry_for(season: Season, id: MatchId) -> Entry {
   Entry {
     id,
     night: date_of(fixture.night),
+    night_text: short_date(fixture.night),
     round: fixture.round + 1,
     home: season.league.teams[fixture.home].name,
     away: season.league.teams[fixture.away].name,
@@ -35,7 +37,8 @@ fn entry_for(season: Season, id: MatchId) -> Entry {
 
 pub view MatchList() {
   live columns = [
-    data_table.column("night", "Night"),
+    // This sorts by the date, and is searched as it's written.
+    data_table.column("night", "Night", searchable: false, also_shows: ["night_text"]),
     data_table.column("home", "Home"),
     data_table.column("away", "Away"),
     data_table.column("venue", "Pub", filter: true),
@@ -48,11 +51,7 @@ pub view MatchList() {
   <div class="match-list">
     <DataTable table={@table} label="Matches">
       view cell(entry, field) {
-        if field == "night" {
-          {short_date(entry.night.day_number())}
-        } else {
-          {@table.cell_text(entry, field)}
-        }
+        if field == "night" { {entry.night_text} } else { {@table.cell_text(entry, field)} }
       }
     </DataTable>
   </div>
