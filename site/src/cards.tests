@@ -1,4 +1,4 @@
-import ./helpers { id_of, small_league }
+import ./helpers { after, id_of, march, small_league, the }
 import ./histories { History }
 
 test "a team's bye is on its card, unless it replays a match that night" {
@@ -32,4 +32,9 @@ test "each match is on both teams' cards once, with the same night and pub" (his
     expect rows.count(row => row.side != :bye) == 2 * (teams.size - 1)
     expect nights == nights.sorted() and Set.of(nights).size == nights.size
   }
+}
+
+test "a match that was played as drawn isn't starred when the rest of its round moves" {
+  season = after([:mark_played([the("AD")]), :move_round(0, march(4))])
+  expect card(season, 0)[0] is Line { is_played: true, is_rearranged: false, .. }
 }
