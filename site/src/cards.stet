@@ -33,6 +33,11 @@ pub fn card(season: Season, team: TeamId) -> List<Line> {
 }
 
 fn line(season: Season, team: TeamId, id: MatchId) -> Line {
+  require id < season.fixtures.size
+  spec it = season.fixtures[id]
+  claim result.night == if it.state is :booked | :played { some(it.night) } else { none }
+  claim result.venue == season.league.pubs[season.league.teams[it.home].venue].name
+
   fixture = season.fixtures[id]
   is_home = fixture.home == team
   Line {
@@ -43,4 +48,16 @@ fn line(season: Season, team: TeamId, id: MatchId) -> Line {
     is_played: fixture.state == :played,
     is_rearranged: season.has_own_night(fixture),
   }
+}
+
+// A printed line stays right until its own match or the league changes, whatever else is moved.
+pub proof fn a_line_only_changes_with_its_match(
+  before: Season,
+  after: Season,
+  team: TeamId,
+  id: MatchId,
+) {
+  require id < before.fixtures.size and after.fixtures.get(id) == before.fixtures[id]
+  require after.league == before.league
+  claim line(after, team, id) == line(before, team, id)
 }
