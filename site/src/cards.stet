@@ -46,7 +46,7 @@ fn line(season: Season, team: TeamId, id: MatchId) -> Line {
     against: season.league.teams[if is_home { fixture.away } else { fixture.home }].name,
     venue: season.league.pubs[fixture.venue].name,
     is_played: fixture.state == :played,
-    is_rearranged: season.has_own_night(fixture),
+    is_rearranged: fixture.is_rearranged,
   }
 }
 

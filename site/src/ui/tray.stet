@@ -40,7 +40,7 @@ pub view Tray() {
 // The captains have to be told about these.
 view Replays() {
   season = planner.season
-  ids = season.matches_where(it => it.state == :booked and season.has_own_night(it))
+  ids = season.matches_where(it => it.state == :booked and it.is_rearranged)
 
   if ids.is_empty() { return }
 
