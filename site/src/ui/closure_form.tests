@@ -72,3 +72,10 @@ test "a closure that's refused as out of date can be saved again without retypin
   tab.click("Save")
   expect tab.texts(css(".slip h3")) == ["Aces v Cobblers", "Bobbins v Aces"]
 }
+
+test "a closure that runs into another year's dates says so" {
+  tab = open_after([])
+  tab.click("Close a pub")
+  save_nights(tab, "2027-03-03", "2028-03-05")
+  expect tab.texts(css(".closures small")) == ["3 Mar 2027 – 5 Mar 2028"]
+}
