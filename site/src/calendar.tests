@@ -10,3 +10,13 @@ expect on_or_after(tuesday, :monday) == tuesday + 6
 test "weekdays agree with the standard library's" (night: Night) {
   expect Int(weekday_of(night)) + 1 == date_of(night).weekday()
 }
+
+type StartDay = Int where 0 <= it < 4 * 366
+
+test "spans that start together and end apart never read the same" (day: StartDay) {
+  from = tuesday + day
+  var lengths = Map<Text, Int>()
+  for length in 0..800 {
+    expect lengths.get_or_insert(date_span(from, from + length), length) == length
+  }
+}
