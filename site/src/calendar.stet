@@ -46,6 +46,9 @@ pub fn long_date(night: Night) -> Text {
   "{weekday_of(night).title} {date_of(night).day} {month_name(night)}"
 }
 
+// As in "21 Dec – 3 Jan". The years are given once the span is long enough to need them.
 pub fn date_span(from: Night, to: Night) -> Text {
-  if from == to { short_date(from) } else { "{day_and_month(from)} – {day_and_month(to)}" }
+  if from == to { return short_date(from) }
+  if to - from < 365 { return "{day_and_month(from)} – {day_and_month(to)}" }
+  "{day_and_month(from)} {date_of(from).year} – {day_and_month(to)} {date_of(to).year}"
 }
