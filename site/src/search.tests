@@ -2,6 +2,7 @@ import ./changes { apply }
 import ./helpers { after, crown, fleece, id_of, march, shut, small_league, small_season, the }
 import ./histories { History }
 import ./league { Team }
+import ./sample { sample_league }
 
 type SmallId = Int where 0 <= it < 12
 type DaysLeft = Int where 0 <= it < 12
@@ -69,4 +70,23 @@ test "in any league, the plan can be booked, and leaves out no match that still 
   today = season.league.last_night - 7 * days_left
   booked = apply(season, :book(plan_tray(season, today)))
   for id in booked.tray() { expect replays.possible_nights(booked, id, today).is_empty() }
+}
+
+// The sample league, with some matches postponed and this many nights left after its last round.
+fn with_nights_left(nights: Int, postponed: [MatchId]) -> (Season, Night) {
+  var league = sample_league(2026)
+  today = league.first_night + 18 * 7
+  league.last_night = today + 7 * (nights - 1)
+  league.spare_days = []
+  var season = Season(league, [])
+  for id in postponed { season.postpone(id) }
+  (season, today)
+}
+
+test "twenty matches are fitted into the last four nights" {
+  ids: List<MatchId> = [
+    3, 7, 10, 17, 27, 28, 29, 34, 41, 46, 47, 60, 62, 67, 68, 69, 72, 77, 83, 85,
+  ]
+  (season, today) = with_nights_left(4, ids)
+  expect plan_tray(season, today).size == 20
 }
