@@ -1,3 +1,4 @@
+import random
 import ./changes { apply }
 import ./helpers { after, crown, fleece, id_of, march, shut, small_league, small_season, the }
 import ./histories { History }
@@ -89,4 +90,30 @@ test "twenty matches are fitted into the last four nights" {
   ]
   (season, today) = with_nights_left(4, ids)
   expect plan_tray(season, today).size == 20
+}
+
+// Picks matches at random for each night, as long as they share no team or pub.
+fn matches_that_fit(nights: Int, seed: Int) -> List<MatchId> {
+  fixtures = with_nights_left(nights, []).0.fixtures
+  var rng = random.new(seed), picked = List<MatchId>()
+  var ids = List.filled_by(fixtures.size, id => Size(id))
+  for _ in 0..nights {
+    var teams = List<Size>(), venues = List<Size>()
+    rng.shuffle(edit ids)
+    for id in ids {
+      Fixture { home, away, venue, .. } = fixtures[id]
+      if picked.has(id) or teams.has(home) or teams.has(away) or venues.has(venue) { continue }
+      picked.push(id)
+      teams.extend([home, away])
+      venues.push(venue)
+    }
+  }
+
+  picked
+}
+
+test "a large, tight tray that's made to fit is all booked" {
+  nights = each(4..=7)
+  (season, today) = with_nights_left(nights, matches_that_fit(nights, each(0..10)))
+  expect apply(season, :book(plan_tray(season, today))).tray() == []
 }
