@@ -1,12 +1,16 @@
 // Looks for nights for the whole tray at once, since one match's best night may be another's only
 // one. It only proposes. The bookings still go through Season.book, which keeps the rules.
+import random
 import ./calendar { Night }
 import ./fixtures { Fixture, MatchId, is_playing, matches_at }
 import ./replays
 import ./season { Season }
 
-// The search settles for its best so far after this much work, so that the page never hangs.
+// Each half of the search stops after this much work, so that the page never hangs.
 const max_work = 2_000_000
+
+// One in this many trades that book fewer matches is kept, to get out of a dead end.
+const setback_odds = 20
 
 pub type Plan = List<(MatchId, Night)>
 
@@ -23,6 +27,7 @@ pub fn plan_tray(season: Season, today: Night) -> Plan {
 
   var search = Search {}
   search.place_all(queue)
+  if search.work >= max_work and search.best.size < queue.size { search.trade_nights(queue) }
   search.best.sorted_by(((_, night)) => night)
 }
 
@@ -41,14 +46,11 @@ fn Search.place_all(edit self, queue: [Waiting]) {
     return
   }
 
-  @work += next.openings.size * (@placed.size + 1)
   for night in @nights_left(next) {
     if not @could_improve(queue.size) { return }
-    @placed.push(Fixture { ..next.fixture, night, state: :booked })
-    @plan.push((next.id, night))
+    @place(next, night)
     @place_all(queue[1..])
-    @placed.truncate(@placed.size - 1)
-    @plan.truncate(@plan.size - 1)
+    @unplace(@plan.size - 1)
   }
 
   if @could_improve(queue.size - 1) { @place_all(queue[1..]) }
@@ -58,8 +60,62 @@ fn Search.could_improve(self, remaining: Size) -> Bool {
   @plan.size + remaining > @best.size and (@best.is_empty() or @work < max_work)
 }
 
+// For a tray that has too many ways to try them all. Again and again, a match that's left out takes
+// one of its nights, and those that were in its way look for others.
+fn Search.trade_nights(edit self, queue: [Waiting]) {
+  var rng = random.new(0)  // The same tray always gets the same plan.
+  @work = 0
+  @fill(queue)
+  while @best.size < queue.size and @work < max_work {
+    (placed, plan) = (copy @placed, copy @plan)
+    left_out = @left_out(queue)
+    next = queue[left_out[rng.below(left_out.size)]]
+    @barge_in(next, next.openings[rng.below(next.openings.size)].night)
+    @fill(queue)
+    if @plan.size > @best.size { @best = @plan }
+    if @plan.size < plan.size and rng.below(setback_odds) > 0 { (@placed, @plan) = (placed, plan) }
+  }
+}
+
+// Places a match, and unplaces those that have its pub or one of its teams that night.
+fn Search.barge_in(edit self, next: Waiting, night: Night) {
+  Fixture { home, away, venue, .. } = next.fixture
+  for at in reverse 0..@placed.size {
+    it = @placed[at]
+    if it.night == night and (it.venue == venue or it.has_team(home) or it.has_team(away)) {
+      @unplace(at)
+    }
+  }
+
+  @place(next, night)
+}
+
+// Gives each match that's left out its best night, if it has one left.
+fn Search.fill(edit self, queue: [Waiting]) {
+  for at in @left_out(queue) {
+    if @nights_left(queue[at]).first() is some(night) { @place(queue[at], night) }
+  }
+}
+
+// Returns places in the queue.
+fn Search.left_out(self, queue: [Waiting]) -> List<Int> {
+  planned = Set.of(@plan.map(((id, _)) => id))
+  List.filled_by(queue.size, at => at).filter(at => not planned.has(queue[at].id))
+}
+
+fn Search.place(edit self, next: Waiting, night: Night) {
+  @placed.push(Fixture { ..next.fixture, night, state: :booked })
+  @plan.push((next.id, night))
+}
+
+fn Search.unplace(edit self, at: Int) {
+  _ = @placed.remove(at)
+  _ = @plan.remove(at)
+}
+
 // The match's nights that the plan so far has left free, best first.
-fn Search.nights_left(self, next: Waiting) -> List<Night> {
+fn Search.nights_left(edit self, next: Waiting) -> List<Night> {
+  @work += next.openings.size * (@placed.size + 1)
   Fixture { home, away, venue, .. } = next.fixture
   var nights = List<Night>()
   for Opening { night, room } in next.openings {
