@@ -58,7 +58,26 @@ spec fn is_carried_out(before: Season, change: Change, after: Season) -> Bool {
     :postpone(id) => after.fixtures[id].state == :postponed
     :mark_played(ids) => ids.all(id => after.fixtures[id].state == :played)
     :mark_unplayed(id) => after.fixtures[id].state is :booked | :displaced
-    :amend(league) | :redraw(league, _) => after.league == league
+    :amend(league) => after.league == league
+    :redraw(league, kept) =>
+      after.league == league and after.closures == kept.filter(it => it.is_for(league))
+  }
+}
+
+// These are never refused.
+spec fn is_always_allowed(season: Season, change: Change) -> Bool {
+  match change {
+    :move_round(round, night) => season.league.has_night(night)
+      and every other, was in season.round_nights {
+        (other != round and was != night) or not season.is_over(other)
+      }
+    :add_closure(_) | :replace_closure(_, _) | :remove_closure(_) => true
+    :book([(id, night)]) => season.fixtures[id].state is :displaced | :postponed
+      and season.league.has_night(night)
+      and season.obstacle(id, night) is none
+    :postpone(id) | :mark_played([id]) => season.fixtures[id].state == :booked
+    :mark_unplayed(id) => season.fixtures[id].state == :played
+    else => false
   }
 }
 
@@ -76,6 +95,11 @@ pub fn apply(before: Season, change: Change) -> Season {
   claim fails
     or change is :move_round(_, _) | :delay_from(_) | :redraw(_, _)
     or result.round_nights == before.round_nights
+  claim fails or change is :amend(_) | :redraw(_, _) or result.league == before.league
+  claim fails
+    or change is :add_closure(_) | :replace_closure(_, _) | :remove_closure(_) | :redraw(_, _)
+    or result.closures == before.closures
+  claim if is_always_allowed(before, change) { succeeds }
   claim fails or is_carried_out(before, change, result)
   claim if succeeds and rules.no_rounds_share_a_night(before.round_nights) {
     rules.no_rounds_share_a_night(result.round_nights)
@@ -90,9 +114,17 @@ pub fn apply(before: Season, change: Change) -> Season {
     :replace_closure(at, closure) =>
       season.set_closures(closures[..at] + [closure] + closures[at + 1..])
     :remove_closure(at) => season.set_closures(closures[..at] + closures[at + 1..])
-    :book(bookings) => for (id, night) in bookings { season.book(id, night) }
+    :book(bookings) => for at, (id, night) in bookings {
+      invariant at > 0 or identical(season, before)
+
+      season.book(id, night)
+    }
     :postpone(id) => season.postpone(id)
-    :mark_played(ids) => for id in ids { season.mark_played(id) }
+    :mark_played(ids) => for at, id in ids {
+      invariant at > 0 or identical(season, before)
+
+      season.mark_played(id)
+    }
     :mark_unplayed(id) => season.mark_unplayed(id)
     :amend(league) => season.amend(league)
     :redraw(_, _) if before.is_under_way() => fail Refusal.under_way

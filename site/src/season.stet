@@ -282,6 +282,13 @@ pub fn Season.bye_in(self, round: Round) -> TeamId? {
 
 // A round is over once it has begun and has nothing left that could move.
 pub fn Season.is_over(self, round: Round) -> Bool {
+  spec has_begun = any it in @fixtures { it.round == round and it.state == :played }
+  spec are_all_settled = every it in @fixtures {
+    it.round != round or it.state is :played | :postponed or it.is_rearranged
+  }
+
+  claim result == (has_begun and are_all_settled)
+
   @fixtures.any(it => it.round == round and it.state == :played)
     and not @fixtures.any(it => it.round == round and it.follows_round())
 }
