@@ -9,6 +9,14 @@ It's written in Stet, whose pages are experimental, and has only been tried in C
     stet prove          # proves the claims
     stet release        # writes the site to site/dist
 
+## Questions for the owner
+
+- **Should a pub be able to lose a table that it has used?** Its room can't go below the matches that it has had on one night, even if they've been played, so the tray goes on offering that table. The alternative is to hold only the matches that are still to play to the new room.
+- **Should a match go back to a night that has passed?** Removing an old closure or adding room returns a displaced match to its night, and a swap can send a round to a past night. That suits putting the record right, and the matches are flagged as gone by, but they're out of the tray and unplayed. The alternative is to leave them in the tray.
+- **Should a match in the tray stop the season from being shortened?** The last night can't come before the night that a match lost, so that match has to be booked first. The alternative is to forget the lost night.
+- **Should a season that's stretched over Christmas get the break?** It doesn't unless the same save draws the rounds again, so a later draw uses those weeks. The alternative is to add the closure unasked.
+- **Should suggestions avoid long runs away?** They don't, and a run is flagged once it's there. The alternative is to offer first the nights that break a run.
+
 ## Using it
 
 The first visit shows a sample league. **Set up your own** asks for your pubs, teams and dates.
@@ -19,6 +27,8 @@ The first visit shows a sample league. **Set up your own** asks for your pubs, t
 - **Tick matches off** as they're played. Long runs of away matches are flagged in amber.
 - **Fixture cards** prints one team's card, or all of them.
 - **League** has the settings, next season and backups. Ctrl+Z undoes a change, until the page is reloaded or changed in another tab.
+
+If another tab has saved since a change was begun, the change is refused, and the page shows the newer season. A form keeps what's typed unless another tab changes the league, or the closure or pubs, that it's editing.
 
 ## What's proved
 
@@ -35,14 +45,17 @@ These hold for each change to a season. Undo, Redo, a new season and opening a b
 - No change moves or alters a played match, except taking back its own tick. Then it keeps its night, and only drops into the tray if its pub is closed.
 - A round that's moved takes its own matches, apart from those that are played, postponed or rearranged, and no others. A match is rearranged once it's booked or unticked off its round's night, and stays so until it's booked again, wherever its round goes.
 - Short of a new draw, a match only changes its night if it's booked from the tray or goes with its round. It only drops into the tray if it's postponed, its pub is closed or it goes with its round. A postponed match waits until it's booked, and only a tick makes a match played.
-- A change that's accepted is carried out. Moving a round disturbs no other round but the one that it swaps with, and no change puts two rounds on one night, if none shared one before.
+- A change that's accepted is carried out, and leaves the closures and the league alone unless it's about them. Moving a round disturbs no other round but the one that it swaps with, and no change puts two rounds on one night, if none shared one before.
 - A booked match can always be postponed or ticked, a tick taken back, and a match in the tray booked on any free night of the season. The page's wait for a match's night before it offers the tick is only tested.
-- Rounds can be moved anywhere in the season unless they're over. Telling that a round is over is only tested.
+- A round can be moved anywhere in the season, unless it or the round that's there is over. A round is over once one of its matches is played, and the rest are played, postponed or rearranged.
+
+The proofs know a team by its place in the league's list. That the form keeps each team in its place, or else asks for a new draw, is only tested.
 
 These hold for what's worked out from a season.
 
 - The tray has just the displaced and postponed matches.
 - A suggested night never overfills a pub, gives a team two matches or falls in a closure. Every such night on the league's days is suggested, from today to the season's end, apart from the one that the match lost. A date's day of the week is only tested.
+- A match's line on a card has its home team's pub, and its night unless it's in the tray. The line only changes if that match or the league does. Choosing and ordering a card's lines is only tested.
 - The draw's table of seats gives no seat two matches in a round, and never has opposite seats at home together.
 - A team's matches are put in order of their nights, and given its homes and aways in order, exactly the long runs are found. Joining those two, and leaving out the runs that have been played, is only tested.
 
@@ -54,9 +67,9 @@ Besides examples, the tests make 40 generated changes to generated leagues of 2 
 
 - That teams who share a pub get opposite seats, and that nobody is drawn away three times running.
 - Which rounds a delay bumps, and that a displaced replay goes back ahead of a round's matches.
-- The order of the suggestions, and the search for the whole tray. On small trays it books as many as trying every way does. On a large, tight one it settles for its best so far, so it may leave out a match that could have fitted.
+- The order of the suggestions, and the search for the whole tray. On small trays it books as many as trying every way does. It also books the whole of tight trays of up to 35 matches that were built to fit. Its work is limited, so on a large one it may still leave out a match that could have fitted.
 - That a season reads back as it was saved, and that one from the first version keeps its replays.
-- The cards, the forms, dragging, saving, Undo, and all that the page shows.
+- The cards, the forms, dragging, saving, Undo, two tabs at once, and all that the page shows.
 
 ## Choices that the brief left open
 
@@ -68,6 +81,7 @@ Besides examples, the tests make 40 generated changes to generated leagues of 2 
 - The first version didn't record which matches were rearranged, so in a season that it saved, they're those that are off their rounds' nights.
 - The best nights are those that don't have a team out two nights running, and then those nearest to the night that was lost. They take no account of away runs.
 - A long run is three away matches, unless you change that. Matches in the tray don't break a run, and being "away" to the team that shares your pub counts. A run that has all been played isn't flagged.
+- A team that's renamed keeps its matches, and a new team that takes a leaver's place in the list takes its matches. Any other change to the teams needs a new draw.
 - A match can be ticked from its night on. After the first tick, the teams, their pubs and the first night are settled, though names, room and the other settings can still change. So a team can't leave, or move to another pub, in mid-season.
 
 ## The code
