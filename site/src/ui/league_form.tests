@@ -121,3 +121,10 @@ test "the browser asks before a reload throws away a half-typed league, and not 
   tab.reload()
   expect tab.browser_messages() == ["Leave site?"]
 }
+
+test "a double click removes one team" {
+  tab = open_tab("/")
+  edit_league(tab)
+  tab.double_click("Remove team 1 at pub 1")
+  expect tab.value("Team 1 at pub 1") == "Fleece Yows"
+}
