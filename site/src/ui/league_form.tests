@@ -128,3 +128,24 @@ test "a double click removes one team" {
   tab.double_click("Remove team 1 at pub 1")
   expect tab.value("Team 1 at pub 1") == "Fleece Yows"
 }
+
+test "on any row's button for removing, a double click does just what a click does" {
+  set_time_limit(120s)
+  tab = open_tab("/")
+  for number, it in drafts.of(sample.sample_league(2027)).pubs {
+    for team in 0..it.teams.size {
+      button = "Remove team {team + 1} at pub {number + 1}"
+      var left = List<Text>()
+      for is_double in [false, true] {
+        edit_league(tab)
+        if is_double { tab.double_click(button) } else { tab.click(button) }
+        left.push(
+          "{tab.count(css(".pub-row select"))} pubs, {tab.count(css(".teams input"))} teams"
+        )
+        tab.click("Cancel")
+      }
+
+      expect left[1] == left[0]
+    }
+  }
+}
