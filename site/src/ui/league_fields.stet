@@ -26,7 +26,8 @@ pub view LeagueFields(edit draft: Draft, is_locked: Bool) {
     <div class="pub-row headings" aria-hidden="true">
       <b>"Pub"</b><b>"Room for"</b><b>"Teams"</b>
     </div>
-    for index in 0..@draft.pubs.size {
+    // Rows are made anew when one goes, so that a double click can't remove the next one too.
+    for index in 0..@draft.pubs.size key (index, @draft.pubs.size) {
       <PubFields
         inn={edit @draft.pubs[index]}
         number={index + 1}
@@ -74,6 +75,7 @@ view SpareDays(edit days: List<Weekday>, usual: Weekday?) {
 view PubFields(edit inn: PubDraft, number: Int, is_locked: Bool, on.remove) {
   fn remove(team: Size) {
     if @inn.teams.size == 1 { on.remove() } else { _ = @inn.teams.remove(team) }
+    Window.focus("remove-{number}-{team}")
   }
 
   <div class="pub-row">
@@ -82,7 +84,7 @@ view PubFields(edit inn: PubDraft, number: Int, is_locked: Bool, on.remove) {
       for room in 1..=max_room { <option value="{room}">{words.matches(room)}</option> }
     </select>
     <div class="teams">
-      for team in 0..@inn.teams.size {
+      for team in 0..@inn.teams.size key (team, @inn.teams.size) {
         <div>
           <input
             aria-label="Team {team + 1} at pub {number}"
@@ -92,6 +94,7 @@ view PubFields(edit inn: PubDraft, number: Int, is_locked: Bool, on.remove) {
           if not is_locked {
             <button
               type="button"
+              id="remove-{number}-{team}"
               class="ghost icon"
               aria-label="Remove team {team + 1} at pub {number}"
               on.click={remove(team)}

@@ -149,3 +149,12 @@ test "on any row's button for removing, a double click does just what a click do
     }
   }
 }
+
+test "the keyboard keeps its place when a row is removed" {
+  tab = open_after([])
+  edit_league(tab)
+  for button in ["Remove team 1 at pub 1", "Remove team 1 at pub 2"] {
+    tab.press_in(button, "enter")
+    expect tab.is_focused(button)
+  }
+}
