@@ -26,11 +26,11 @@ pub view LeagueFields(edit draft: Draft, is_locked: Bool) {
     <div class="pub-row headings" aria-hidden="true">
       <b>"Pub"</b><b>"Room for"</b><b>"Teams"</b>
     </div>
-    // Rows are made anew when one goes, so that a double click can't remove the next one too.
-    for index in 0..@draft.pubs.size key (index, @draft.pubs.size) {
+    for index in 0..@draft.pubs.size {
       <PubFields
         inn={edit @draft.pubs[index]}
         number={index + 1}
+        league_size={@draft.pubs.sum(it => it.teams.size)}
         is_locked={is_locked}
         on.remove={_ = @draft.pubs.remove(index)}
       />
@@ -72,7 +72,7 @@ view SpareDays(edit days: List<Weekday>, usual: Weekday?) {
 }
 
 // A pub goes when its last team does.
-view PubFields(edit inn: PubDraft, number: Int, is_locked: Bool, on.remove) {
+view PubFields(edit inn: PubDraft, number: Int, league_size: Int, is_locked: Bool, on.remove) {
   fn remove(team: Size) {
     if @inn.teams.size == 1 { on.remove() } else { _ = @inn.teams.remove(team) }
     Window.focus("remove-{number}-{team}")
@@ -84,7 +84,7 @@ view PubFields(edit inn: PubDraft, number: Int, is_locked: Bool, on.remove) {
       for room in 1..=max_room { <option value="{room}">{words.matches(room)}</option> }
     </select>
     <div class="teams">
-      for team in 0..@inn.teams.size key (team, @inn.teams.size) {
+      for team in 0..@inn.teams.size {
         <div>
           <input
             aria-label="Team {team + 1} at pub {number}"
@@ -92,7 +92,9 @@ view PubFields(edit inn: PubDraft, number: Int, is_locked: Bool, on.remove) {
             value={edit @inn.teams[team].name}
           />
           if not is_locked {
+            // This is a new button once any team has gone, so a double click can't remove two.
             <button
+              key={league_size}
               type="button"
               id="remove-{number}-{team}"
               class="ghost icon"
