@@ -28,7 +28,7 @@ The first visit shows a sample league. **Set up your own** asks for your pubs, t
 - **Fixture cards** prints one team's card, or all of them.
 - **League** has the settings, next season and backups. Ctrl+Z undoes a change, until the page is reloaded or changed in another tab.
 
-If another tab has saved since a change was begun, the change is refused, and the page shows the newer season. A form keeps what's typed unless another tab changes the league, or the closure or pubs, that it's editing.
+If another tab has saved while this one was asleep or asking a question, the change is refused, and the page shows the newer season. A form keeps what's typed unless another tab changes the league, or the closure or pubs, that it's editing.
 
 ## What's proved
 
