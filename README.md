@@ -9,14 +9,6 @@ It's written in Stet, whose pages are experimental, and has only been tried in C
     stet prove          # proves the claims
     stet release        # writes the site to site/dist
 
-## Questions for the owner
-
-- **Should a pub be able to lose a table that it has used?** Its room can't go below the matches that it has had on one night, even if they've been played, so the tray goes on offering that table. The alternative is to hold only the matches that are still to play to the new room.
-- **Should a match go back to a night that has passed?** Removing an old closure or adding room returns a displaced match to its night, and a swap can send a round to a past night. That suits putting the record right, and the matches are flagged as gone by, but they're out of the tray and unplayed. The alternative is to leave them in the tray.
-- **Should a match in the tray stop the season from being shortened?** The last night can't come before the night that a match lost, so that match has to be booked first. The alternative is to forget the lost night.
-- **Should a season that's stretched over Christmas get the break?** It doesn't unless the same save draws the rounds again, so a later draw uses those weeks. The alternative is to add the closure unasked.
-- **Should suggestions avoid long runs away?** They don't, and a run is flagged once it's there. The alternative is to offer first the nights that break a run.
-
 ## Using it
 
 The first visit shows a sample league. **Set up your own** asks for your pubs, teams and dates.
@@ -71,11 +63,15 @@ Besides examples, the tests make 40 generated changes to generated leagues of 2 
 - That a season reads back as it was saved, and that one from the first version keeps its replays.
 - The cards, the forms, dragging, saving, Undo, two tabs at once, and all that the page shows.
 
-## Choices that the brief left open
+## Rules that the brief left open
 
 - A league has 2 to 20 teams and lasts at most a year. With an odd number, one team sits out of each round.
-- Rounds are weekly from the first night. A new season closes every pub from 21 December to 3 January, and the draw skips those weeks.
+- Rounds are weekly from the first night. A new season closes every pub from 21 December to 3 January, and the draw skips those weeks. A season that's stretched over Christmas gets no break, unless the same save draws the rounds again.
 - A displaced match goes back by itself when its night is free again. A postponed one waits to be booked.
+- A change of room is never refused because of the pub's matches. Played matches stay, even if they're more than the new room, and count against it. Of those that are still to play, just the ones that no longer fit are displaced. A rearranged match keeps its place ahead of one that's on its round's night, and of two that are alike, the one whose home team is earlier in the league's list keeps it.
+- A match whose tick is taken back is displaced if its pub is closed that night, or the pub's other matches already fill it.
+- A match may go back to a night that has passed, to put the record right. When a change to a closure, a pub's room or a round's night books unplayed matches on a night before today, its message says how many it put there.
+- The season can't end before the night that a match in the tray lost. If only such matches are in the way, the refusal names the one that lost the latest night, and says to book it first. A round that's after the last night is in the way too, even with none of its matches on the board.
 - If a round lands on a replay's night, the replay stays, and the round's matches that clash with it go to the tray. If both are displaced, the replay goes back first.
 - A match that's booked on its own round's night rejoins the round, and moves with it again.
 - The first version didn't record which matches were rearranged, so in a season that it saved, they're those that are off their rounds' nights.
