@@ -2,7 +2,7 @@
 import ./calendar { Night, night_of }
 import ./changes { Change, apply }
 import ./fixtures { Closure, MatchId }
-import ./league { League, Pub, PubId, Team }
+import ./league { League, Pub, PubId, Room, Team }
 import ./season { Season }
 
 pub fn march(day: Int) -> Night { night_of(2027, 3, day) }
@@ -54,6 +54,12 @@ pub fn on_night(season: Season, night: Night) -> List<Text> {
 pub fn in_tray(season: Season) -> List<Text> { season.tray().map(id => initials(season, id)) }
 
 pub fn shut(venue: PubId?, from: Night, to: Night) -> Closure { Closure { venue, from, to } }
+
+pub fn fleece_room(room: Room) -> Change {
+  var league = small_league()
+  league.pubs[fleece].room = room
+  :amend(league)
+}
 
 pub fn after(changes: [Change]) -> Season {
   var season = small_season()

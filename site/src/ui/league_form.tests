@@ -1,6 +1,6 @@
 import test_tabs { BrowserTab, css, open_tab }
-import ../helpers { march, small_season, the }
-import ../visits { open_after, round_dates, save_elsewhere }
+import ../helpers { february, fleece_room, march, small_season, the }
+import ../visits { on_track, open_after, round_dates, save_elsewhere }
 
 with test_tabs
 
@@ -157,4 +157,35 @@ test "the keyboard keeps its place when a row is removed" {
     tab.press_in(button, "enter")
     expect tab.is_focused(button)
   }
+}
+
+fn set_fleece_room(tab: BrowserTab, room: Str) {
+  edit_league(tab)
+  tab.type("Room at pub 1", room)
+  tab.click("Save")
+}
+
+test "a pub can lose a table that it has used, and the tray stops offering it" {
+  tab = open_after([
+    fleece_room(2),
+    :postpone(the("AD")),
+    :postpone(the("BC")),
+    :book([(the("AD"), february(25)), (the("BC"), february(25))]),
+    :mark_played([the("AD"), the("BC")]),
+    :postpone(the("AC")),
+    :book([(the("AC"), march(18))]),
+    :postpone(the("BD")),
+  ])
+  expect tab.texts(css(".offer"))[0] == "Thu 18 Mar"
+  set_fleece_room(tab, "1 match")
+  expect tab.is_visible("League saved")
+
+  if each(false, true) { tab.reload() }
+  expect tab.name_of(on_track("Aces", ".played")) == "Thu 25 Feb: Aces v Dyers. Played."
+  expect tab.name_of(on_track("Bobbins", ".played")) == "Thu 25 Feb: Bobbins v Cobblers. Played."
+  expect tab.texts(css(".replays li > *")) == ["Thu 18 Mar", "Aces v Cobblers"]
+  expect tab.texts(css(".offer")) == ["Thu 11 Mar", "Thu 25 Mar", "Thu 4 Mar"]
+  tab.click("All 6 nights")
+  expect tab.texts(css(".offer")).join(", ")
+    == "Thu 4 Mar, Thu 11 Mar, Thu 25 Mar, Thu 1 Apr, Tue 6 Apr, Thu 8 Apr"
 }
