@@ -77,6 +77,9 @@ spec fn is_always_allowed(season: Season, change: Change) -> Bool {
       and season.obstacle(id, night) is none
     :postpone(id) | :mark_played([id]) => season.fixtures[id].state == :booked
     :mark_unplayed(id) => season.fixtures[id].state == :played
+    :amend(league) => league.has_same_homes(season.league)
+      and league.first_night <= season.league.first_night
+      and league.last_night >= season.league.last_night
     else => false
   }
 }
