@@ -27,16 +27,17 @@ If another tab has saved while this one was asleep or asking a question, the cha
 These hold for every season, however it has been changed. A saved season or a backup that breaks one isn't opened.
 
 - Every pair of teams meets exactly twice, once at each one's pub. A match in the tray counts, though it has no night yet.
-- No team has two matches on one night, and no pub has more than it has room for.
-- No match that's still to play is booked at a closed pub.
+- No team has two matches on one night.
+- No match that's still to play is booked at a closed pub, or at one that has more matches that night than its room, counting the played ones.
 - A match is only displaced while its pub is closed or full that night, or one of its teams is playing.
 - A match has its round's night, unless it's played, postponed or rearranged.
 
 These hold for each change to a season. Undo, Redo, a new season and opening a backup replace the whole season, and are outside these proofs.
 
-- No change moves or alters a played match, except taking back its own tick. Then it keeps its night, and only drops into the tray if its pub is closed.
+- No change moves or alters a played match, except taking back its own tick. Then it keeps its night, and drops into the tray just if its pub is closed, or full without it.
+- A change of room is never refused. It only displaces a match if its pub is still full that night, of matches that were there already and are played or ahead of it in line.
 - A round that's moved takes its own matches, apart from those that are played, postponed or rearranged, and no others. A match is rearranged once it's booked or unticked off its round's night, and stays so until it's booked again, wherever its round goes.
-- Short of a new draw, a match only changes its night if it's booked from the tray or goes with its round. It only drops into the tray if it's postponed, its pub is closed or it goes with its round. A postponed match waits until it's booked, and only a tick makes a match played.
+- Short of a new draw, a match only changes its night if it's booked from the tray or goes with its round. It only drops into the tray if it's postponed, its pub is closed, it goes with its round, or a change of room or its own untick leaves its pub with too many. A postponed match waits until it's booked, and only a tick makes a match played.
 - A change that's accepted is carried out, and leaves the closures and the league alone unless it's about them. Moving a round disturbs no other round but the one that it swaps with, and no change puts two rounds on one night, if none shared one before.
 - A booked match can always be postponed or ticked, a tick taken back, and a match in the tray booked on any free night of the season. The page's wait for a match's night before it offers the tick is only tested.
 - A round can be moved anywhere in the season, unless it or the round that's there is over. A round is over once one of its matches is played, and the rest are played, postponed or rearranged.

@@ -1,7 +1,7 @@
 // Everything that the secretary can do to a season. A change is a value, so the board can show
 // what a drag would do before it's let go.
 import ./calendar { Night }
-import ./fixtures { Closure, MatchId, Round, first_open_week, is_closed }
+import ./fixtures { Closure, MatchId, Round, first_open_week, is_closed, matches_at }
 import ./league { League }
 import ./rules
 import ./season { Refusal, Season }
@@ -30,11 +30,17 @@ spec fn springs_no_surprise(before: Season, change: Change, after: Season, id: M
     and not was.is_rearranged
     and after.round_nights[was.round] != before.round_nights[was.round]
   is_shut = is_closed(after.closures, was.venue, was.night)
+  is_short_of_room = (change is :amend(_) or change == :mark_unplayed(id))
+    and matches_at(before.fixtures, was.venue, was.night) > after.league.pubs[was.venue].room
   has_lost_its_night = was.state is :booked | :played and now.state is :displaced | :postponed
 
   (now.home, now.away, now.venue, now.round) == (was.home, was.away, was.venue, was.round)
     and (now.night == was.night or is_rebooked or is_carried)
-    and (not has_lost_its_night or change == :postpone(id) or is_shut or is_carried)
+    and (not has_lost_its_night
+      or change == :postpone(id)
+      or is_shut
+      or is_short_of_room
+      or is_carried)
     and (not was.is_rearranged or now.is_rearranged or is_rebooked)
     and (was.state != :postponed or now == was or is_rebooked)
     and (now.state != :played or now == was or is_ticked)

@@ -1,5 +1,6 @@
 import ./helpers {
-  after, crown, february, fleece, in_tray, march, on_night, shut, small_league, small_season, the,
+  after, crown, february, fleece, fleece_room, in_tray, march, on_night, shut, small_league,
+  small_season, the, two_played_at_once,
 }
 import ./histories { History }
 import ./season { Refusal }
@@ -155,17 +156,36 @@ test "names and dates can be amended, unless that would strand a match" {
   expect after([:amend(league)]) fails Refusal.needs_new_draw
 }
 
-test "a second table at a pub can't be taken away while it's in use" {
-  var roomy = small_league()
-  roomy.pubs[fleece].room = 2
-  (first, second) = (the("AC"), the("BD"))
-  season = after([
-    :amend(roomy),
-    :postpone(first),
-    :postpone(second),
-    :book([(first, march(11)), (second, march(11))]),
+test "a replay keeps the last table ahead of a round's match, which goes back when there's room" {
+  roomy = after([
+    fleece_room(2),
+    :postpone(the("DB")),
+    :postpone(the("BD")),
+    :book([(the("BD"), march(2))]),
   ])
-  expect apply(season, :amend(small_league())) fails Refusal.overfilled
+  cramped = apply(roomy, fleece_room(1))
+  expect on_night(cramped, march(2)) == ["BD"] and in_tray(cramped) == ["AC", "DB"]
+  expect apply(cramped, fleece_room(2)) == roomy
+}
+
+test "a played match keeps the last table, whoever is waiting to play there" {
+  season = after([
+    fleece_room(2),
+    :postpone(the("AC")),
+    :postpone(the("BD")),
+    :book([(the("AC"), february(25)), (the("BD"), february(25))]),
+    :mark_played([the("BD")]),
+    fleece_room(1),
+  ])
+  expect on_night(season, february(25)) == ["BD"] and in_tray(season) == ["AC"]
+}
+
+test "an unticked match drops into the tray just if the pub's other matches fill it" {
+  season = after(two_played_at_once() + [fleece_room(1), :mark_unplayed(the("BC"))])
+  expect in_tray(season) == ["BC"] and season.fixtures[the("AD")].state == :played
+
+  unticked = apply(season, :mark_unplayed(the("AD")))
+  expect on_night(unticked, february(25)) == ["AD"] and in_tray(unticked) == ["BC"]
 }
 
 test "a second table at a pub brings back the matches that it had no room for" {
@@ -221,7 +241,7 @@ fn is_in_the_way(season: Season, id: MatchId) -> Bool {
   others =
     season.fixtures.filter(other => other.night == it.night and other.state is :booked | :played)
   others.any(other => teams.has(other.home) or teams.has(other.away))
-    or others.count(other => other.venue == it.venue) == season.league.pubs[it.venue].room
+    or others.count(other => other.venue == it.venue) >= season.league.pubs[it.venue].room
     or season.closures.any(
       closure => (closure.venue else it.venue) == it.venue
         and closure.from <= it.night <= closure.to

@@ -68,3 +68,14 @@ pub fn after(changes: [Change]) -> Season {
 }
 
 pub fn the(pair: Str) -> MatchId { id_of(small_season(), pair) }
+
+// The Fleece has two tables, and both were used on 25 February.
+pub fn two_played_at_once() -> List<Change> {
+  [
+    fleece_room(2),
+    :postpone(the("AD")),
+    :postpone(the("BC")),
+    :book([(the("AD"), february(25)), (the("BC"), february(25))]),
+    :mark_played([the("AD"), the("BC")]),
+  ]
+}

@@ -1,7 +1,7 @@
-// How displaced matches get back to their nights. This takes a season's parts, since a Season can't
-// have a displaced match with nothing in its way, even for a moment between two calls.
-import ./fixtures { Closure, Fixture, obstacle_to }
-import ./league { League }
+// How matches lose their tables, and get back to their nights. This takes a season's parts, since a
+// Season can't break its rules, even for a moment between two calls.
+import ./fixtures { Closure, Fixture, matches_at, obstacle_to }
+import ./league { League, Pub }
 import ./rules
 
 spec fn keeps_the_rules(fixtures: [Fixture], league: League, closures: [Closure]) -> Bool {
@@ -9,6 +9,38 @@ spec fn keeps_the_rules(fixtures: [Fixture], league: League, closures: [Closure]
     and rules.no_team_plays_twice(fixtures)
     and rules.no_pub_is_overfilled(fixtures, league.pubs)
     and rules.no_closed_pub_is_booked(fixtures, closures)
+}
+
+// Wherever a pub has more matches than room, displaces those that are last in line, until it hasn't
+// or only played ones are left.
+pub fn make_room(edit fixtures: List<Fixture>, league: League) {
+  proved require every it in fixtures { it.venue < league.pubs.size }
+  proved require rules.all_meet_home_and_away(fixtures, league.teams.size)
+  claim rules.all_meet_home_and_away(fixtures, league.teams.size)
+  claim rules.no_pub_is_overfilled(fixtures, league.pubs)
+  claim fixtures.size == old fixtures.size
+  claim every id, before in old fixtures {
+    fixtures[id] == before or rules.is_crowded_out(old fixtures, fixtures, league.pubs, id)
+  }
+
+  ids = List.filled_by(fixtures.size, id => id)
+  line = ids.sorted_by(id => (fixtures[id].is_rearranged, -fixtures[id].home))
+  prove every id in 0..fixtures.size { line.has(id) }
+  for at, id in line {
+    invariant every done in 0..at {
+      not is_overbooked(fixtures[line[done]], fixtures, league.pubs)
+    }
+
+    invariant every other, before in old fixtures {
+      fixtures[other] == before or rules.is_crowded_out(old fixtures, fixtures, league.pubs, other)
+    }
+
+    if is_overbooked(fixtures[id], fixtures, league.pubs) { fixtures[id].state = :displaced }
+  }
+}
+
+fn is_overbooked(it: Fixture, fixtures: [Fixture], pubs: [Pub]) -> Bool {
+  it.state == :booked and matches_at(fixtures, it.venue, it.night) > pubs[it.venue].room
 }
 
 // Returns each displaced match to its night, if nothing is in its way now. Replays go first,

@@ -56,3 +56,18 @@ test "a pub can be given any room, and just the matches that are last in line lo
 
   expect json.try_decode<Season>(json.encode(now)) == now
 }
+
+test "once a pub has lost tables, no tick that's taken back leaves a match without one" (
+  history: History,
+  ticks: [Bool; 56],
+  room: Room,
+) {
+  var season = with_room(crowded_season(history, ticks), room)
+  for id in season.matches_where(it => it.state == :played and it.venue == fleece) {
+    night = season.fixtures[id].night
+    others = season.fixtures.count(it => it.venue == fleece and it.is_on(night)) - 1
+    is_free = others < room and not season.closures.any(it => it.shuts(fleece, night))
+    season.mark_unplayed(id)
+    expect season.fixtures[id].state == if is_free { :booked } else { :displaced }
+  }
+}

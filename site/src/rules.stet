@@ -36,9 +36,11 @@ pub fn no_team_plays_twice(fixtures: [Fixture]) -> Bool {
   }
 }
 
+// Only a match that's still to play is held to its pub's room, though played ones count against it.
 pub fn no_pub_is_overfilled(fixtures: [Fixture], pubs: [Pub]) -> Bool {
   fixtures.all(it => {
-    it.venue < pubs.size and matches_at(fixtures, it.venue, it.night) <= pubs[it.venue].room
+    it.venue < pubs.size
+      and (it.state != :booked or matches_at(fixtures, it.venue, it.night) <= pubs[it.venue].room)
   })
 }
 
@@ -74,6 +76,26 @@ pub fn none_displaced_without_cause(fixtures: [Fixture], pubs: [Pub], closures: 
 // All that may happen to a match that a change isn't about: if it was displaced, it may go back.
 pub spec fn is_left_alone(before: Fixture, after: Fixture) -> Bool {
   after == before or (before.state == :displaced and after == Fixture { ..before, state: :booked })
+}
+
+// Whether `one` has the better right to a table that `other` wants too.
+spec fn keeps_its_place(one: Fixture, other: Fixture) -> Bool {
+  one.state == :played
+    or (one.is_rearranged and not other.is_rearranged)
+    or (one.is_rearranged == other.is_rearranged and one.home <= other.home)
+}
+
+// A booked match has been displaced, and its pub is full of matches that were there already and
+// have a better right to stay.
+pub spec fn is_crowded_out(before: [Fixture], after: [Fixture], pubs: [Pub], id: Size) -> Bool {
+  was = before[id]
+  was.state == :booked
+    and after[id] == Fixture { ..was, state: :displaced }
+    and matches_at(after, was.venue, was.night) >= pubs[was.venue].room
+    and every other, it in after {
+      not (it.is_on(was.night) and it.venue == was.venue)
+        or (it == before[other] and keeps_its_place(it, was))
+    }
 }
 
 pub fn played_matches_stay(before: [Fixture], after: [Fixture]) -> Bool {

@@ -3,10 +3,10 @@ import json { Json }
 import ./calendar { Night }
 import ./draw
 import ./fixtures {
-  Closure, Fixture, MatchId, Obstacle, Round, is_closed, obstacle_to, weekly_nights,
+  Closure, Fixture, MatchId, Obstacle, Round, is_closed, matches_at, obstacle_to, weekly_nights,
 }
 import ./league { League, PubId, TeamId }
-import ./placing { put_back }
+import ./placing { make_room, put_back }
 import ./rules
 import ./season_v1 { SeasonV1 }
 
@@ -16,7 +16,6 @@ pub type Refusal =
   | blocked(MatchId, Night, Obstacle)
   | under_way  // A new draw would lose matches that have been played.
   | needs_new_draw
-  | overfilled
   | wrong_state  // The match isn't as the change expects, as when a button is pressed twice.
   | out_of_date  // Another tab has saved since the change was worked out.
 
@@ -54,9 +53,15 @@ pub Season is Json {
 // uses none of the helpers that the rules share with the code.
 pub proof fn no_wasted_journeys(season: Season, night: Night, venue: PubId, team: TeamId) {
   require venue < season.league.pubs.size
-  claim season.league.pubs[venue].room >= season.fixtures.count(
-    it => it.night == night and it.state is :booked | :played and it.venue == venue
-  )
+
+  spec is_awaited = any it in season.fixtures {
+    it.night == night and it.state == :booked and it.venue == venue
+  }
+
+  claim not is_awaited
+    or season.league.pubs[venue].room >= season.fixtures.count(
+      it => it.night == night and it.state is :booked | :played and it.venue == venue
+    )
   claim every one, first in season.fixtures {
     every other, second in season.fixtures {
       one == other or not (needs(first, team, night) and needs(second, team, night))
@@ -77,7 +82,7 @@ pub proof fn booked_just_when_it_can_be(season: Season, id: MatchId) {
     needs(other, it.home, it.night) or needs(other, it.away, it.night)
   }
 
-  spec is_full = season.league.pubs[it.venue].room == season.fixtures.count(
+  spec is_full = season.league.pubs[it.venue].room <= season.fixtures.count(
     other => other.night == it.night
       and other.state is :booked | :played
       and other.venue == it.venue
@@ -210,16 +215,17 @@ pub fn Season.mark_played(edit self, id: MatchId) {
   @fixtures[id].state = :played
 }
 
-// Takes back a mistaken tick. The match stays on its night, unless its pub is shut by now.
+// Takes back a mistaken tick. The match stays on its night, unless its pub is shut or full.
 pub fn Season.mark_unplayed(edit self, id: MatchId) {
   require id < @fixtures.size
   spec was = old @fixtures[id]
   claim succeeds == (was.state == :played)
   claim if succeeds {
     is_shut = is_closed(@closures, was.venue, was.night)
+    others = matches_at(old @fixtures, was.venue, was.night) - 1
     @fixtures[id] == Fixture {
       ..was,
-      state: if is_shut { :displaced } else { :booked },
+      state: if is_shut or others >= @league.pubs[was.venue].room { :displaced } else { :booked },
       is_rearranged: was.is_rearranged or was.night != @round_nights[was.round],
     }
   } else {
@@ -235,7 +241,8 @@ pub fn Season.mark_unplayed(edit self, id: MatchId) {
   Fixture { state, venue, round, night, .. } = @fixtures[id]
   if state != :played { fail Refusal.wrong_state }
   if night != @round_nights[round] { @fixtures[id].is_rearranged = true }
-  if is_closed(@closures, venue, night) {
+  is_overfilled = matches_at(@fixtures, venue, night) > @league.pubs[venue].room
+  if is_closed(@closures, venue, night) or is_overfilled {
     @fixtures[id].state = :displaced
     put_back(edit @fixtures, @league, @closures)
   } else {
@@ -339,17 +346,20 @@ pub fn Season.amend(edit self, league: League) {
   claim rules.played_matches_stay(old @fixtures, @fixtures)
   claim succeeds
     == old (league.has_same_homes(@league)
-      and rules.no_pub_is_overfilled(@fixtures, league.pubs)
       and every it in @fixtures { league.has_night(it.night) }
       and every night in @round_nights { league.has_night(night) })
   claim if succeeds { @league == league } else { identical(self, old self) }
-  claim every id, before in old @fixtures { rules.is_left_alone(before, @fixtures[id]) }
+  claim every id, before in old @fixtures {
+    rules.is_left_alone(before, @fixtures[id])
+      or rules.is_crowded_out(old @fixtures, @fixtures, league.pubs, id)
+  }
+
   claim @round_nights == old @round_nights and @closures == old @closures
 
   if not league.has_same_homes(@league) { fail Refusal.needs_new_draw }
-  if not rules.no_pub_is_overfilled(@fixtures, league.pubs) { fail Refusal.overfilled }
   if not @fixtures.all(it => league.has_night(it.night)) { fail Refusal.outside_season }
   if not @round_nights.all(night => league.has_night(night)) { fail Refusal.outside_season }
   @league = league
+  make_room(edit @fixtures, @league)
   put_back(edit @fixtures, @league, @closures)
 }

@@ -47,6 +47,36 @@ test "a season reads back, unless it has been edited to break a rule" {
   expect json.try_decode<Season>(text.replace(sound, broken)) is none
 }
 
+// The page wrote this before a pub could lose a table. Both of the Fleece's are taken on 25
+// February, by AD, which is still to play, and by BC, which is played.
+const second_version = """
+  \{"stet_version":2,"league":\{"name":"Dale League",
+  "pubs":[\{"name":"Fleece","room":2},\{"name":"Crown","room":1},\{"name":"Drovers","room":1}],
+  "teams":[\{"name":"Aces","venue":0},\{"name":"Bobbins","venue":0},
+  \{"name":"Cobblers","venue":1},\{"name":"Dyers","venue":2}],
+  "first_night":20872,"last_night":20916,"spare_days":["thursday"],"long_run":3},
+  "round_nights":[20872,20879,20886,20893,20900,20907],"fixtures":[
+  \{"home":0,"away":1,"venue":0,"round":4,"night":20900,"state":"booked","is_rearranged":false},
+  \{"home":0,"away":2,"venue":0,"round":1,"night":20879,"state":"booked","is_rearranged":false},
+  \{"home":0,"away":3,"venue":0,"round":0,"night":20874,"state":"booked","is_rearranged":true},
+  \{"home":1,"away":0,"venue":0,"round":2,"night":20886,"state":"booked","is_rearranged":false},
+  \{"home":1,"away":2,"venue":0,"round":5,"night":20874,"state":"played","is_rearranged":true},
+  \{"home":1,"away":3,"venue":0,"round":3,"night":20893,"state":"booked","is_rearranged":false},
+  \{"home":2,"away":0,"venue":1,"round":3,"night":20893,"state":"booked","is_rearranged":false},
+  \{"home":2,"away":1,"venue":1,"round":0,"night":20872,"state":"booked","is_rearranged":false},
+  \{"home":2,"away":3,"venue":1,"round":2,"night":20886,"state":"displaced","is_rearranged":false},
+  \{"home":3,"away":0,"venue":2,"round":5,"night":20907,"state":"booked","is_rearranged":false},
+  \{"home":3,"away":1,"venue":2,"round":1,"night":20879,"state":"postponed","is_rearranged":false},
+  \{"home":3,"away":2,"venue":2,"round":4,"night":20900,"state":"booked","is_rearranged":false}],
+  "closures":[\{"venue":1,"from":20885,"to":20887,"reason":""}]}
+  """
+
+test "a season from the second version opens, unless a match to play has no table" {
+  season = json.decode<Season>(second_version)
+  expect on_night(season, february(25)) == ["AD", "BC"] and in_tray(season) == ["DB", "CD"]
+  expect json.try_decode<Season>(second_version.replace(`"room":2`, `"room":1`)) is none
+}
+
 test "whatever has been done to a season, it reads back" (history: History) {
   season = history.last_season()
   expect json.try_decode<Season>(json.encode(season)) == season

@@ -54,7 +54,6 @@ pub fn refusal(season: Season, it: Refusal) -> Text {
     :blocked(id, night, why) => obstacle(season, id, night, why)
     :under_way => "Matches have been played, so the rounds can't be drawn again"
     :needs_new_draw => "That would need a new draw"
-    :overfilled => "A pub already has more matches on one night than that leaves room for"
     :wrong_state => "That match has changed since"
     :out_of_date => "The season has changed in another tab, so look it over and try again"
   }

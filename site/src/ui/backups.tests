@@ -1,5 +1,5 @@
 import test_tabs { BrowserTab, css, open_tab }
-import ../helpers { march, the }
+import ../helpers { fleece_room, march, the, two_played_at_once }
 import ../visits { open_after, round_dates }
 
 with test_tabs
@@ -34,6 +34,25 @@ test "a replay on its round's night is still a replay after a reload, and in a b
   expect other.texts(css(".replays li > *")) == ["Thu 4 Mar", "Aces v Cobblers"]
   other.press_in("Round 2, Thu 4 Mar", "left")
   expect other.texts(css(".replays li > *")) == ["Thu 4 Mar", "Aces v Cobblers"]
+}
+
+test "a backup opens though a pub has lost a table that it used" {
+  tab = open_after(
+    two_played_at_once() + [
+      :postpone(the("AC")),
+      :book([(the("AC"), march(18))]),
+      :postpone(the("BD")),
+      fleece_room(1),
+    ]
+  )
+  tab.click("League")
+  tab.click("Save a backup")
+
+  other = open_tab("/", browser: "laptop")
+  restore(other, tab.downloads()[0].body)
+  expect other.count(css(".track .home.played[aria-label^='Thu 25 Feb']")) == 2
+  expect other.texts(css(".replays li > *")) == ["Thu 18 Mar", "Aces v Cobblers"]
+  expect other.texts(css(".offer")) == ["Thu 11 Mar", "Thu 25 Mar", "Thu 4 Mar"]
 }
 
 // The first version wrote this. Round 1 is on 23 February, and its match is replayed on the 25th.

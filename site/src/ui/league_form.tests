@@ -1,5 +1,5 @@
 import test_tabs { BrowserTab, css, open_tab }
-import ../helpers { february, fleece_room, march, small_season, the }
+import ../helpers { fleece_room, march, small_season, the, two_played_at_once }
 import ../visits { on_track, open_after, round_dates, save_elsewhere }
 
 with test_tabs
@@ -166,16 +166,10 @@ fn set_fleece_room(tab: BrowserTab, room: Str) {
 }
 
 test "a pub can lose a table that it has used, and the tray stops offering it" {
-  tab = open_after([
-    fleece_room(2),
-    :postpone(the("AD")),
-    :postpone(the("BC")),
-    :book([(the("AD"), february(25)), (the("BC"), february(25))]),
-    :mark_played([the("AD"), the("BC")]),
-    :postpone(the("AC")),
-    :book([(the("AC"), march(18))]),
-    :postpone(the("BD")),
-  ])
+  tab = open_after(
+    two_played_at_once()
+      + [:postpone(the("AC")), :book([(the("AC"), march(18))]), :postpone(the("BD"))]
+  )
   expect tab.texts(css(".offer"))[0] == "Thu 18 Mar"
   set_fleece_room(tab, "1 match")
   expect tab.is_visible("League saved")
@@ -188,4 +182,22 @@ test "a pub can lose a table that it has used, and the tray stops offering it" {
   tab.click("All 6 nights")
   expect tab.texts(css(".offer")).join(", ")
     == "Thu 4 Mar, Thu 11 Mar, Thu 25 Mar, Thu 1 Apr, Tue 6 Apr, Thu 8 Apr"
+}
+
+test "of two replays, the earlier home team keeps the last table, and Undo brings back both" {
+  tab = open_after([
+    fleece_room(2),
+    :postpone(the("BD")),
+    :postpone(the("AC")),
+    :book([(the("BD"), march(11)), (the("AC"), march(11))]),
+  ])
+  set_fleece_room(tab, "1 match")
+  expect tab.is_visible("League saved · 1 match to the tray")
+  expect tab.texts(css(".replays li > *")) == ["Thu 11 Mar", "Aces v Cobblers"]
+  expect tab.texts(css(".slip h3, .why")) == ["Bobbins v Dyers", "Fleece is full on Thu 11 Mar"]
+
+  tab.click("Undo")
+  expect tab.texts(css(".replays b")) == ["Thu 11 Mar", "Thu 11 Mar"]
+  edit_league(tab)
+  expect tab.value("Room at pub 1") == "2"
 }
