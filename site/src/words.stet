@@ -59,16 +59,30 @@ pub fn refusal(season: Season, it: Refusal) -> Text {
   }
 }
 
-// Says what a change did, and what that did to the tray.
-pub fn outcome(before: Season, change: Change, after: Season) -> Text {
+// Says what a change did, what that did to the tray, and whether it booked any match in the past.
+pub fn outcome(before: Season, change: Change, after: Season, today: Night) -> Text {
   (was_waiting, is_waiting) = (before.tray(), after.tray())
   entered = is_waiting.count(id => not was_waiting.has(id))
   left = was_waiting.count(id => not is_waiting.has(id))
+  backdated = backdated_count(before, change, after, today)
 
   var parts: List<Text> = [deed(before, change, after)]
   if entered > 0 and change is not :postpone(_) { parts.push("{matches(entered)} to the tray") }
   if left > 0 and change is not :book(_) { parts.push("{matches(left)} back on the board") }
+  if backdated > 0 {
+    parts.push("{backdated.with_noun("match is", "matches are")} on a night that has passed")
+  }
+
   parts.join(" · ")
+}
+
+// Counts the unplayed matches that a change to a closure, a room or a round put on a past night.
+fn backdated_count(before: Season, change: Change, after: Season, today: Night) -> Int {
+  match change {
+    :book(_) | :postpone(_) | :mark_played(_) | :mark_unplayed(_) | :redraw(_, _) => 0
+    else =>
+      after.overdue(today).count(id => not before.fixtures[id].is_on(after.fixtures[id].night))
+  }
 }
 
 fn deed(before: Season, change: Change, after: Season) -> Text {

@@ -32,7 +32,7 @@ fn preview_of(it: Gesture, before: Season) -> Preview {
     return Preview { season: before, caption: words.refusal(before, refusal), is_refused: true }
   }
 
-  Preview { season: after, caption: words.outcome(before, change, after) }
+  Preview { season: after, caption: words.outcome(before, change, after, planner.today) }
 }
 
 fn night_under(event: PointerEvent) -> Night? {

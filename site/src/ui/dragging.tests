@@ -50,6 +50,16 @@ test "rounds swap, but not with one that has been played" {
   expect round_dates(tab) == "23 Feb, 16 Mar, 9 Mar, 2 Mar, 23 Mar, 30 Mar"
 }
 
+test "a round that's dragged into the past says so, both before and after it's let go" {
+  tab = open_after([])
+  message = "Round 2 on Tue 23 Feb, swapped with round 1 · 2 matches are on a night that has passed"
+  hold(tab, mats, 2, -5)
+  expect tab.texts(css(".caption")) == [message]
+  tab.pointer_up()
+  expect tab.has_text(css(".toasts"), message)
+  expect round_dates(tab) == "2 Mar, 23 Feb, 9 Mar, 16 Mar, 23 Mar, 30 Mar"
+}
+
 test "Escape drops a drag, and so does bringing it back" {
   tab = open_after([])
   hold(tab, mats, 2, 11)

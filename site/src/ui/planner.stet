@@ -39,7 +39,7 @@ pub fn apply(seen: Season, change: Change) {
   // A sample that has been renamed is someone's own league.
   is_renamed = after.league.name != seen.league.name
   save(seen, Saved { season: after, is_sample: @is_sample and not is_renamed })
-  toasts.show(words.outcome(seen, change, after), duration: 4s)
+  toasts.show(words.outcome(seen, change, after, @today), duration: 4s)
 }
 
 // Makes a change, or says why it can't be made.
