@@ -36,6 +36,7 @@ These hold for each change to a season. Undo, Redo, a new season and opening a b
 
 - No change moves or alters a played match, except taking back its own tick. Then it keeps its night, and drops into the tray just if its pub is closed, or full without it.
 - A change of room is never refused. It only displaces a match if its pub is still full that night, of matches that were there already and are played or ahead of it in line.
+- New dates are refused in the name of a match in the tray just when nothing else is in the way, and none that's in the way lost a later night.
 - A round that's moved takes its own matches, apart from those that are played, postponed or rearranged, and no others. A match is rearranged once it's booked or unticked off its round's night, and stays so until it's booked again, wherever its round goes.
 - Short of a new draw, a match only changes its night if it's booked from the tray or goes with its round. It only drops into the tray if it's postponed, its pub is closed, it goes with its round, or a change of room or its own untick leaves its pub with too many. A postponed match waits until it's booked, and only a tick makes a match played.
 - A change that's accepted is carried out, and leaves the closures and the league alone unless it's about them. Moving a round disturbs no other round but the one that it swaps with, and no change puts two rounds on one night, if none shared one before.

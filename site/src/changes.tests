@@ -156,6 +156,30 @@ test "names and dates can be amended, unless that would strand a match" {
   expect after([:amend(league)]) fails Refusal.needs_new_draw
 }
 
+fn ending_on(night: Night) -> Change { :amend(League { ..small_league(), last_night: night }) }
+
+test "if only the tray stops the season ending sooner, the match that lost the latest is named" {
+  (first, latest, second) = (the("AC"), the("BD"), the("DC"))
+  one_booked = after([
+    :postpone(first),
+    :postpone(latest),
+    :postpone(second),
+    :book([(first, march(31) + 1), (second, march(31) + 6), (latest, march(31) + 8)]),
+    :postpone(second),
+    :postpone(latest),
+  ])
+  expect apply(one_booked, ending_on(march(31))) fails Refusal.outside_season
+
+  all_waiting = apply(one_booked, :postpone(first))
+  expect apply(all_waiting, ending_on(march(31))) fails Refusal.must_book_first(id) and id == latest
+  expect apply(all_waiting, ending_on(march(31) + 8)) succeeds
+}
+
+test "a round is in the way of an earlier end, even if its matches are all in the tray" {
+  season = after([:postpone(the("BC")), :postpone(the("DA"))])
+  expect apply(season, ending_on(march(29))) fails Refusal.outside_season
+}
+
 test "a replay keeps the last table ahead of a round's match, which goes back when there's room" {
   roomy = after([
     fleece_room(2),

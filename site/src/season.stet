@@ -12,6 +12,7 @@ import ./season_v1 { SeasonV1 }
 
 pub type Refusal =
   | outside_season
+  | must_book_first(MatchId)  // It's in the tray, and lost a night that's outside the new dates.
   | round_played(Round)
   | blocked(MatchId, Night, Obstacle)
   | under_way  // A new draw would lose matches that have been played.
@@ -355,10 +356,22 @@ pub fn Season.amend(edit self, league: League) {
   }
 
   claim @round_nights == old @round_nights and @closures == old @closures
+  spec board_fits = (every it in old @fixtures { it.is_in_tray() or league.has_night(it.night) })
+    and (every night in old @round_nights { league.has_night(night) })
+  claim if fails :outside_season { not board_fits }
+  claim if fails :must_book_first(id) {
+    board_fits and not league.has_night(@fixtures[id].night) and every it in @fixtures {
+      league.has_night(it.night) or it.night <= @fixtures[id].night
+    }
+  }
 
   if not league.has_same_homes(@league) { fail Refusal.needs_new_draw }
-  if not @fixtures.all(it => league.has_night(it.night)) { fail Refusal.outside_season }
   if not @round_nights.all(night => league.has_night(night)) { fail Refusal.outside_season }
+  stranded = @matches_where(it => not league.has_night(it.night))
+  prove every id, it in @fixtures { stranded.has(id) != league.has_night(it.night) }
+  if not stranded.all(id => @fixtures[id].is_in_tray()) { fail Refusal.outside_season }
+  if stranded.last() is some(id) { fail Refusal.must_book_first(id) }
+
   @league = league
   make_room(edit @fixtures, @league)
   put_back(edit @fixtures, @league, @closures)

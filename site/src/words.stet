@@ -50,6 +50,10 @@ pub fn why_in_tray(season: Season, id: MatchId) -> Text {
 pub fn refusal(season: Season, it: Refusal) -> Text {
   match it {
     :outside_season => "That would put a match outside the season"
+    :must_book_first(id) => {
+      lost = short_date(season.fixtures[id].night)
+      "{pairing(season, id)} is in the tray from {lost}, so book it first"
+    }
     :round_played(round) => "Round {round + 1} has been played, and stays where it is"
     :blocked(id, night, why) => obstacle(season, id, night, why)
     :under_way => "Matches have been played, so the rounds can't be drawn again"

@@ -201,3 +201,24 @@ test "of two replays, the earlier home team keeps the last table, and Undo bring
   edit_league(tab)
   expect tab.value("Room at pub 1") == "2"
 }
+
+test "a match in the tray that stops the season ending sooner is named, until it's booked" {
+  tab = open_after([
+    :postpone(the("AC")),
+    :book([(the("AC"), march(31) + 8)]),
+    :postpone(the("AC")),
+  ])
+  edit_league(tab)
+  tab.type("Last night", "2027-04-01")
+  tab.click("Save")
+  expect tab.texts(css("dialog .alert"))
+    == ["Aces v Cobblers is in the tray from Thu 8 Apr, so book it first."]
+
+  tab.click("Cancel")
+  tab.click("All 7 nights")
+  tab.click("Thu 4 Mar")
+  edit_league(tab)
+  tab.type("Last night", "2027-04-01")
+  tab.click("Save")
+  expect tab.is_visible("League saved")
+}
