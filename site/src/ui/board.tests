@@ -1,4 +1,4 @@
-import test_tabs { css, open_tab, wait }
+import test_tabs { BrowserTab, css, open_tab, wait }
 import ../helpers { fleece, march, shut, the }
 import ../visits { day_at, day_of, on_track, open_after, round_dates }
 
@@ -49,4 +49,27 @@ test "only a closure of every pub shades the other lanes" {
   ])
   expect tab.count(css(".shade")) == 3
   expect day_of(tab, css(".lane[aria-label=Crown] .shade")) == "11.0"
+}
+
+// Its pegs don't slide, so they can be measured at once.
+fn open_at_1280() -> BrowserTab {
+  tab = open_tab("/")
+  tab.resize(1280, 800)
+  tab.set_reduced_motion(true)
+  tab
+}
+
+test "in the sample, a Thursday replay's peg is clear of Tuesday's" {
+  tab = open_at_1280()
+  tab.click("Find nights for all")
+  tuesday = tab.bounding_box(on_track("'Fifteen Twos'", "[aria-label^='Tue 11 Jan']"))
+  thursday = tab.bounding_box(on_track("'Fifteen Twos'", "[aria-label^='Thu 13 Jan']"))
+  expect not thursday.overlaps(tuesday)
+}
+
+test "in the sample, the new roof's label is clear of the peg below it" {
+  tab = open_at_1280()
+  tab.click("Find nights for all")
+  peg = tab.bounding_box(on_track("'Fifteen Twos'", "[aria-label^='Tue 25 Jan']"))
+  expect not tab.bounding_box(css(".span span", text: "New roof")).overlaps(peg)
 }
