@@ -1,6 +1,8 @@
 import test_tabs { BrowserTab, css, open_tab, wait }
-import ../helpers { fleece, march, shut, the }
-import ../visits { day_at, day_of, on_track, open_after, round_dates }
+import ../fixtures { Closure }
+import ../helpers { after, crown, drovers, february, fleece, march, shut, the }
+import ../league { League }
+import ../visits { day_at, day_of, on_track, open_after, round_dates, save_elsewhere }
 
 with test_tabs
 
@@ -72,4 +74,36 @@ test "in the sample, the new roof's label is clear of the peg below it" {
   tab.click("Find nights for all")
   peg = tab.bounding_box(on_track("'Fifteen Twos'", "[aria-label^='Tue 25 Jan']"))
   expect not tab.bounding_box(css(".span span", text: "New roof")).overlaps(peg)
+}
+
+test "however long the season, no peg is covered by a label, or by a peg that's two days away" {
+  set_time_limit(120s)
+  reason = "As wide as its closure. ".repeat(20)
+
+  // The Aces have played, booked, rearranged and displaced matches that are two days apart.
+  var season = after([
+    :postpone(the("AC")),
+    :postpone(the("AB")),
+    :postpone(the("DA")),
+    :book([(the("AC"), february(25)), (the("AB"), march(11)), (the("DA"), march(13))]),
+    :mark_played([the("AD"), the("AC")]),
+    :postpone(the("CA")),
+    :book([(the("CA"), march(15))]),
+    :add_closure(Closure { venue: crown, from: february(23), to: march(31), reason }),
+    :add_closure(Closure { venue: fleece, from: march(12), to: march(31), reason }),
+    :add_closure(Closure { venue: drovers, from: march(14), to: march(31), reason }),
+    :add_closure(Closure { venue: none, from: march(20), to: march(31), reason }),
+  ])
+  tab = open_at_1280()
+  for weeks in 7..=52 by 3 {
+    season.amend(League { ..season.league, last_night: february(23) + 7 * weeks })
+    save_elsewhere(tab, season)
+    pegs = tab.bounding_boxes(css(".track .peg"))
+    labels = tab.bounding_boxes(css(".span span"))
+    expect pegs.size == 24 and labels.size == 4
+    for at, peg in pegs {
+      expect not pegs[..at].any(other => other.overlaps(peg))
+      expect not labels.any(label => label.overlaps(peg))
+    }
+  }
 }
