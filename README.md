@@ -78,6 +78,7 @@ Besides examples, the tests make 40 generated changes to generated leagues of 2 
 - A match that's booked on its own round's night rejoins the round, and moves with it again.
 - The first version didn't record which matches were rearranged, so in a season that it saved, they're those that are off their rounds' nights.
 - The best nights are those that don't have a team out two nights running, and then those nearest to the night that was lost. They take no account of away runs.
+- A peg is at most two nights wide, so it's narrower in a long season or a small window. Pegs on the same night, or on two nights running, can overlap.
 - A long run is three away matches, unless you change that. Matches in the tray don't break a run, and being "away" to the team that shares your pub counts. A run that has all been played isn't flagged.
 - A team that's renamed keeps its matches, and a new team that takes a leaver's place in the list takes its matches. Any other change to the teams needs a new draw.
 - A match can be ticked from its night on. After the first tick, the teams, their pubs and the first night are settled, though names, room and the other settings can still change. So a team can't leave, or move to another pub, in mid-season.

@@ -51,7 +51,7 @@
 }
 .month + .month { border-left: 1px solid #5b3a1780 }
 
-.mats { height: calc(0.4rem + var(--rows) * 3rem) }
+.mats { height: calc(0.6rem + var(--rows) * 3rem) }
 .mat { position: absolute; top: calc(0.35rem + var(--row) * 3rem); z-index: 3; display: grid; justify-items: center; gap: 2px; width: auto; translate: -50%; color: inherit; background: none }
 .mat b {
   display: grid;
@@ -80,20 +80,23 @@
   pointer-events: none;
 }
 
+/* A peg's size includes its rim, and on a track it's never more than two nights wide. */
 .peg {
   --color: var(--ivory);
   display: block;
-  width: 15px;
-  height: 15px;
+  box-sizing: border-box;
+  width: 0.95rem;
+  height: 0.95rem;
   background: radial-gradient(circle at 35% 30%, #ffffff8c, transparent 55%), var(--color);
-  border-radius: 50%;
-  box-shadow: 0 0 0 1px #3a220b99, 1px 2px 2px #2a160573;
+  border: 1px solid #3a220b99;
+  border-radius: 1rem;
+  box-shadow: 0 1px 2px #2a160573;
 }
-.track .peg { position: absolute; top: 50%; z-index: 2; translate: -50% -50%; pointer-events: auto }
+.track .peg { position: absolute; top: 50%; z-index: 2; max-width: calc(2 * 100% / var(--weeks) / 7 - 0.5px); translate: -50% -50%; pointer-events: auto }
 .peg.home { --color: var(--red) }
-.peg.played { width: 11px; height: 11px; background: #f7ead0; box-shadow: 0 0 0 1px #7d5f38 }
+.peg.played { width: 0.7rem; height: 0.7rem; background: #f7ead0; border-color: #7d5f38; box-shadow: none }
 .peg.played.home { background: #7d5f38 }
-.peg.rearranged { box-shadow: 0 0 0 2.5px var(--blue), 1px 3px 3px #2a160573 }
+.peg.rearranged { border: 2px solid var(--blue) }
 .peg.lost { z-index: 1; background: radial-gradient(circle, var(--ink) 2px, var(--maple) 2.8px); border: 1.5px dashed var(--red); box-shadow: none }
 
 .hole { position: absolute; top: 50%; z-index: 4; width: max(7px, 100% / var(--weeks) / 7); min-width: 0; height: 24px; min-height: 0; translate: -50% -50%; background: #5fd39b; border: 1px solid #12452f; border-radius: 4px; pointer-events: auto; cursor: pointer }
@@ -105,17 +108,19 @@
 .hatched { background: repeating-linear-gradient(135deg, #3b3f4a66 0 2px, #3b3f4a26 2px 7px) }
 .shade { position: absolute; inset-block: 0; opacity: 0.45; pointer-events: none }
 .span { position: absolute; inset-block: 1px; z-index: 1; min-width: 0; min-height: 0; border: 1.5px solid #3b3f4a; border-radius: 5px }
+
+/* A label is centered on the line above its lane, where it fits between two tracks' pegs. */
 .span span {
   position: absolute;
-  top: -0.45rem;
+  top: -2.75px;
   left: 50%;
   max-width: 100%;
   overflow: hidden;
   padding-inline: 0.3rem;
-  translate: -50%;
+  translate: -50% -50%;
   color: var(--ivory);
   font-size: 0.64rem;
-  line-height: 0.8rem;
+  line-height: 0.75rem;
   text-overflow: ellipsis;
   white-space: nowrap;
   background: #3b3f4a;
@@ -123,8 +128,8 @@
 }
 
 .overlay { position: absolute; inset: 0 0 0 var(--names); pointer-events: none }
-.beam { position: absolute; inset-block: 5rem 1.1rem; width: 1.6rem; translate: -50%; background: #ffffff5c; border-inline: 1px solid #fff9 }
-.today { position: absolute; inset-block: 5rem 0; border-left: 1.5px solid var(--blue) }
+.beam { position: absolute; inset-block: 5.2rem 1.1rem; width: 1.6rem; translate: -50%; background: #ffffff5c; border-inline: 1px solid #fff9 }
+.today { position: absolute; inset-block: 5.2rem 0; border-left: 1.5px solid var(--blue) }
 .today span { position: absolute; bottom: 0; padding-inline: 0.35rem; translate: -50%; color: white; font-size: 0.66rem; line-height: 1rem; background: var(--blue); border-radius: 3px; white-space: nowrap }
 
 .board footer { display: flex; flex-wrap: wrap; justify-content: space-between; gap: 0.3rem 2rem; padding: 0.2rem 0.7rem 0.5rem; font-size: 0.78rem }
