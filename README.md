@@ -36,7 +36,7 @@ These hold for each change to a season. Undo, Redo, a new season and opening a b
 
 - No change moves or alters a played match, except taking back its own tick. Then it keeps its night, and drops into the tray just if its pub is closed, or full without it.
 - A change of room is never refused. It only displaces a match if its pub is still full that night, of matches that were there already and are played or ahead of it in line.
-- New dates are refused in the name of a match in the tray just when nothing else is in the way, and none that's in the way lost a later night.
+- If a refusal of new dates names a match, then only matches in the tray are in the way, and of those it lost the latest night. If it says that a match would be outside the season, then a round or a match on the board would be.
 - A round that's moved takes its own matches, apart from those that are played, postponed or rearranged, and no others. A match is rearranged once it's booked or unticked off its round's night, and stays so until it's booked again, wherever its round goes.
 - Short of a new draw, a match only changes its night if it's booked from the tray or goes with its round. It only drops into the tray if it's postponed, its pub is closed, it goes with its round, or a change of room or its own untick leaves its pub with too many. A postponed match waits until it's booked, and only a tick makes a match played.
 - A change that's accepted is carried out, and leaves the closures and the league alone unless it's about them. Moving a round disturbs no other round but the one that it swaps with, and no change puts two rounds on one night, if none shared one before.
@@ -62,7 +62,9 @@ Besides examples, the tests make 40 generated changes to generated leagues of 2 
 - That teams who share a pub get opposite seats, and that nobody is drawn away three times running.
 - Which rounds a delay bumps, and that a displaced replay goes back ahead of a round's matches.
 - The order of the suggestions, and the search for the whole tray. On small trays it books as many as trying every way does. It also books the whole of tight trays of up to 35 matches that were built to fit. Its work is limited, so on a large one it may still leave out a match that could have fitted.
-- That a season reads back as it was saved, and that one from the first version keeps its replays.
+- That a season reads back as it was saved, that earlier versions' seasons open, and that one from the first version keeps its replays.
+- The counts in a change's message, including that of the matches on a night that has passed.
+- That in a window 1280 wide, pegs two days apart don't overlap, and no closure's label covers a peg.
 - The cards, the forms, dragging, saving, Undo, two tabs at once, and all that the page shows.
 
 ## Rules that the brief left open
@@ -71,12 +73,13 @@ Besides examples, the tests make 40 generated changes to generated leagues of 2 
 - Rounds are weekly from the first night. A new season closes every pub from 21 December to 3 January, and the draw skips those weeks. A season that's stretched over Christmas gets no break, unless the same save draws the rounds again.
 - A displaced match goes back by itself when its night is free again. A postponed one waits to be booked.
 - A change of room is never refused because of the pub's matches. Played matches stay, even if they're more than the new room, and count against it. Of those that are still to play, just the ones that no longer fit are displaced. A rearranged match keeps its place ahead of one that's on its round's night, and of two that are alike, the one whose home team is earlier in the league's list keeps it.
+- A match that lost its table goes back when there's room again, unless its pub has closed or one of its teams has another match that night by then.
 - A match whose tick is taken back is displaced if its pub is closed that night, or the pub's other matches already fill it.
 - A match may go back to a night that has passed, to put the record right. When a change to a closure, a pub's room or a round's night books unplayed matches on a night before today, its message says how many it put there.
 - The season can't end before the night that a match in the tray lost. If only such matches are in the way, the refusal names the one that lost the latest night, and says to book it first. A round that's after the last night is in the way too, even with none of its matches on the board.
 - If a round lands on a replay's night, the replay stays, and the round's matches that clash with it go to the tray. If both are displaced, the replay goes back first.
-- A match that's booked on its own round's night rejoins the round, and moves with it again.
-- The first version didn't record which matches were rearranged, so in a season that it saved, they're those that are off their rounds' nights.
+- A match that's booked on its own round's night rejoins the round, and moves with it again. One that's unticked after its round has left is rearranged.
+- The first version didn't record which matches were rearranged, so in a season that it saved, they're those that are off their rounds' nights. A replay that's on its round's night moves with the round.
 - The best nights are those that don't have a team out two nights running, and then those nearest to the night that was lost. They take no account of away runs.
 - A peg is at most two nights wide, so it's narrower in a long season or a small window. Pegs on the same night, or on two nights running, can overlap.
 - A long run is three away matches, unless you change that. Matches in the tray don't break a run, and being "away" to the team that shares your pub counts. A run that has all been played isn't flagged.
