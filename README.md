@@ -83,8 +83,21 @@ Besides examples, the tests make 40 generated changes to generated leagues of 2 
 - The best nights are those that don't have a team out two nights running, and then those nearest to the night that was lost. They take no account of away runs.
 - A peg is at most two nights wide, so it's narrower in a long season or a small window. Pegs on the same night, or on two nights running, can overlap.
 - A long run is three away matches, unless you change that. Matches in the tray don't break a run, and being "away" to the team that shares your pub counts. A run that has all been played isn't flagged.
-- A team that's renamed keeps its matches, and a new team that takes a leaver's place in the list takes its matches. Any other change to the teams needs a new draw.
-- A match can be ticked from its night on. After the first tick, the teams, their pubs and the first night are settled, though names, room and the other settings can still change. So a team can't leave, or move to another pub, in mid-season.
+- A team that's renamed keeps its matches, and a new team that takes a leaver's place in the list takes its matches and its moves. Any other change to the teams needs a new draw.
+- A match can be ticked from its night on. After the first tick, the teams, their own pubs and the first night are settled, though names, room and the other settings can still change. So a team can't leave in mid-season, and only changes its pub by a move.
+
+## Rules for moving a team
+
+- A move takes a team to another pub from a first night, to a last night or for good. Both ends are included. It never needs a new draw. Its pub and dates can be changed, but not its team.
+- A move is refused if it starts outside the season, ends before it starts, is to the team's own pub, or shares a night with another of that team's. A team's own pub is the one in the league's list, even after a move for good. A new pub is refused if its name is blank or taken, ignoring capitals.
+- A new pub is one of the league's from then on. It stays if its move is removed or the rounds are drawn again.
+- A move never stops the last night from changing. One that's left after the season's end is still listed, and still counts for next season if it's for good.
+- A match that's still to play is at the pub that its home team has on its night, and only that pub's closures and room count. For a match in the tray, that's the night that it lost. A played match keeps the pub where it was played, until its tick is taken back.
+- Adding, changing or removing a move changes no match's night. A booked match whose pub changes is displaced just if that pub is closed or already full, so it goes ahead of any that's waiting in the tray. No other match leaves the board.
+- A move's message counts the matches that it put on a night that has passed, but not one that was there already and only changed its pub.
+- The tray offers **Move a team** on a match whose pub has any closure of its own, even on other nights. The form starts with the home team, and with what's left of that closure from today.
+- An offered night, a peg and the list of rearranged matches name the pub if it isn't the home team's own.
+- Next season has no moves. A team that moved for good starts at its new pub, and pubs with no team are left out. A new draw of this season drops the moves.
 
 ## The code
 
