@@ -2,7 +2,8 @@
 // what a drag would do before it's let go.
 import ./calendar { Night }
 import ./fixtures { Closure, MatchId, Round, first_open_week, is_closed, matches_at }
-import ./league { League }
+import ./league { League, TeamId }
+import ./moves { Terms }
 import ./rules
 import ./season { Refusal, Season }
 
@@ -12,6 +13,9 @@ pub type Change =
   | add_closure(Closure)
   | replace_closure(index: Size, Closure)
   | remove_closure(index: Size)
+  | add_move(TeamId, Terms)
+  | replace_move(index: Size, Terms)
+  | remove_move(index: Size)
   | book(List<(MatchId, Night)>)
   | postpone(MatchId)
   | mark_played(List<MatchId>)
@@ -60,6 +64,10 @@ spec fn is_carried_out(before: Season, change: Change, after: Season) -> Bool {
     :replace_closure(at, it) =>
       not it.is_for(before.league) or after.closures == closures.with_item_at(at, it)
     :remove_closure(at) => after.closures == closures[..at] + closures[at + 1..]
+    :add_move(team, terms) => after.moves == before.moves + [terms.move(team, before.league)]
+    :replace_move(at, terms) =>
+      after.moves == before.moves.with_item_at(at, terms.move(before.moves[at].team, before.league))
+    :remove_move(at) => after.moves == before.moves[..at] + before.moves[at + 1..]
     :book(bookings) => bookings.all(((id, night)) => after.fixtures[id].is_on(night))
     :postpone(id) => after.fixtures[id].state == :postponed
     :mark_played(ids) => ids.all(id => after.fixtures[id].state == :played)
@@ -123,6 +131,9 @@ pub fn apply(before: Season, change: Change) -> Season {
     :replace_closure(at, closure) =>
       season.set_closures(closures[..at] + [closure] + closures[at + 1..])
     :remove_closure(at) => season.set_closures(closures[..at] + closures[at + 1..])
+    :add_move(team, terms) => season.set_move(before.moves.size, team, terms)
+    :replace_move(at, terms) => season.set_move(at, before.moves[at].team, terms)
+    :remove_move(at) => season.remove_move(at)
     :book(bookings) => for at, (id, night) in bookings {
       invariant at > 0 or identical(season, before)
 

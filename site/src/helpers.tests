@@ -3,6 +3,7 @@ import ./calendar { Night, night_of }
 import ./changes { Change, apply }
 import ./fixtures { Closure, MatchId }
 import ./league { League, Pub, PubId, Room, Team }
+import ./moves { Terms }
 import ./season { Season }
 
 pub fn march(day: Int) -> Night { night_of(2027, 3, day) }
@@ -28,6 +29,9 @@ pub fn small_league() -> League {
 pub const fleece = 0
 pub const crown = 1
 pub const drovers = 2
+
+pub const aces = 0
+pub const bobbins = 1
 
 // Its rounds are on the six Tuesdays from 23 February, as season.tests lists.
 pub fn small_season() -> Season {
@@ -55,6 +59,14 @@ pub fn in_tray(season: Season) -> List<Text> { season.tray().map(id => initials(
 
 pub fn shut(venue: PubId?, from: Night, to: Night) -> Closure { Closure { venue, from, to } }
 
+pub fn at_pub(venue: PubId, from: Night, to: Night? = none) -> Terms {
+  Terms { host: :listed(venue), from, to }
+}
+
+pub fn at_new_pub(name: Str, from: Night, to: Night? = none) -> Terms {
+  Terms { host: :new(Pub { name }), from, to }
+}
+
 pub fn fleece_room(room: Room) -> Change {
   var league = small_league()
   league.pubs[fleece].room = room
@@ -78,4 +90,16 @@ pub fn two_played_at_once() -> List<Change> {
     :book([(the("AD"), february(25)), (the("BC"), february(25))]),
     :mark_played([the("AD"), the("BC")]),
   ]
+}
+
+pub fn after_round_one(changes: [Change]) -> Season {
+  after([Change.mark_played([the("AD"), the("CB")])] + changes)
+}
+
+pub fn fleece_shuts() -> Change {
+  :add_closure(shut(fleece, march(1), small_league().last_night))
+}
+
+pub fn bobbins_visit_crown() -> Change {
+  :add_move(bobbins, at_pub(crown, march(9), to: march(16)))
 }

@@ -1,7 +1,8 @@
 // How matches lose their tables, and get back to their nights. This takes a season's parts, since a
 // Season can't break its rules, even for a moment between two calls.
-import ./fixtures { Closure, Fixture, matches_at, obstacle_to }
-import ./league { League, Pub }
+import ./fixtures { Closure, Fixture, is_closed, matches_at, obstacle_to }
+import ./league { League, Pub, TeamId }
+import ./moves { Move, venue_on }
 import ./rules
 
 spec fn keeps_the_rules(fixtures: [Fixture], league: League, closures: [Closure]) -> Bool {
@@ -41,6 +42,26 @@ pub fn make_room(edit fixtures: List<Fixture>, league: League) {
 
 fn is_overbooked(it: Fixture, fixtures: [Fixture], pubs: [Pub]) -> Bool {
   it.state == :booked and matches_at(fixtures, it.venue, it.night) > pubs[it.venue].room
+}
+
+// Takes each home match that a team has still to play to the pub that the team has that night.
+pub fn rehouse(
+  edit fixtures: List<Fixture>,
+  team: TeamId,
+  league: League,
+  closures: [Closure],
+  moves: [Move],
+) {
+  for id in 0..fixtures.size {
+    it = fixtures[id]
+    if it.home != team or it.state == :played { continue }
+    venue = venue_on(league, moves, team, it.night)
+    if venue == it.venue { continue }
+    is_shut_out = is_closed(closures, venue, it.night)
+      or matches_at(fixtures, venue, it.night) >= league.pubs[venue].room
+    state = if it.state == :booked and is_shut_out { :displaced } else { it.state }
+    fixtures[id] = Fixture { ..it, venue, state }
+  }
 }
 
 // Returns each displaced match to its night, if nothing is in its way now. Replays go first,

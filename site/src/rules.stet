@@ -2,6 +2,7 @@
 import ./calendar { Night }
 import ./fixtures { Closure, Fixture, is_closed, is_playing, matches_at }
 import ./league { League, Pub }
+import ./moves { Move, venue_on }
 
 // Each team is at home to each other team exactly once, and never to itself.
 pub fn all_meet_home_and_away(fixtures: [Fixture], teams: Size) -> Bool {
@@ -12,13 +13,27 @@ pub fn all_meet_home_and_away(fixtures: [Fixture], teams: Size) -> Bool {
   }
 }
 
-// A match is between two of the league's teams, at the home team's pub, and within the season.
+// A match is between two of the league's teams, at one of its pubs, and within the season.
 pub fn belongs_to(fixture: Fixture, league: League, rounds: Size) -> Bool {
   fixture.home < league.teams.size
     and fixture.away < league.teams.size
-    and fixture.venue == league.teams[fixture.home].venue
+    and fixture.venue < league.pubs.size
     and fixture.round < rounds
     and league.has_night(fixture.night)
+}
+
+// A match that's still to play is at the pub that its home team has on its night.
+pub fn all_follow_their_hosts(fixtures: [Fixture], league: League, moves: [Move]) -> Bool {
+  fixtures.all(it => {
+    it.home < league.teams.size
+      and (it.state == :played or it.venue == venue_on(league, moves, it.home, it.night))
+  })
+}
+
+pub fn no_moves_overlap(moves: [Move]) -> Bool {
+  every later in 0..moves.size {
+    every earlier in 0..later { not moves[earlier].overlaps(moves[later]) }
+  }
 }
 
 pub fn clash(one: Fixture, other: Fixture) -> Bool {
@@ -96,6 +111,26 @@ pub spec fn is_crowded_out(before: [Fixture], after: [Fixture], pubs: [Pub], id:
       not (it.is_on(was.night) and it.venue == was.venue)
         or (it == before[other] and keeps_its_place(it, was))
     }
+}
+
+// All that a change to the moves may do to a match. One that's booked and changes its pub is
+// displaced just if that pub is closed, or was full already.
+pub spec fn is_rehoused(
+  before: [Fixture],
+  after: [Fixture],
+  pubs: [Pub],
+  closures: [Closure],
+  id: Size,
+) -> Bool {
+  (was, venue) = (before[id], after[id].venue)
+  if was.state == :played { return after[id] == was }
+  if was.state != :booked or venue == was.venue {
+    return is_left_alone(Fixture { ..was, venue }, after[id])
+  }
+
+  is_shut_out = is_closed(closures, venue, was.night)
+    or matches_at(before, venue, was.night) >= pubs[venue].room
+  after[id] == Fixture { ..was, venue, state: if is_shut_out { :displaced } else { :booked } }
 }
 
 pub fn played_matches_stay(before: [Fixture], after: [Fixture]) -> Bool {

@@ -1,12 +1,14 @@
 // A season's plan. Only this file can change one, so only its functions have to keep the rules.
 import json { Json }
+import unicode
 import ./calendar { Night }
 import ./draw
 import ./fixtures {
   Closure, Fixture, MatchId, Obstacle, Round, is_closed, matches_at, obstacle_to, weekly_nights,
 }
-import ./league { League, PubId, TeamId }
-import ./placing { make_room, put_back }
+import ./league { League, Pub, PubId, TeamId }
+import ./moves { Move, Terms, venue_on }
+import ./placing { make_room, put_back, rehouse }
 import ./rules
 import ./season_v1 { SeasonV1 }
 
@@ -17,6 +19,12 @@ pub type Refusal =
   | blocked(MatchId, Night, Obstacle)
   | under_way  // A new draw would lose matches that have been played.
   | needs_new_draw
+  | starts_outside_season
+  | ends_before_it_starts
+  | own_pub(TeamId)
+  | already_moved(Move)
+  | unnamed_pub
+  | name_taken(PubId)
   | wrong_state  // The match isn't as the change expects, as when a button is pressed twice.
   | out_of_date  // Another tab has saved since the change was worked out.
 
@@ -25,6 +33,7 @@ pub type Season {
   pub readonly round_nights: List<Night>,
   pub readonly fixtures: List<Fixture>,
   pub readonly closures: List<Closure>,
+  pub readonly moves: List<Move> = [],
 }
   claim rules.all_meet_home_and_away(@fixtures, @league.teams.size)
   claim every fixture in @fixtures { rules.belongs_to(fixture, @league, @round_nights.size) }
@@ -35,6 +44,9 @@ pub type Season {
   claim every closure in @closures { closure.is_for(@league) }
   claim rules.no_match_strays(@fixtures, @round_nights)
   claim rules.none_displaced_without_cause(@fixtures, @league.pubs, @closures)
+  claim every move in @moves { move.is_for(@league) }
+  claim rules.no_moves_overlap(@moves)
+  claim rules.all_follow_their_hosts(@fixtures, @league, @moves)
 
 // A backup is a Season by itself, so it's marked as saved, and records its version.
 pub Season is Json {
@@ -46,7 +58,7 @@ pub Season is Json {
     var fixtures =
       old.fixtures.map(it => Fixture { ..it, is_rearranged: it.night != round_nights[it.round] })
     put_back(edit fixtures, league, closures)
-    Season { league, round_nights, fixtures, closures }
+    Season { league, round_nights, fixtures, closures, moves: [] }
   }
 }
 
@@ -107,7 +119,7 @@ pub fn Season.new(league: League, closures: [Closure]) -> Season {
   kept = closures.filter(closure => closure.is_for(league))
   var fixtures = draw.pairings(league, round_nights)
   put_back(edit fixtures, league, kept)
-  Season { league, round_nights, fixtures, closures: kept }
+  Season { league, round_nights, fixtures, closures: kept, moves: [] }
 }
 
 fn in_season(nights: [Int], league: League) -> List<Night> {
@@ -115,8 +127,14 @@ fn in_season(nights: [Int], league: League) -> List<Night> {
   nights.map(night => Night(night))
 }
 
+// The pub that a match would be at, if it were to be played on this night.
+pub fn Season.venue_for(self, id: MatchId, night: Int) -> PubId {
+  venue_on(@league, @moves, @fixtures[id].home, night)
+}
+
 pub fn Season.obstacle(self, id: MatchId, night: Night) -> Obstacle? {
-  obstacle_to(@fixtures[id], night, @fixtures, @league.pubs, @closures)
+  there = Fixture { ..@fixtures[id], venue: @venue_for(id, night) }
+  obstacle_to(there, night, @fixtures, @league.pubs, @closures)
 }
 
 // Lists the matches that pass a test, in order of their nights.
@@ -146,11 +164,12 @@ pub fn Season.rounds_by_night(self) -> List<Round> {
   List.filled_by(@round_nights.size, round => Size(round)).sorted_by(round => @round_nights[round])
 }
 
-// No round has moved, and the league and its closures are as they were.
+// No round has moved, and the league, its closures and its moves are as they were.
 spec fn only_matches_differ(before: Season, after: Season) -> Bool {
   after.league == before.league
     and after.round_nights == before.round_nights
     and after.closures == before.closures
+    and after.moves == before.moves
 }
 
 // A match that's booked on its round's night rejoins the round. On any other, it's rearranged.
@@ -164,8 +183,14 @@ pub fn Season.book(edit self, id: MatchId, night: Night) {
   claim if succeeds { @fixtures[id].is_on(night) } else { identical(self, old self) }
   spec was = old @fixtures[id]
   claim fails
-    or @fixtures[id]
-      == Fixture { ..was, night, state: :booked, is_rearranged: night != @round_nights[was.round] }
+    or @fixtures[id] == Fixture {
+      ..was,
+      night,
+      venue: @venue_for(id, night),
+      state: :booked,
+      is_rearranged: night != @round_nights[was.round],
+    }
+
   claim every other, before in old @fixtures { other == id or @fixtures.get(other) == before }
   claim only_matches_differ(old self, self)
 
@@ -173,7 +198,8 @@ pub fn Season.book(edit self, id: MatchId, night: Night) {
   if not @league.has_night(night) { fail Refusal.outside_season }
   if @obstacle(id, night) is some(obstacle) { fail Refusal.blocked(id, night, obstacle) }
   is_rearranged = night != @round_nights[@fixtures[id].round]
-  @fixtures[id] = Fixture { ..@fixtures[id], night, state: :booked, is_rearranged }
+  venue = @venue_for(id, night)
+  @fixtures[id] = Fixture { ..@fixtures[id], night, venue, state: :booked, is_rearranged }
 }
 
 pub fn Season.postpone(edit self, id: MatchId) {
@@ -216,17 +242,21 @@ pub fn Season.mark_played(edit self, id: MatchId) {
   @fixtures[id].state = :played
 }
 
-// Takes back a mistaken tick. The match stays on its night, unless its pub is shut or full.
+// Takes back a mistaken tick. The match goes to the pub that its home team now has for its night,
+// and stays on the board unless that's shut or full.
 pub fn Season.mark_unplayed(edit self, id: MatchId) {
   require id < @fixtures.size
   spec was = old @fixtures[id]
   claim succeeds == (was.state == :played)
   claim if succeeds {
-    is_shut = is_closed(@closures, was.venue, was.night)
-    others = matches_at(old @fixtures, was.venue, was.night) - 1
+    pub_now = @venue_for(id, was.night)
+    is_shut = is_closed(@closures, pub_now, was.night)
+    others = matches_at(old @fixtures, pub_now, was.night)
+      - if pub_now == was.venue { 1 } else { 0 }
     @fixtures[id] == Fixture {
       ..was,
-      state: if is_shut or others >= @league.pubs[was.venue].room { :displaced } else { :booked },
+      venue: pub_now,
+      state: if is_shut or others >= @league.pubs[pub_now].room { :displaced } else { :booked },
       is_rearranged: was.is_rearranged or was.night != @round_nights[was.round],
     }
   } else {
@@ -239,16 +269,19 @@ pub fn Season.mark_unplayed(edit self, id: MatchId) {
 
   claim only_matches_differ(old self, self)
 
-  Fixture { state, venue, round, night, .. } = @fixtures[id]
-  if state != :played { fail Refusal.wrong_state }
-  if night != @round_nights[round] { @fixtures[id].is_rearranged = true }
-  is_overfilled = matches_at(@fixtures, venue, night) > @league.pubs[venue].room
-  if is_closed(@closures, venue, night) or is_overfilled {
-    @fixtures[id].state = :displaced
-    put_back(edit @fixtures, @league, @closures)
-  } else {
-    @fixtures[id].state = :booked
+  it = @fixtures[id]
+  if it.state != :played { fail Refusal.wrong_state }
+  venue = @venue_for(id, it.night)
+  taken = matches_at(@fixtures, venue, it.night) - if venue == it.venue { 1 } else { 0 }
+  is_shut_out = is_closed(@closures, venue, it.night) or taken >= @league.pubs[venue].room
+  @fixtures[id] = Fixture {
+    ..it,
+    venue,
+    state: if is_shut_out { :displaced } else { :booked },
+    is_rearranged: it.is_rearranged or it.night != @round_nights[it.round],
   }
+
+  put_back(edit @fixtures, @league, @closures)
 }
 
 pub fn Season.set_closures(edit self, closures: [Closure]) {
@@ -262,7 +295,7 @@ pub fn Season.set_closures(edit self, closures: [Closure]) {
     }
   }
 
-  claim @league == old @league and @round_nights == old @round_nights
+  claim @league == old @league and @round_nights == old @round_nights and @moves == old @moves
 
   for id in 0..@fixtures.size {
     Fixture { state, venue, night, .. } = @fixtures[id]
@@ -270,6 +303,46 @@ pub fn Season.set_closures(edit self, closures: [Closure]) {
   }
 
   @closures = closures.filter(closure => closure.is_for(@league))
+  put_back(edit @fixtures, @league, @closures)
+}
+
+// Puts a move at this place in the list, which is the end, or that of one of the same team's.
+pub fn Season.set_move(edit self, at: Size, team: TeamId, terms: Terms) {
+  require team < @league.teams.size and (at == @moves.size or @moves.get(at)?.team == team)
+  require if terms.host is :listed(id) { id < @league.pubs.size } else { true }
+
+  Terms { host, from, to } = terms
+  if not @league.has_night(from) { fail Refusal.starts_outside_season }
+  if (to else from) < from { fail Refusal.ends_before_it_starts }
+  move = terms.move(team, @league)
+  if move.venue == @league.teams[team].venue { fail Refusal.own_pub(team) }
+  for index, other in @moves {
+    if index != at and other.overlaps(move) { fail Refusal.already_moved(other) }
+  }
+
+  if host is :new(inn) {
+    check_new_name(inn.name, @league.pubs)
+    @league.pubs.push(inn)
+  }
+
+  if at == @moves.size { @moves.push(move) } else { @moves[at] = move }
+  rehouse(edit @fixtures, team, @league, @closures, @moves)
+  put_back(edit @fixtures, @league, @closures)
+}
+
+fn check_new_name(name: Str, pubs: [Pub]) {
+  wanted = unicode.name_key(name)
+  if wanted.is_empty() { fail Refusal.unnamed_pub }
+  if pubs.find_where(it => unicode.name_key(it.name) == wanted) is some(venue) {
+    fail Refusal.name_taken(venue)
+  }
+}
+
+pub fn Season.remove_move(edit self, at: Size) {
+  require at < @moves.size
+
+  team = @moves.remove(at).team
+  rehouse(edit @fixtures, team, @league, @closures, @moves)
   put_back(edit @fixtures, @league, @closures)
 }
 
@@ -319,11 +392,11 @@ pub fn Season.set_round_nights(edit self, wanted: [Int]) {
     } else {
       now.night == wanted[before.round]
         and now.state is :booked | :displaced
-        and now == Fixture { ..before, night: now.night, state: now.state }
+        and now == Fixture { ..before, night: now.night, venue: now.venue, state: now.state }
     }
   }
 
-  claim @league == old @league and @closures == old @closures
+  claim @league == old @league and @closures == old @closures and @moves == old @moves
 
   nights = in_season(wanted, @league)
   for round, night in nights {
@@ -334,7 +407,8 @@ pub fn Season.set_round_nights(edit self, wanted: [Int]) {
     fixture = @fixtures[id]
     night = nights[fixture.round]
     if fixture.follows_round() and night != fixture.night {
-      @fixtures[id] = Fixture { ..fixture, night, state: :displaced }
+      venue = venue_on(@league, @moves, fixture.home, night)
+      @fixtures[id] = Fixture { ..fixture, night, venue, state: :displaced }
     }
   }
 
@@ -342,7 +416,7 @@ pub fn Season.set_round_nights(edit self, wanted: [Int]) {
   put_back(edit @fixtures, @league, @closures)
 }
 
-// Changes what can change without a new draw, which is anything but who plays where.
+// Changes what can change without a new draw, which is anything but the teams and their own pubs.
 pub fn Season.amend(edit self, league: League) {
   claim rules.played_matches_stay(old @fixtures, @fixtures)
   claim succeeds
@@ -355,7 +429,7 @@ pub fn Season.amend(edit self, league: League) {
       or rules.is_crowded_out(old @fixtures, @fixtures, league.pubs, id)
   }
 
-  claim @round_nights == old @round_nights and @closures == old @closures
+  claim @round_nights == old @round_nights and @closures == old @closures and @moves == old @moves
   spec board_fits = (every it in old @fixtures { it.is_in_tray() or league.has_night(it.night) })
     and (every night in old @round_nights { league.has_night(night) })
   claim if fails :outside_season { not board_fits }

@@ -1,4 +1,7 @@
-import ./helpers { crown, february, in_tray, march, on_night, shut, small_league, small_season }
+import ./helpers {
+  after, bobbins_visit_crown, crown, february, in_tray, march, on_night, shut, small_league,
+  small_season,
+}
 import ./histories { History }
 
 test "the rounds are a week apart, and the Fleece's two teams take turns at home" {
@@ -43,6 +46,22 @@ test "a season reads back, unless it has been edited to break a rule" {
     (`"round":5`, `"round":6`),
     (`"closures":[]`, `"closures":[{"from":20872,"to":20872}]`),
     (`"closures":[]`, `"closures":[{"venue":9,"from":1,"to":1}]`),
+  )
+  expect json.try_decode<Season>(text.replace(sound, broken)) is none
+}
+
+test "moves read back, unless they've been edited to break a rule" {
+  season = after([bobbins_visit_crown()])
+  text = json.encode(season)
+  expect json.try_decode<Season>(text) == season
+
+  (sound, broken) = each(
+    (`"to":20893`, `"to":20892`),
+    (`"moves":[`, `"moves":[{"team":1,"venue":2,"from":20887,"to":20887},`),
+    (`"moves":[`, `"moves":[{"team":1,"venue":0,"from":20916},`),
+    (`"moves":[`, `"moves":[{"team":1,"venue":3,"from":20916},`),
+    (`"moves":[`, `"moves":[{"team":4,"venue":1,"from":20916},`),
+    (`"moves":[`, `"moves":[{"team":1,"venue":1,"from":20916,"to":20915},`),
   )
   expect json.try_decode<Season>(text.replace(sound, broken)) is none
 }

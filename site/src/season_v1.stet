@@ -13,6 +13,7 @@ pub type SeasonV1 {
 }
   claim rules.all_meet_home_and_away(@fixtures, @league.teams.size)
   claim every fixture in @fixtures { rules.belongs_to(fixture, @league, @round_nights.size) }
+  claim every fixture in @fixtures { @league.teams.get(fixture.home)?.venue == fixture.venue }
   claim rules.no_team_plays_twice(@fixtures)
   claim rules.no_pub_is_overfilled(@fixtures, @league.pubs)
   claim rules.no_closed_pub_is_booked(@fixtures, @closures)

@@ -1,8 +1,9 @@
 // The sentences that the page says about a season.
-import ./calendar { Night, date_span, short_date }
+import ./calendar { Night, date_span, day_and_month, short_date }
 import ./changes { Change }
 import ./fixtures { Closure, MatchId, Obstacle }
-import ./league { PubId }
+import ./league { League, PubId }
+import ./moves { Move }
 import ./season { Refusal, Season }
 
 pub fn matches(count: Int) -> Text { count.with_noun("match", "matches") }
@@ -20,6 +21,14 @@ pub fn closure(season: Season, it: Closure) -> Text {
   "{place(season, it.venue)} closed {date_span(it.from, it.to)}"
 }
 
+pub fn move_dates(it: Move) -> Text {
+  if it.to is some(to) { date_span(it.from, to) } else { "from {day_and_month(it.from)}, for good" }
+}
+
+pub fn move(season: Season, it: Move) -> Text {
+  "{season.league.teams[it.team].name} at {place(season, it.venue)} {move_dates(it)}"
+}
+
 pub fn status(season: Season, id: MatchId) -> Text {
   fixture = season.fixtures[id]
   match fixture.state {
@@ -30,7 +39,7 @@ pub fn status(season: Season, id: MatchId) -> Text {
 }
 
 fn obstacle(season: Season, id: MatchId, night: Night, it: Obstacle) -> Text {
-  venue = place(season, season.fixtures[id].venue)
+  venue = place(season, season.venue_for(id, night))
   match it {
     :closed => "{venue} is closed on {short_date(night)}"
     :full => "{venue} is full on {short_date(night)}"
@@ -58,6 +67,18 @@ pub fn refusal(season: Season, it: Refusal) -> Text {
     :blocked(id, night, why) => obstacle(season, id, night, why)
     :under_way => "Matches have been played, so the rounds can't be drawn again"
     :needs_new_draw => "That would need a new draw"
+    :starts_outside_season => {
+      League { first_night, last_night, .. } = season.league
+      "A move has to start within the season, {date_span(first_night, last_night)}"
+    }
+    :ends_before_it_starts => "The last night can't be before the first"
+    :own_pub(id) => {
+      team = season.league.teams[id]
+      "{place(season, team.venue)} is already home to {team.name}, so choose another pub"
+    }
+    :already_moved(other) => "That shares a night with another move: {move(season, other)}"
+    :unnamed_pub => "The new pub needs a name"
+    :name_taken(venue) => "There's already a pub called {place(season, venue)}"
     :wrong_state => "That match has changed since"
     :out_of_date => "The season has changed in another tab, so look it over and try again"
   }
@@ -80,7 +101,8 @@ pub fn outcome(before: Season, change: Change, after: Season, today: Night) -> T
   parts.join(" · ")
 }
 
-// Counts the unplayed matches that a change to a closure, a room or a round put on a past night.
+// Counts the unplayed matches that a change to a closure, a move, a room or a round put on a past
+// night.
 fn backdated_count(before: Season, change: Change, after: Season, today: Night) -> Int {
   match change {
     :book(_) | :postpone(_) | :mark_played(_) | :mark_unplayed(_) | :redraw(_, _) => 0
@@ -107,6 +129,9 @@ fn deed(before: Season, change: Change, after: Season) -> Text {
     }
     :add_closure(it) | :replace_closure(_, it) => closure(before, it)
     :remove_closure(_) => "Closure removed"
+    :add_move(_, _) => move(after, after.moves[before.moves.size])
+    :replace_move(at, _) => move(after, after.moves[at])
+    :remove_move(_) => "Move removed"
     :book([(id, night)]) => "{pairing(before, id)} on {short_date(night)}"
     :book(bookings) => "{matches(bookings.size)} booked"
     :postpone(id) => "{pairing(before, id)} postponed"
