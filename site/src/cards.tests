@@ -1,5 +1,5 @@
 import ./helpers { after, id_of, march, small_league, the }
-import ./histories { History }
+import ./histories { History, pub_of }
 
 test "a team's bye is on its card, unless it replays a match that night" {
   var league = small_league()
@@ -18,11 +18,12 @@ test "each match is on both teams' cards once, with the same night and pub" (his
   teams = season.league.teams
   printed = List.filled_by(teams.size, team => card(season, team))
   for it in season.fixtures {
+    venue = if it.state == :played { it.venue } else { pub_of(season, it.home, it.night) }
     for (team, other, side) in [(it.home, it.away, Side.home), (it.away, it.home, Side.away)] {
       found = printed[team].filter(row => row.side == side and row.against == teams[other].name)
       expect found.size == 1
       expect found[0].night == if it.state is :booked | :played { some(it.night) } else { none }
-      expect found[0].venue == season.league.pubs[teams[it.home].venue].name
+      expect found[0].venue == season.league.pubs[venue].name
       expect found[0].is_played == (it.state == :played)
     }
   }

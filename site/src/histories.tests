@@ -1,7 +1,8 @@
 // Generated leagues, and changes to make to them. There are few pubs and few nights, so that
 // matches often get in each other's way.
+import ./calendar { Night }
 import ./changes { Change, apply }
-import ./helpers { shut, small_league }
+import ./helpers { at_new_pub, at_pub, shut, small_league }
 import ./league { League, Pub, Room, Team }
 import ./season { Season }
 
@@ -10,7 +11,7 @@ const pub_count = 3
 pub type Venue = Int where 0 <= it < pub_count
 pub type TeamCount = Int where 2 <= it <= 8
 pub type Pick = Int where 0 <= it < 56
-pub type Kind = move | delay | close | reshape | reopen | book | postpone | play | unplay | set_room
+pub type Kind = move | delay | close | reshape | reopen | book | postpone | play | unplay | set_room | move_team | change_move | move_back
 pub data Step { kind: Kind, which: Pick, when: Pick }
 
 pub data History {
@@ -44,8 +45,12 @@ pub fn History.last_season(self) -> Season {
 pub fn Step.change(self, season: Season) -> Change {
   // This is a Tuesday or a Thursday in the first four weeks.
   night = season.league.first_night + @when % 4 * 7 + @when / 4 % 2 * 2
-  venue = @which % (pub_count + 1)
-  closure = shut(if venue == pub_count { none } else { venue }, night, night + @which % 9)
+  pubs = season.league.pubs.size
+  venue = @which % (pubs + 1)
+  closure = shut(if venue == pubs { none } else { venue }, night, night + @which % 9)
+  to: Night? = if @when >= 40 { none } else { night + @which % 15 }
+  terms = if venue == pubs { at_new_pub("Pub {pubs}", night, to: to) } else { at_pub(venue, night, to: to) }
+  moves = season.moves.size
   round = @which % min(season.round_nights.size, 5)
   closures = season.closures.size
   booked = @choose(season.matches_where(it => it.state == :booked))
@@ -55,13 +60,17 @@ pub fn Step.change(self, season: Season) -> Change {
     :reshape if closures > 0 => :replace_closure(@which % closures, closure)
     :reopen if closures > 0 => :remove_closure(@which % closures)
     :close | :reshape | :reopen => :add_closure(closure)
+    :change_move if moves > 0 => :replace_move(@when % moves, terms)
+    :move_back if moves > 0 => :remove_move(@when % moves)
+    :move_team | :change_move | :move_back =>
+      :add_move((@which / 4 + @when / 8) % season.league.teams.size, terms)
     :book => :book([(@choose(season.tray()), night)])
     :postpone => :postpone(booked)
     :play => :mark_played([booked])
     :unplay => :mark_unplayed(@choose(season.matches_where(it => it.state == :played)))
     :set_room => {
       var league = season.league
-      league.pubs[@which % pub_count].room = 1 + @when % 3
+      league.pubs[@which % pubs].room = 1 + @when % 3
       :amend(league)
     }
   }
@@ -70,4 +79,14 @@ pub fn Step.change(self, season: Season) -> Change {
 // Picks one of the earliest few, or else match 0, for which the change should be refused.
 fn Step.choose(self, ids: [Size]) -> Size {
   if ids.is_empty() { 0 } else { ids[@which % min(ids.size, 8)] }
+}
+
+// The pub that a team has on a night, from the ticket's words and with none of the code's helpers.
+pub fn pub_of(season: Season, team: Size, night: Night) -> Size {
+  var venue = season.league.teams[team].venue
+  for move in season.moves {
+    if move.team == team and move.from <= night <= (move.to else night) { venue = move.venue }
+  }
+
+  venue
 }

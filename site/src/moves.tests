@@ -4,6 +4,8 @@ import ./helpers {
   aces, after, after_round_one, at_new_pub, at_pub, bobbins, bobbins_visit_crown, crown, drovers,
   february, fleece, fleece_shuts, in_tray, march, shut, small_league, small_season, the,
 }
+import ./fixtures { Fixture }
+import ./histories { History, pub_of }
 import ./season { Refusal, Season }
 import ./words
 
@@ -124,3 +126,40 @@ test "the season can end before a move does, or before it starts" {
 }
 
 expect after([bobbins_visit_crown(), :redraw(small_league(), [])]) == small_season()
+
+test "in any league, a match follows its home team until it's played" (history: History) {
+  var season = history.first_season()
+  for step in history.steps {
+    next = apply(season, step.change(season)) catch _ { continue }
+    for id, it in next.fixtures {
+      is_played = it.state == :played
+      expect it.venue
+        == if is_played { season.fixtures[id].venue } else { pub_of(next, it.home, it.night) }
+    }
+
+    season = next
+  }
+}
+
+test "in any league, a move displaces just the matches whose new pub is closed or already full" (
+  history: History,
+) {
+  var season = history.first_season()
+  for step in history.steps {
+    before = copy season
+    season = apply(before, step.change(before)) catch _ { continue }
+    if step.kind is not (:move_team | :change_move | :move_back) { continue }
+    for id, was in before.fixtures {
+      Fixture { night, venue, state, .. } = season.fixtures[id]
+      taken = before.fixtures.count(it => it.venue == venue and it.is_on(night))
+      is_shut_out =
+        taken >= season.league.pubs[venue].room or season.closures.any(it => it.shuts(venue, night))
+      expect night == was.night
+      expect match was.state {
+        :booked if venue != was.venue and is_shut_out => state == :displaced
+        :displaced => state is :booked | :displaced
+        else => state == was.state
+      }
+    }
+  }
+}

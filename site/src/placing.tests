@@ -1,7 +1,7 @@
 import json
 import ./changes { apply }
 import ./helpers { fleece }
-import ./histories { History }
+import ./histories { History, pub_of }
 import ./league { Room }
 import ./season { Season }
 
@@ -65,9 +65,12 @@ test "once a pub has lost tables, no tick that's taken back leaves a match witho
   var season = with_room(crowded_season(history, ticks), room)
   for id in season.matches_where(it => it.state == :played and it.venue == fleece) {
     night = season.fixtures[id].night
-    others = season.fixtures.count(it => it.venue == fleece and it.is_on(night)) - 1
-    is_free = others < room and not season.closures.any(it => it.shuts(fleece, night))
+    venue = pub_of(season, season.fixtures[id].home, night)
+    others = season.matches_where(it => it.venue == venue and it.is_on(night)).count(it => it != id)
+    is_free = others < season.league.pubs[venue].room
+      and not season.closures.any(it => it.shuts(venue, night))
     season.mark_unplayed(id)
+    expect season.fixtures[id].venue == venue
     expect season.fixtures[id].state == if is_free { :booked } else { :displaced }
   }
 }

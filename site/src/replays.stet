@@ -3,18 +3,20 @@ import ./calendar { Night }
 import ./fixtures { Fixture, MatchId, is_playing }
 import ./season { Season }
 
-// This is the promise about suggested nights, in words that share nothing with Season.obstacle.
+// This is the promise about suggested nights, in words that share only venue_for with
+// Season.obstacle.
 spec fn is_safe(season: Season, id: MatchId, night: Int) -> Bool {
   it = season.fixtures[id]
+  venue = season.venue_for(id, night)
   that_night =
     season.fixtures.filter(other => other.night == night and other.state is :booked | :played)
-  that_night.count(other => other.venue == it.venue) < season.league.pubs[it.venue].room
+  that_night.count(other => other.venue == venue) < season.league.pubs[venue].room
     and that_night.all(other => other.home != it.home and other.away != it.home)
     and that_night.all(other => other.home != it.away and other.away != it.away)
     and season.closures.all(
       shut => night < shut.from
         or night > shut.to
-        or (shut.venue is not none and shut.venue != it.venue)
+        or (shut.venue is not none and shut.venue != venue)
     )
 }
 

@@ -1,4 +1,8 @@
-import ./helpers { after, fleece, march, shut, small_league, the }
+import ./changes { apply }
+import ./helpers {
+  aces, after, after_round_one, at_pub, bobbins_visit_crown, crown, fleece, march, shut,
+  small_league, the,
+}
 import ./league { League }
 
 const april_1 = march(31) + 1
@@ -48,4 +52,22 @@ test "the night after another match is offered last" {
   )
   season.postpone(the("BD"))
   expect suggestions(season, the("BD"), march(10)) == [17, 19, 12, 26, 10, 24].map(march)
+}
+
+test "a move doesn't change the order of the nights" {
+  season = after_round_one([bobbins_visit_crown()])
+  expect suggestions(season, the("BD"), march(1))[..3] == [18, 11, 25].map(march)
+}
+
+test "a night is judged by the pub that the home team has then, and not the one that was lost" {
+  season = after_round_one([
+    :add_move(aces, at_pub(crown, march(8), to: march(10))),
+    :move_round(1, march(9)),
+    :add_closure(shut(fleece, march(9), march(9))),
+    :add_closure(shut(crown, march(9), march(11))),
+  ])
+  expect suggestions(season, the("AC"), march(1))[0] == march(11)
+
+  longer = apply(season, :replace_move(0, at_pub(crown, march(8), to: march(11))))
+  expect not possible_nights(longer, the("AC"), march(1)).has(march(11))
 }

@@ -3,6 +3,7 @@
 import random
 import ./calendar { Night }
 import ./fixtures { Fixture, MatchId, is_playing, matches_at }
+import ./league { PubId }
 import ./replays
 import ./season { Season }
 
@@ -14,8 +15,8 @@ const setback_odds = 20
 
 pub type Plan = List<(MatchId, Night)>
 
-// `room` is how many more matches the pub can take that night, before any from the tray.
-type Opening { night: Night, room: Int }
+// `room` is how many more matches that night's pub can take, before any from the tray.
+type Opening { night: Night, venue: PubId, room: Int }
 type Waiting { id: MatchId, fixture: Fixture, openings: List<Opening> }
 
 type Search { placed: List<Fixture> = [], plan: Plan = [], best: Plan = [], work: Int = 0 }
@@ -32,11 +33,13 @@ pub fn plan_tray(season: Season, today: Night) -> Plan {
 }
 
 fn waiting(season: Season, id: MatchId, today: Night) -> Waiting {
-  fixture = season.fixtures[id]
-  room = season.league.pubs[fixture.venue].room
-  openings = replays.suggestions(season, id, today)
-    .map(night => Opening { night, room: room - matches_at(season.fixtures, fixture.venue, night) })
-  Waiting { id, fixture, openings }
+  openings = replays.suggestions(season, id, today).map(night => {
+    venue = season.venue_for(id, night)
+    room = season.league.pubs[venue].room - matches_at(season.fixtures, venue, night)
+    Opening { night, venue, room }
+  })
+
+  Waiting { id, fixture: season.fixtures[id], openings }
 }
 
 // Tries each night for the first match in the queue, and then tries leaving that match out.
@@ -46,9 +49,9 @@ fn Search.place_all(edit self, queue: [Waiting]) {
     return
   }
 
-  for night in @nights_left(next) {
+  for opening in @openings_left(next) {
     if not @could_improve(queue.size) { return }
-    @place(next, night)
+    @place(next, opening)
     @place_all(queue[1..])
     @unplace(@plan.size - 1)
   }
@@ -70,7 +73,7 @@ fn Search.trade_nights(edit self, queue: [Waiting]) {
     (placed, plan) = (copy @placed, copy @plan)
     left_out = @left_out(queue)
     next = queue[left_out[rng.below(left_out.size)]]
-    @barge_in(next, next.openings[rng.below(next.openings.size)].night)
+    @barge_in(next, next.openings[rng.below(next.openings.size)])
     @fill(queue)
     if @plan.size > @best.size { @best = @plan }
     if @plan.size < plan.size and rng.below(setback_odds) > 0 { (@placed, @plan) = (placed, plan) }
@@ -78,8 +81,9 @@ fn Search.trade_nights(edit self, queue: [Waiting]) {
 }
 
 // Places a match, and unplaces those that have its pub or one of its teams that night.
-fn Search.barge_in(edit self, next: Waiting, night: Night) {
-  Fixture { home, away, venue, .. } = next.fixture
+fn Search.barge_in(edit self, next: Waiting, opening: Opening) {
+  Fixture { home, away, .. } = next.fixture
+  Opening { night, venue, .. } = opening
   for at in reverse 0..@placed.size {
     it = @placed[at]
     if it.night == night and (it.venue == venue or it.has_team(home) or it.has_team(away)) {
@@ -87,13 +91,13 @@ fn Search.barge_in(edit self, next: Waiting, night: Night) {
     }
   }
 
-  @place(next, night)
+  @place(next, opening)
 }
 
 // Gives each match that's left out its best night, if it has one left.
 fn Search.fill(edit self, queue: [Waiting]) {
   for at in @left_out(queue) {
-    if @nights_left(queue[at]).first() is some(night) { @place(queue[at], night) }
+    if @openings_left(queue[at]).first() is some(opening) { @place(queue[at], opening) }
   }
 }
 
@@ -103,8 +107,9 @@ fn Search.left_out(self, queue: [Waiting]) -> List<Int> {
   List.filled_by(queue.size, at => at).filter(at => not planned.has(queue[at].id))
 }
 
-fn Search.place(edit self, next: Waiting, night: Night) {
-  @placed.push(Fixture { ..next.fixture, night, state: :booked })
+fn Search.place(edit self, next: Waiting, opening: Opening) {
+  Opening { night, venue, .. } = opening
+  @placed.push(Fixture { ..next.fixture, night, venue, state: :booked })
   @plan.push((next.id, night))
 }
 
@@ -114,14 +119,15 @@ fn Search.unplace(edit self, at: Int) {
 }
 
 // The match's nights that the plan so far has left free, best first.
-fn Search.nights_left(edit self, next: Waiting) -> List<Night> {
+fn Search.openings_left(edit self, next: Waiting) -> List<Opening> {
   @work += next.openings.size * (@placed.size + 1)
-  Fixture { home, away, venue, .. } = next.fixture
-  var nights = List<Night>()
-  for Opening { night, room } in next.openings {
+  Fixture { home, away, .. } = next.fixture
+  var free = List<Opening>()
+  for opening in next.openings {
+    Opening { night, venue, room } = opening
     is_busy = is_playing(@placed, home, night) or is_playing(@placed, away, night)
-    if not is_busy and matches_at(@placed, venue, night) < room { nights.push(night) }
+    if not is_busy and matches_at(@placed, venue, night) < room { free.push(opening) }
   }
 
-  nights.sorted_by(night => replays.is_back_to_back(@placed, next.fixture, night))
+  free.sorted_by(it => replays.is_back_to_back(@placed, next.fixture, it.night))
 }

@@ -1,6 +1,9 @@
 import random
-import ./changes { apply }
-import ./helpers { after, crown, fleece, id_of, march, shut, small_league, small_season, the }
+import ./changes { Change, apply }
+import ./helpers {
+  aces, after, after_round_one, at_pub, bobbins, crown, drovers, fleece, fleece_shuts, id_of,
+  in_tray, march, shut, small_league, small_season, the,
+}
 import ./histories { History }
 import ./league { Team }
 import ./sample { sample_league }
@@ -50,6 +53,45 @@ test "a pub's second table goes to only one more match" {
   for pair in ["AC", "BD", "EF"] { season.postpone(id_of(season, pair)) }
   season.book(id_of(season, "AC"), league.last_night)
   expect plan_tray(season, league.last_night).size == 1
+}
+
+test "three matches that find their new pub full get three different nights there" {
+  season = after_round_one([
+    fleece_shuts(),
+    :add_move(aces, at_pub(drovers, march(1))),
+    :add_move(bobbins, at_pub(drovers, march(1))),
+  ])
+  nights = [march(4), march(25), march(31) + 1]
+  expect in_tray(season) == ["AC", "AB", "BC"]
+  expect season.tray().map(id => replays.suggestions(season, id, march(1))[0]) == nights
+
+  booked = apply(season, :book(plan_tray(season, march(1))))
+  for at, id in season.tray() {
+    expect booked.fixtures[id].is_on(nights[at]) and booked.fixtures[id].venue == drovers
+  }
+}
+
+test "two matches want the same table just if they'd be at the same pub that night" {
+  last = small_league().last_night
+  to_crown: Change = :add_move(aces, at_pub(crown, last))
+  expect plan_tray(after([:postpone(the("AC")), :postpone(the("BD")), to_crown]), last).size == 2
+  expect plan_tray(after([:postpone(the("AB")), :postpone(the("CD")), to_crown]), last).size == 1
+}
+
+test "with two teams moved, the plan can be booked, and none books more" (
+  ids: [SmallId; 5],
+  days_left: DaysLeft,
+  days_moved: [DaysLeft; 2],
+) {
+  last = small_league().last_night
+  var season = small_season()
+  for id in Set.of(ids) { season.postpone(id) }
+  season = apply(season, :add_move(aces, at_pub(crown, last - days_moved[0])))
+  season = apply(season, :add_move(bobbins, at_pub(drovers, march(1), to: last - days_moved[1])))
+
+  plan = plan_tray(season, last - days_left)
+  expect apply(season, :book(plan)) succeeds
+  expect plan.size == most_bookable(season, season.tray(), last - days_left)
 }
 
 test "the plan can be booked, and none books more" (ids: [SmallId; 5], days_left: DaysLeft) {
