@@ -52,9 +52,16 @@ pub fn blank(year: Int) -> Draft {
   Draft { ..of(sample_league(year)), name: "", pubs: List.filled(4, PubDraft {}) }
 }
 
-// The same league 52 weeks on, which keeps its night of the week.
-pub fn following(league: League) -> Draft {
-  draft = of(league)
+// The same league 52 weeks on, which keeps its night of the week. A team that moved for good is at
+// its new pub, and a pub with no team is left out.
+pub fn following(season: Season) -> Draft {
+  var league = copy season.league
+  for move in season.moves {
+    if move.to is none { league.teams[move.team].venue = move.venue }
+  }
+
+  var draft = of(league)
+  draft.pubs.retain(it => not it.teams.is_empty())
   Draft { ..draft, first: draft.first?.plus_days(52 * 7), last: draft.last?.plus_days(52 * 7) }
 }
 
@@ -69,9 +76,13 @@ fn PubDraft.team_name(self, team: Size) -> Text {
   if typed.is_empty() { @usual_name(team) } else { typed }
 }
 
-// Rows with nothing typed in them are left out.
+// Rows with nothing typed in them are left out, apart from that of a pub that came with a move,
+// which has no teams to type.
 fn Draft.filled_pubs(self) -> List<PubDraft> {
-  @pubs.filter(it => not (it.name.is_blank() and it.teams.all(team => team.name.is_blank())))
+  @pubs.filter(
+    it => it.teams.is_empty()
+      or not (it.name.is_blank() and it.teams.all(team => team.name.is_blank()))
+  )
 }
 
 fn insist(holds: Bool, message: Str) {

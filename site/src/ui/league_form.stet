@@ -24,7 +24,7 @@ fn close() { @open_for = none }
 fn first_draft(purpose: Purpose) -> Draft {
   match purpose {
     :amend => drafts.of(planner.league)
-    :next_season => drafts.following(planner.league)
+    :next_season => drafts.following(planner.season)
     :new_league => drafts.blank(sample.winter_to_plan(planner.today))
   }
 }
@@ -109,7 +109,7 @@ fn save(draft: Draft, purpose: Purpose) {
 fn may_redraw() -> Bool {
   await dialog.confirm(
     "Draw the rounds again?",
-    detail: "This change needs a new draw. Closures are kept, but moved rounds and replays aren't.",
+    detail: "This change needs a new draw. Closures are kept, but moved rounds, replays and teams' moves to other pubs aren't.",
     accept: "Draw again",
     decline: "Go back",
   )

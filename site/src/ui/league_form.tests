@@ -1,5 +1,5 @@
 import test_tabs { BrowserTab, css, open_tab }
-import ../helpers { fleece_room, march, small_season, the, two_played_at_once }
+import ../helpers { bobbins_visit_crown, fleece_room, march, small_season, the, two_played_at_once }
 import ../visits { on_track, open_after, round_dates, save_elsewhere }
 
 with test_tabs
@@ -221,4 +221,15 @@ test "a match in the tray that stops the season ending sooner is named, until it
   tab.type("Last night", "2027-04-01")
   tab.click("Save")
   expect tab.is_visible("League saved")
+}
+
+test "a new draw warns that it drops the moves" {
+  tab = open_after([bobbins_visit_crown()])
+  expect tab.count(css(".slip")) == 2
+  edit_league(tab)
+  tab.type("First night", "2027-02-16")
+  tab.click("Save")
+  expect tab.screen().contains("teams' moves to other pubs aren't.")
+  tab.click("Draw again")
+  expect tab.count(css(".slip")) == 0
 }
