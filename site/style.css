@@ -15,6 +15,7 @@
   --ivory: #fffaf0;
   --red: #b3261e;
   --blue: #1558b0;
+  --plum: #6b3a8c;
 }
 
 html, body { background: var(--paper) }

@@ -10,7 +10,8 @@ import ./ui/dragging
 import ./ui/fixture_cards { FixtureCards }
 import ./ui/league_form { LeagueDialog }
 import ./ui/match_list { MatchList }
-import ./ui/notices { Closures, Flags }
+import ./ui/move_form { MoveDialog }
+import ./ui/notices { Closures, Flags, Moves }
 import ./ui/planner
 import ./ui/round_panel { RoundPanel }
 import ./ui/toolbar { Toolbar }
@@ -75,6 +76,7 @@ view Page() {
       </tabs.Panel>
     </main>
     <ClosureDialog/>
+    <MoveDialog/>
     <LeagueDialog/>
     <BackupDialog/>
     <dialog.ConfirmDialog/>
@@ -88,6 +90,6 @@ view Planning() {
   <div class="panels">
     <RoundPanel/>
     <Tray/>
-    <div class="stack"><Flags/><Closures/></div>
+    <div class="stack"><Flags/><Closures/><Moves/></div>
   </div>
 }

@@ -52,7 +52,7 @@ test "nothing that's pressed at random makes the page panic" {
   tab.run_random_steps(100)
 }
 
-type Form = new_league | next_season | amend | new_closure | old_closure
+type Form = new_league | next_season | amend | new_closure | old_closure | new_move
 
 // Opens a form, and returns one of its fields.
 fn open_form(tab: BrowserTab, form: Form) -> Text {
@@ -63,7 +63,13 @@ fn open_form(tab: BrowserTab, form: Form) -> Text {
     :amend => "Teams, pubs and dates…"
     :new_closure => "Close a pub"
     :old_closure => "Fleece closed 3 Mar – 8 Mar"
+    :new_move => "Move a team"
   })
+
+  if form == :new_move {
+    tab.type("Pub", "A new pub…")
+    return "New pub's name"
+  }
 
   if form is :new_closure | :old_closure { "Reason" } else { "League name" }
 }

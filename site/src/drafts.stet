@@ -57,6 +57,7 @@ pub fn blank(year: Int) -> Draft {
 pub fn following(season: Season) -> Draft {
   var league = copy season.league
   for move in season.moves {
+    // allow(slow-guard): a league has at most twenty teams.
     if move.to is none { league.teams[move.team].venue = move.venue }
   }
 

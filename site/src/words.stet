@@ -25,9 +25,11 @@ pub fn move_dates(it: Move) -> Text {
   if it.to is some(to) { date_span(it.from, to) } else { "from {day_and_month(it.from)}, for good" }
 }
 
-pub fn move(season: Season, it: Move) -> Text {
-  "{season.league.teams[it.team].name} at {place(season, it.venue)} {move_dates(it)}"
+pub fn team_at_pub(season: Season, it: Move) -> Text {
+  "{season.league.teams[it.team].name} at {place(season, it.venue)}"
 }
+
+pub fn move(season: Season, it: Move) -> Text { "{team_at_pub(season, it)} {move_dates(it)}" }
 
 pub fn status(season: Season, id: MatchId) -> Text {
   fixture = season.fixtures[id]

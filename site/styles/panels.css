@@ -25,11 +25,12 @@ form.inline label { font-size: 0.8rem }
 .round b { font-weight: 600 }
 .round em { color: light-dark(var(--blue), #8db9f5); font-style: normal; font-weight: 600 }
 
-.flags p, .closures p, .flags .link { font-size: 0.85rem; text-align: left }
+.flags p, .closures p, .moves p, .flags .link { font-size: 0.85rem; text-align: left }
 .flags li { display: flex; align-items: center; gap: 0.6rem; padding: 0.35rem 0.6rem; color: var(--ink); background: #fcd88f; border-radius: 8px }
-.flags li div, .closures li button { display: grid; gap: 0; justify-content: start; justify-items: start; line-height: 1.3 }
-.closures li button { width: 100%; padding: 0.15rem 0.6rem; border-left: 4px solid #7b7f8a; border-radius: 0 6px 6px 0 }
-.closures li button:hover { background: var(--muted) }
+.flags li div, :is(.closures, .moves) li button { display: grid; gap: 0; justify-content: start; justify-items: start; line-height: 1.3 }
+:is(.closures, .moves) li button { width: 100%; padding: 0.15rem 0.6rem; border-left: 4px solid #7b7f8a; border-radius: 0 6px 6px 0 }
+:is(.closures, .moves) li button:hover { background: var(--muted) }
+.moves li button { border-left-color: light-dark(var(--plum), #c9a0e0) }
 
 /* The tray is lined with baize, and each match in it is a slip of card. */
 .tray { background: radial-gradient(at 50% 0, #26684c, var(--baize)); border: 6px solid #5d3a1c; border-radius: 16px; padding: 0.5rem 0.7rem 0.7rem; box-shadow: inset 0 2px 10px #0007; outline: none }

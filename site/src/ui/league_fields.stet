@@ -38,7 +38,8 @@ pub view LeagueFields(edit draft: Draft, is_locked: Bool) {
   </div>
   if is_locked {
     <p class="muted">
-      "Matches have been played, so who plays where is settled until next season."
+      "Matches have been played, so the teams are settled until next season. "
+      "To send one to another pub, use Move a team, under the board."
     </p>
   } else {
     <div>

@@ -1,9 +1,10 @@
-// What needs the secretary's eye, and the list of closures.
+// What needs the secretary's eye, and the lists of closures and moves.
 import icons { Icon }
 import ../calendar { date_span }
 import ../runs { AwayRun }
 import ../words
 import ./closure_form
+import ./move_form
 import ./planner
 import ./selection
 
@@ -57,6 +58,28 @@ pub view Closures() {
               {date_span(closure.from, closure.to)}
               if not closure.reason.is_empty() { " · {closure.reason}" }
             </small>
+          </button>
+        </li>
+      }
+    </ul>
+  </section>
+}
+
+pub view Moves() {
+  <section class="panel moves" aria-label="Moves">
+    <header>
+      <h2>"Moves"</h2>
+      <button class="small end" on.click={move_form.open_new()}>
+        <Icon name={icons.plus}/>"Move a team"
+      </button>
+    </header>
+    if planner.season.moves.is_empty() { <p class="muted">"Every team plays at its own pub."</p> }
+    <ul>
+      for index, move in planner.season.moves key index {
+        <li>
+          <button class="plain" on.click={move_form.open_listed(index)}>
+            <b>{words.team_at_pub(planner.season, move)}</b>
+            <small class="muted">{words.move_dates(move)}</small>
           </button>
         </li>
       }

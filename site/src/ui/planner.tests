@@ -35,7 +35,7 @@ test "a new draw keeps a closure that another tab added while it was asking" {
   expect tab.texts(css(".closures b")) == ["Fleece"] and tab.count(css(".track")) == 3
 }
 
-type Way = postpone | search | closure | amend | redraw | next_season | backup | undo | redo
+type Way = postpone | search | closure | move | amend | redraw | next_season | backup | undo | redo
 
 // Does all but the last step of one way to save, and returns the button that finishes it.
 fn begin(tab: BrowserTab, way: Way) -> Text {
@@ -45,6 +45,10 @@ fn begin(tab: BrowserTab, way: Way) -> Text {
     :search => "Find nights for all"
     :closure => {
       tab.click("Close a pub")
+      "Save"
+    }
+    :move => {
+      tab.click("Move a team")
       "Save"
     }
     :amend | :redraw => {
