@@ -132,6 +132,10 @@ pub fn Season.venue_for(self, id: MatchId, night: Int) -> PubId {
   venue_on(@league, @moves, @fixtures[id].home, night)
 }
 
+pub fn Season.moves_of(self, team: TeamId) -> List<Move> {
+  @moves.filter(move => move.team == team).sorted_by(move => move.from)
+}
+
 pub fn Season.obstacle(self, id: MatchId, night: Night) -> Obstacle? {
   there = Fixture { ..@fixtures[id], venue: @venue_for(id, night) }
   obstacle_to(there, night, @fixtures, @league.pubs, @closures)

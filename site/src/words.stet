@@ -17,6 +17,21 @@ pub fn place(season: Season, venue: PubId?) -> Text {
   if venue is some(id) { season.league.pubs[id].name } else { "Every pub" }
 }
 
+// As in " at Crown", or nothing if that's the home team's own pub.
+pub fn if_elsewhere(season: Season, id: MatchId, venue: PubId) -> Text {
+  is_own = venue == season.league.teams[season.fixtures[id].home].venue
+  if is_own { "" } else { " at {place(season, venue)}" }
+}
+
+pub fn pairing_and_pub(season: Season, id: MatchId) -> Text {
+  pairing(season, id) + if_elsewhere(season, id, season.fixtures[id].venue)
+}
+
+// A night that a match in the tray could have.
+pub fn offer(season: Season, id: MatchId, night: Night) -> Text {
+  short_date(night) + if_elsewhere(season, id, season.venue_for(id, night))
+}
+
 pub fn closure(season: Season, it: Closure) -> Text {
   "{place(season, it.venue)} closed {date_span(it.from, it.to)}"
 }
@@ -134,7 +149,7 @@ fn deed(before: Season, change: Change, after: Season) -> Text {
     :add_move(_, _) => move(after, after.moves[before.moves.size])
     :replace_move(at, _) => move(after, after.moves[at])
     :remove_move(_) => "Move removed"
-    :book([(id, night)]) => "{pairing(before, id)} on {short_date(night)}"
+    :book([(id, night)]) => "{pairing(before, id)} on {offer(before, id, night)}"
     :book(bookings) => "{matches(bookings.size)} booked"
     :postpone(id) => "{pairing(before, id)} postponed"
     :mark_played(ids) => "{matches(ids.size)} played"

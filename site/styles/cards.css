@@ -14,6 +14,7 @@
 }
 .fixture-card header { margin-bottom: 0.4rem; font-family: var(--font-heading); text-align: center }
 .fixture-card header p { margin: 0; font-size: 0.85rem }
+.fixture-card .moved { color: var(--plum); font-weight: 700 }
 .fixture-card h2 { margin: 0; color: #1f5c43; font-size: 1.6rem; line-height: 1.2 }
 .fixture-card h2::before, .fixture-card h2::after { content: "♦" / ""; margin-inline: 0.6rem; color: var(--red); font-size: 0.9rem; vertical-align: 0.2em }
 .fixture-card table { width: 100%; font-size: 0.78rem }

@@ -49,7 +49,7 @@ form.inline label { font-size: 0.8rem }
 .slip .why { color: var(--muted-foreground) }
 .offers { display: flex; flex-basis: 100%; flex-wrap: wrap; align-items: center; gap: 0.3rem }
 .offers .link { margin-left: 0.3rem; font-size: 0.8rem }
-.offer { color: #12452f; background: #e1f2e6; border: 1px solid #7fb596 }
+.offer { max-width: 100%; height: auto; white-space: normal; color: #12452f; background: #e1f2e6; border: 1px solid #7fb596 }
 .offer:hover { color: white; background: #1f5c43 }
 .offer.tight:not(:hover) { background: none; border-style: dashed }
 

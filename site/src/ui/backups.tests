@@ -1,6 +1,9 @@
 import test_tabs { BrowserTab, css, open_tab }
-import ../helpers { fleece_room, march, the, two_played_at_once }
-import ../visits { open_after, round_dates }
+import ../helpers {
+  aces, after_round_one, at_new_pub, at_pub, bobbins, fleece_room, fleece_shuts, march, the,
+  two_played_at_once,
+}
+import ../visits { open_after, open_season, round_dates }
 
 with test_tabs
 
@@ -53,6 +56,23 @@ test "a backup opens though a pub has lost a table that it used" {
   expect other.count(css(".track .home.played[aria-label^='Thu 25 Feb']")) == 2
   expect other.texts(css(".replays li > *")) == ["Thu 18 Mar", "Aces v Cobblers"]
   expect other.texts(css(".offer")) == ["Thu 11 Mar", "Thu 25 Mar", "Thu 4 Mar"]
+}
+
+test "a backup keeps the moves, and their new pub" {
+  tab = open_season(after_round_one([
+    fleece_shuts(),
+    :add_move(aces, at_new_pub("Woolpack", march(1))),
+    :add_move(bobbins, at_pub(3, march(1))),
+  ]))
+  tab.click("League")
+  tab.click("Save a backup")
+
+  other = open_tab("/", browser: "laptop")
+  restore(other, tab.downloads()[0].body)
+  expect other.texts(css(".slip, .moves b")) == ["Aces at Woolpack", "Bobbins at Woolpack"]
+  other.click("Fixture cards")
+  expect other.texts(css("[aria-label=Dyers] .side-away td:nth-child(4)"))
+    == ["Fleece", "Crown", "Woolpack"]
 }
 
 // The first version wrote this. Round 1 is on 23 February, and its match is replayed on the 25th.

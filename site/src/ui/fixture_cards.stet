@@ -3,6 +3,7 @@ import icons { Icon }
 import ../calendar { day_and_month, short_date }
 import ../cards { Line }
 import ../league { TeamId }
+import ../words
 import ./planner
 
 pub view FixtureCards() {
@@ -35,6 +36,9 @@ view Card(team: TeamId) {
       <p>"{league.name} · {league.years()}"</p>
       <h2>{name}</h2>
       <p>{league.pubs[league.teams[team].venue].name}</p>
+      for move in planner.season.moves_of(team) key move.from {
+        <p class="moved">"At {league.pubs[move.venue].name} {words.move_dates(move)}"</p>
+      }
     </header>
     <table>
       <thead>

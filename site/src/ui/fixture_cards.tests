@@ -1,5 +1,5 @@
 import test_tabs { css, role }
-import ../helpers { march, the }
+import ../helpers { aces, at_new_pub, at_pub, crown, march, the }
 import ../visits { open_after }
 
 with test_tabs
@@ -32,4 +32,25 @@ test "only the cards go on paper" {
   tab.set_printing(true)
   expect tab.is_visible(css(".fixture-card[aria-label=Aces]"))
   expect not tab.is_visible("Print all 4 cards") and not tab.is_visible(role(:tab, "Fixture cards"))
+}
+
+test "a moved team's card states its moves, and a match at its opponents' pub is still at home" {
+  tab = open_after([
+    :add_move(aces, at_new_pub("Woolpack", march(20))),
+    :add_move(aces, at_pub(crown, march(8), to: march(10))),
+    :move_round(1, march(9)),
+  ])
+  tab.click("Fixture cards")
+  expect tab.count(css(".fixture-card .moved")) == 2
+  tab.type("Team", "Aces")
+  expect tab.texts(css(".fixture-card header p"))[1..]
+    == ["Fleece", "At Crown 8 Mar – 10 Mar", "At Woolpack from 20 Mar, for good"]
+  expect tab.texts(css(".side-home td")).chunks(5).map(cells => cells.join("|")) == [
+    "Tue 23 Feb|H|Dyers|Fleece|",
+    "Tue 9 Mar|H|Cobblers|Crown|",
+    "Tue 23 Mar|H|Bobbins|Woolpack|",
+  ]
+
+  tab.click("All matches")
+  expect tab.count(css("td", text: "Woolpack")) == 1
 }

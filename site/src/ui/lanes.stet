@@ -94,7 +94,7 @@ view Track(season: Season, team: TeamId, away_runs: [AwayRun]) {
 
 view Peg(season: Season, team: TeamId, id: MatchId) {
   fixture = season.fixtures[id]
-  label = "{short_date(fixture.night)}: {words.pairing(season, id)}. {words.status(season, id)}."
+  label = "{short_date(fixture.night)}: {words.pairing_and_pub(season, id)}. {words.status(season, id)}."
 
   <i
     class="peg"
@@ -123,7 +123,7 @@ fn press_peg(fixture: Fixture, lane: PubId, event: PointerEvent) {
 // The nights that a match in the tray could have.
 view Holes(season: Season, id: MatchId) {
   for night in replays.possible_nights(season, id, planner.today) {
-    label = "Play on {short_date(night)}"
+    label = "Play on {words.offer(season, id, night)}"
     <button
       class="plain hole"
       style.left="{scale.middle(season.league, night)}%"

@@ -3,7 +3,7 @@ import router
 import time
 import unicode
 import widgets/dialog
-import ../calendar { date_of }
+import ../calendar { Night, date_of }
 import ../changes { Change }
 import ../league { Pub, PubId, Room, Team, TeamId, max_room }
 import ../moves { Host, Move, Terms }
@@ -39,9 +39,11 @@ task close_when_stale {
   close()
 }
 
-pub fn open_new() {
-  night = planner.today.clamp(planner.league.first_night, planner.league.last_night)
-  open(none, Fields { team: 0, venue: other_pub(0), first: date_of(night), last: date_of(night) })
+// The form starts with as much of these nights as is still to come.
+pub fn open_new(team: TeamId, from: Night, to: Night) {
+  first = max(from, planner.today).clamp(planner.league.first_night, planner.league.last_night)
+  last = max(to, first)
+  open(none, Fields { team, venue: other_pub(team), first: date_of(first), last: date_of(last) })
 }
 
 pub fn open_listed(index: Size) {

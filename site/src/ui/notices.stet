@@ -69,7 +69,7 @@ pub view Moves() {
   <section class="panel moves" aria-label="Moves">
     <header>
       <h2>"Moves"</h2>
-      <button class="small end" on.click={move_form.open_new()}>
+      <button class="small end" on.click={move_form.open_new(0, planner.today, planner.today)}>
         <Icon name={icons.plus}/>"Move a team"
       </button>
     </header>

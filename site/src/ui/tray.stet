@@ -3,10 +3,11 @@ import icons { Icon }
 import time
 import widgets/toasts
 import ../calendar { Night, short_date }
-import ../fixtures { MatchId }
+import ../fixtures { Fixture, MatchId }
 import ../replays
 import ../search
 import ../words
+import ./move_form
 import ./planner
 import ./selection
 
@@ -48,7 +49,8 @@ view Replays() {
   <ul class="replays">
     for id in ids {
       <li>
-        <b>{short_date(season.fixtures[id].night)}</b><span>{words.pairing(season, id)}</span>
+        <b>{short_date(season.fixtures[id].night)}</b>
+        <span>{words.pairing_and_pub(season, id)}</span>
       </li>
     }
   </ul>
@@ -95,6 +97,7 @@ view Slip(id: MatchId) {
           "Another night"
         }
       </button>
+      <MoveOffer id={id}/>
     </div>
     if @is_open { <OwnNight id={id}/> }
   </li>
@@ -110,7 +113,7 @@ view Offer(id: MatchId, night: Night) {
     data-tip={if is_tight { "A team would be out two nights running" } else { none }}
     on.click={book(id, night)}
   >
-    {short_date(night)}
+    {words.offer(planner.season, id, night)}
   </button>
 }
 
@@ -118,8 +121,20 @@ view PutBack(id: MatchId) {
   night = planner.season.fixtures[id].night
 
   if planner.season.obstacle(id, night) is none {
-    <button class="link small" on.click={book(id, night)}>"Put back"</button>
+    venue = words.if_elsewhere(planner.season, id, planner.season.venue_for(id, night))
+    <button class="link small" on.click={book(id, night)}>"Put back{venue}"</button>
   }
+}
+
+// Of the pub's own closures, this takes one that's in the match's way, or else one that isn't over.
+view MoveOffer(id: MatchId) {
+  Fixture { home, venue, night, .. } = planner.season.fixtures[id]
+  own = planner.season.closures.filter(it => it.venue == venue)
+  closure = own.min_by(it => (not it.shuts(venue, night), it.to < planner.today)) else return
+
+  <button class="link small" on.click={move_form.open_new(home, closure.from, closure.to)}>
+    "Move a team"
+  </button>
 }
 
 // Captains sometimes agree a night that wouldn't be suggested, or have already played on one.
