@@ -1,5 +1,5 @@
 import test_tabs { BrowserTab, css, open_tab }
-import ./helpers { after, fleece, march, shut, small_league, the }
+import ./helpers { after, at_pub, fleece, march, shut, small_league, the }
 import ./league { League, Pub, Team, max_teams }
 import ./season { Season }
 import ./visits { middle_of, open_after, open_season, save_elsewhere }
@@ -27,16 +27,18 @@ test "on a phone, the board opens at the round that's chosen" {
   expect 160.0 < middle_of(tab, "Round 12, Tue 18 Jan") < 340.0
 }
 
-test "the largest league gets over a month of snow" {
-  set_time_limit(120s)
-  league = League {
+fn largest_league() -> League {
+  League {
     ..small_league(),
     pubs: List.filled_by(max_teams / 2, id => Pub { name: "Pub {id}" }),
     teams: List.filled_by(max_teams, id => Team { name: "Team {id}", venue: id / 2 }),
     last_night: small_league().first_night + 365,
   }
+}
 
-  tab = open_season(Season(league, []))
+test "the largest league gets over a month of snow" {
+  set_time_limit(120s)
+  tab = open_season(Season(largest_league(), []))
   tab.click("Close a pub")
   tab.type("Pub", "Every pub")
   tab.type("Last night closed", "2027-03-31")
@@ -44,6 +46,23 @@ test "the largest league gets over a month of snow" {
   expect tab.is_visible("50 matches waiting")
   tab.click("Find nights for all")
   expect tab.count(css(".replays li")) == 50
+}
+
+test "in the largest league, every team moves, four to a pub" {
+  set_time_limit(120s)
+  var season = Season(largest_league(), [])
+  for team in 1..max_teams {
+    season.set_move(season.moves.size, team, at_pub((team / 4 * 2 + 2) % 10, march(1)))
+  }
+
+  tab = open_season(season)
+  tab.click("Move a team")
+  tab.type("Pub", "Pub 2")
+  tab.click("For good")
+  tab.click("Save")
+  expect tab.count(css(".stay")) == max_teams and tab.count(css(".slip")) > 150
+  tab.click("Find nights for all")
+  expect tab.count(css(".slip")) == 0
 }
 
 test "nothing that's pressed at random makes the page panic" {

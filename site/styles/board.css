@@ -2,6 +2,7 @@
 .board {
   --names: 13.5rem;
   --track: 1.75rem;
+  --stay: 1.25rem;
   --maple: #ecd3a3;
   --groove: #5b3a1738;
   position: relative;
@@ -36,7 +37,7 @@
 .names > div { min-width: 0 }
 .names b, .names span { display: grid; align-content: safe center; height: var(--track); overflow: hidden; line-height: calc(var(--track) / 2); overflow-wrap: anywhere }
 .names b { font-family: var(--font-heading); font-size: 0.92rem }
-.names span { font-size: 0.78rem; text-align: right }
+.names span { margin-bottom: calc(var(--moves) * var(--stay)); font-size: 0.78rem; text-align: right }
 .nights { position: relative }
 
 .lane.months { height: 1.6rem; background: #dfc088 }
@@ -73,10 +74,10 @@
 /* Each night is a small hole, and each league night a larger one. */
 .track {
   position: relative;
-  height: var(--track);
+  padding-top: var(--track);
   background:
-    radial-gradient(circle, #4a2c0e99 2px, transparent 2.8px) 0 0 / calc(100% / var(--weeks)) 100%,
-    radial-gradient(circle, #4a2c0e38 0.7px, transparent 1.3px) 0 0 / calc(100% / var(--weeks) / 7) 100%;
+    radial-gradient(circle, #4a2c0e99 2px, transparent 2.8px) 0 0 / calc(100% / var(--weeks)) var(--track) repeat-x,
+    radial-gradient(circle, #4a2c0e38 0.7px, transparent 1.3px) 0 0 / calc(100% / var(--weeks) / 7) var(--track) repeat-x;
   pointer-events: none;
 }
 
@@ -92,18 +93,40 @@
   border-radius: 1rem;
   box-shadow: 0 1px 2px #2a160573;
 }
-.track .peg { position: absolute; top: 50%; z-index: 2; max-width: calc(2 * 100% / var(--weeks) / 7 - 0.5px); translate: -50% -50%; pointer-events: auto }
+.track .peg { position: absolute; top: calc(var(--track) / 2); z-index: 2; max-width: calc(2 * 100% / var(--weeks) / 7 - 0.5px); translate: -50% -50%; pointer-events: auto }
 .peg.home { --color: var(--red) }
 .peg.played { width: 0.7rem; height: 0.7rem; background: #f7ead0; border-color: #7d5f38; box-shadow: none }
 .peg.played.home { background: #7d5f38 }
 .peg.rearranged { border: 2px solid var(--blue) }
 .peg.lost { z-index: 1; background: radial-gradient(circle, var(--ink) 2px, var(--maple) 2.8px); border: 1.5px dashed var(--red); box-shadow: none }
 
-.hole { position: absolute; top: 50%; z-index: 4; width: max(7px, 100% / var(--weeks) / 7); min-width: 0; height: 24px; min-height: 0; translate: -50% -50%; background: #5fd39b; border: 1px solid #12452f; border-radius: 4px; pointer-events: auto; cursor: pointer }
+.hole { position: absolute; top: calc(var(--track) / 2); z-index: 4; width: max(7px, 100% / var(--weeks) / 7); min-width: 0; height: 24px; min-height: 0; translate: -50% -50%; background: #5fd39b; border: 1px solid #12452f; border-radius: 4px; pointer-events: auto; cursor: pointer }
 .hole:hover { background: #12452f }
 
 .flagged { background: #f7a823; border: 1px solid #a35f00; border-radius: 1rem }
-.run { position: absolute; inset-block: 2px; margin-inline: -12px }
+.run { position: absolute; top: 2px; height: calc(var(--track) - 4px); margin-inline: -12px }
+
+/* A move is a band behind the pegs. Its label starts with it, or sooner if it would leave the board. */
+.elsewhere { background: #6b3a8c38; border: 1px solid var(--plum); border-radius: 3px }
+.stay { display: flex; align-items: start; height: var(--stay); contain: inline-size }
+.stay::before { content: ""; flex: 0 1 var(--left) }
+.stay i { position: absolute; top: 6px; left: var(--left); z-index: 1; width: var(--width); height: calc(var(--track) - 5px) }
+.stay span {
+  z-index: 2;
+  flex: none;
+  min-width: var(--width);
+  max-width: 100%;
+  overflow: clip;
+  padding-inline: 0.3rem;
+  color: var(--ivory);
+  font-size: 0.64rem;
+  line-height: 0.8rem;
+  text-overflow: ellipsis;
+  white-space: nowrap;
+  background: var(--plum);
+  border-radius: 3px;
+}
+.stay b { position: sticky; left: calc(var(--names) + 0.3rem) }
 
 .hatched { background: repeating-linear-gradient(135deg, #3b3f4a66 0 2px, #3b3f4a26 2px 7px) }
 .shade { position: absolute; inset-block: 0; opacity: 0.45; pointer-events: none }

@@ -48,8 +48,9 @@ form.inline label { font-size: 0.8rem }
 .slip p { font-size: 0.78rem }
 .slip .why { color: var(--muted-foreground) }
 .offers { display: flex; flex-basis: 100%; flex-wrap: wrap; align-items: center; gap: 0.3rem }
+.offers button { max-width: 100%; height: auto; white-space: normal }
 .offers .link { margin-left: 0.3rem; font-size: 0.8rem }
-.offer { max-width: 100%; height: auto; white-space: normal; color: #12452f; background: #e1f2e6; border: 1px solid #7fb596 }
+.offer { color: #12452f; background: #e1f2e6; border: 1px solid #7fb596 }
 .offer:hover { color: white; background: #1f5c43 }
 .offer.tight:not(:hover) { background: none; border-style: dashed }
 

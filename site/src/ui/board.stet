@@ -80,6 +80,7 @@ view Key() {
     <li><i class="peg rearranged"></i>"Rearranged"</li>
     <li><i class="peg lost"></i>"In the tray"</li>
     <li><i class="swatch hatched"></i>"Closed"</li>
+    <li><i class="swatch elsewhere"></i>"Moved"</li>
     <li><i class="swatch flagged"></i>"Long run away"</li>
   </ul>
 }

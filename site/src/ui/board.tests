@@ -1,6 +1,9 @@
 import test_tabs { BrowserTab, css, open_tab, wait }
 import ../fixtures { Closure }
-import ../helpers { after, crown, drovers, february, fleece, march, shut, the }
+import ../helpers {
+  aces, after, at_new_pub, at_pub, bobbins, bobbins_visit_crown, crown, drovers, february, fleece,
+  march, shut, small_league, the,
+}
 import ../league { League }
 import ../visits { day_at, day_of, on_track, open_after, round_dates, save_elsewhere }
 
@@ -104,6 +107,43 @@ test "however long the season, no peg is covered by a label, or by a peg that's 
     for at, peg in pegs {
       expect not pegs[..at].any(other => other.overlaps(peg))
       expect not labels.any(label => label.overlaps(peg))
+    }
+  }
+}
+
+test "a move is drawn at its dates, on its team's track in its own lane" {
+  tab = open_after([bobbins_visit_crown(), :add_move(aces, at_new_pub("Woolpack", march(20)))])
+  expect tab.texts(css(".lane[aria-label=Fleece] .stay")) == ["at Woolpack", "at Crown"]
+  expect tab.name_of(on_track("Bobbins", ".stay")) == "Bobbins at Crown 9 Mar – 16 Mar"
+  expect tab.bounding_boxes(css(".stay i"))
+      .map(it => "{day_at(tab, it.x)} to {day_at(tab, it.x + it.width)}")
+    == ["19.5 to 39.5", "8.5 to 16.5"]
+  expect tab.bounding_boxes(css(".names span")).map(it => it.y)
+    == tab.bounding_boxes(css(".track")).map(it => it.y)
+}
+
+test "however short a move, its pub is named on the board, clear of every peg and label" {
+  set_time_limit(120s)
+  reason = "As wide as its closure. ".repeat(20)
+  tab = open_at_1280()
+  for weeks in [7, 23, 52] {
+    last_night = february(23) + 7 * weeks
+    save_elsewhere(tab, after([
+      :amend(League { ..small_league(), last_night }),
+      :add_closure(Closure { venue: fleece, from: march(1), to: last_night, reason }),
+      :add_closure(Closure { venue: crown, from: march(1), to: last_night, reason }),
+      :add_move(aces, at_pub(crown, march(2), to: march(2))),
+      :add_move(aces, at_pub(drovers, march(3), to: march(3))),
+      :add_move(aces, at_new_pub("The Shoulder of Mutton", last_night)),
+      :add_move(bobbins, at_pub(drovers, february(23))),
+    ]))
+    board = tab.bounding_box(css("#nights"))
+    labels = tab.bounding_boxes(css(".stay span"))
+    others = tab.bounding_boxes(css(".track .peg, .span span"))
+    expect labels.size == 4 and others.size == 26
+    for at, label in labels {
+      expect label.width > 40.0 and label.x + label.width <= board.x + board.width
+      expect not (others + labels[..at]).any(other => other.overlaps(label))
     }
   }
 }

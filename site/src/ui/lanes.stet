@@ -1,11 +1,12 @@
-// A pub's lane on the board, which has its teams' tracks and its closures.
+// A pub's lane on the board, which has its closures, and its teams' tracks and moves.
 import ../calendar { short_date }
 import ../fixtures { Closure, Fixture, MatchId }
 import ../gesture { Part }
 import ../league { PubId, TeamId }
+import ../moves { Move }
 import ../replays
 import ../runs { AwayRun }
-import ../scale
+import ../scale { Extent }
 import ../season { Season }
 import ../words
 import ./closure_form
@@ -22,7 +23,9 @@ pub view Lane(season: Season, venue: PubId?, away_runs: [AwayRun]) {
     <div class="names">
       <b>{words.place(season, venue)}</b>
       <div>
-        for team in @teams { <span>{season.league.teams[team].name}</span> }
+        for team in @teams {
+          <span style.--moves={stays(season, team).size}>{season.league.teams[team].name}</span>
+        }
       </div>
     </div>
     <div
@@ -74,6 +77,9 @@ view Span(season: Season, index: Size, closure: Closure) {
 
 view Track(season: Season, team: TeamId, away_runs: [AwayRun]) {
   <div class="track" role="group" aria-label={season.league.teams[team].name}>
+    for (move, extent) in stays(season, team) key move.from {
+      <Stay season={season} move={move} extent={extent}/>
+    }
     for run in away_runs key run.matches[0] {
       if run.team != team { continue }
       places = run.matches.map(id => scale.middle(season.league, season.fixtures[id].night))
@@ -89,6 +95,21 @@ view Track(season: Season, team: TeamId, away_runs: [AwayRun]) {
     if selection.open_match is some(id) and season.fixtures[id].home == team {
       <Holes season={season} id={id}/>
     }
+  </div>
+}
+
+// A team's moves and their places on the board, apart from any that start after the season's end.
+fn stays(season: Season, team: TeamId) -> List<(Move, Extent)> {
+  season.moves_of(team).filter_map(move => {
+    (move, try scale.extent(season.league, move.from, move.to else season.league.last_night))
+  })
+}
+
+// A short move has no room for its pub's name, so each name gets a line below the pegs.
+view Stay(season: Season, move: Move, extent: Extent) {
+  <div class="stay" role="img" aria-label={words.move(season, move)} style.--left="{extent.left}%" style.--width="{extent.width}%">
+    <i class="elsewhere"></i>
+    <span><b>"at {words.place(season, move.venue)}"</b></span>
   </div>
 }
 
