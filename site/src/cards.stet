@@ -36,7 +36,8 @@ fn line(season: Season, team: TeamId, id: MatchId) -> Line {
   require id < season.fixtures.size
   spec it = season.fixtures[id]
   claim result.night == if it.state is :booked | :played { some(it.night) } else { none }
-  claim result.venue == season.league.pubs[season.league.teams[it.home].venue].name
+  spec venue = if it.state == :played { it.venue } else { season.venue_for(id, it.night) }
+  claim result.venue == season.league.pubs[venue].name
 
   fixture = season.fixtures[id]
   is_home = fixture.home == team

@@ -1,11 +1,11 @@
 // Everything that the secretary can do to a season. A change is a value, so the board can show
 // what a drag would do before it's let go.
 import ./calendar { Night }
-import ./fixtures { Closure, MatchId, Round, first_open_week, is_closed, matches_at }
+import ./fixtures { Closure, Fixture, MatchId, Round, first_open_week, is_closed, matches_at }
 import ./league { League, TeamId }
 import ./moves { Terms }
 import ./rules
-import ./season { Refusal, Season }
+import ./season { Refusal, Season, may_move }
 
 pub type Change =
   | move_round(Round, Night)
@@ -23,6 +23,10 @@ pub type Change =
   | amend(League)
   | redraw(League, List<Closure>)
 
+spec fn is_about_moves(change: Change) -> Bool {
+  change is :add_move(_, _) | :replace_move(_, _) | :remove_move(_)
+}
+
 // What a captain relies on, whichever change is made, short of a new draw.
 spec fn springs_no_surprise(before: Season, change: Change, after: Season, id: MatchId) -> Bool {
   (was, now) = (before.fixtures[id], after.fixtures[id])
@@ -33,24 +37,29 @@ spec fn springs_no_surprise(before: Season, change: Change, after: Season, id: M
   is_carried = was.state is :booked | :displaced
     and not was.is_rearranged
     and after.round_nights[was.round] != before.round_nights[was.round]
-  is_shut = is_closed(after.closures, was.venue, was.night)
+  is_shut = is_closed(after.closures, now.venue, was.night)
   is_short_of_room = (change is :amend(_) or change == :mark_unplayed(id))
     and matches_at(before.fixtures, was.venue, was.night) > after.league.pubs[was.venue].room
+  is_rehoused = now.venue != was.venue and (is_about_moves(change) or change == :mark_unplayed(id))
+  finds_it_full = is_rehoused
+    and matches_at(before.fixtures, now.venue, was.night) >= after.league.pubs[now.venue].room
   has_lost_its_night = was.state is :booked | :played and now.state is :displaced | :postponed
 
-  (now.home, now.away, now.venue, now.round) == (was.home, was.away, was.venue, was.round)
+  (now.home, now.away, now.round) == (was.home, was.away, was.round)
+    and (now.venue == was.venue or is_rebooked or is_carried or is_rehoused)
     and (now.night == was.night or is_rebooked or is_carried)
     and (not has_lost_its_night
       or change == :postpone(id)
       or is_shut
       or is_short_of_room
+      or finds_it_full
       or is_carried)
     and (not was.is_rearranged or now.is_rearranged or is_rebooked)
-    and (was.state != :postponed or now == was or is_rebooked)
+    and (was.state != :postponed or now == Fixture { ..was, venue: now.venue } or is_rebooked)
     and (now.state != :played or now == was or is_ticked)
 }
 
-// The secretary gets what she asked for. A move disturbs no round but the one that it swaps with.
+// The secretary gets what she asked for. A round disturbs no other but the one that it swaps with.
 spec fn is_carried_out(before: Season, change: Change, after: Season) -> Bool {
   closures = before.closures
   match change {
@@ -73,8 +82,9 @@ spec fn is_carried_out(before: Season, change: Change, after: Season) -> Bool {
     :mark_played(ids) => ids.all(id => after.fixtures[id].state == :played)
     :mark_unplayed(id) => after.fixtures[id].state is :booked | :displaced
     :amend(league) => after.league == league
-    :redraw(league, kept) =>
-      after.league == league and after.closures == kept.filter(it => it.is_for(league))
+    :redraw(league, kept) => after.league == league
+      and after.closures == kept.filter(it => it.is_for(league))
+      and after.moves.is_empty()
   }
 }
 
@@ -85,7 +95,9 @@ spec fn is_always_allowed(season: Season, change: Change) -> Bool {
       and every other, was in season.round_nights {
         (other != round and was != night) or not season.is_over(other)
       }
-    :add_closure(_) | :replace_closure(_, _) | :remove_closure(_) => true
+    :add_closure(_) | :replace_closure(_, _) | :remove_closure(_) | :remove_move(_) => true
+    :add_move(team, terms) => may_move(season, season.moves.size, team, terms)
+    :replace_move(at, terms) => may_move(season, at, season.moves[at].team, terms)
     :book([(id, night)]) => season.fixtures[id].state is :displaced | :postponed
       and season.league.has_night(night)
       and season.obstacle(id, night) is none
@@ -112,7 +124,16 @@ pub fn apply(before: Season, change: Change) -> Season {
   claim fails
     or change is :move_round(_, _) | :delay_from(_) | :redraw(_, _)
     or result.round_nights == before.round_nights
-  claim fails or change is :amend(_) | :redraw(_, _) or result.league == before.league
+  claim fails or match change {
+    :amend(_) | :redraw(_, _) => true
+    :add_move(_, Terms { host: :new(inn), .. })
+      | :replace_move(_, Terms { host: :new(inn), .. }) => result.league.pubs
+          == before.league.pubs + [inn]
+        and result.league == League { ..before.league, pubs: result.league.pubs }
+    else => result.league == before.league
+  }
+
+  claim fails or is_about_moves(change) or change is :redraw(_, _) or result.moves == before.moves
   claim fails
     or change is :add_closure(_) | :replace_closure(_, _) | :remove_closure(_) | :redraw(_, _)
     or result.closures == before.closures

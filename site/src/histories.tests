@@ -11,7 +11,22 @@ const pub_count = 3
 pub type Venue = Int where 0 <= it < pub_count
 pub type TeamCount = Int where 2 <= it <= 8
 pub type Pick = Int where 0 <= it < 56
-pub type Kind = move | delay | close | reshape | reopen | book | postpone | play | unplay | set_room | move_team | change_move | move_back
+
+pub type Kind =
+  | move
+  | delay
+  | close
+  | reshape
+  | reopen
+  | book
+  | postpone
+  | play
+  | unplay
+  | set_room
+  | move_team
+  | change_move
+  | move_back
+
 pub data Step { kind: Kind, which: Pick, when: Pick }
 
 pub data History {
@@ -49,7 +64,12 @@ pub fn Step.change(self, season: Season) -> Change {
   venue = @which % (pubs + 1)
   closure = shut(if venue == pubs { none } else { venue }, night, night + @which % 9)
   to: Night? = if @when >= 40 { none } else { night + @which % 15 }
-  terms = if venue == pubs { at_new_pub("Pub {pubs}", night, to: to) } else { at_pub(venue, night, to: to) }
+  terms = if venue == pubs {
+    at_new_pub("Pub {pubs}", night, to: to)
+  } else {
+    at_pub(venue, night, to: to)
+  }
+
   moves = season.moves.size
   round = @which % min(season.round_nights.size, 5)
   closures = season.closures.size

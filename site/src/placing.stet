@@ -52,11 +52,39 @@ pub fn rehouse(
   closures: [Closure],
   moves: [Move],
 ) {
+  proved require keeps_the_rules(fixtures, league, closures)
+  proved require team < league.teams.size and every move in moves { move.is_for(league) }
+  claim keeps_the_rules(fixtures, league, closures)
+  claim fixtures.size == old fixtures.size
+  claim every id, before in old fixtures {
+    follows = before.home == team and before.state != :played
+    fixtures[id].venue
+      == if follows { venue_on(league, moves, team, before.night) } else { before.venue }
+  }
+
+  claim every id in 0..fixtures.size {
+    rules.is_rehoused(old fixtures, fixtures, league.pubs, closures, id)
+  }
+
   for id in 0..fixtures.size {
+    invariant every later in id..fixtures.size { fixtures[later] == (old fixtures)[later] }
+    invariant every done in 0..id {
+      rules.is_rehoused(old fixtures, fixtures, league.pubs, closures, done)
+    }
+
     it = fixtures[id]
     if it.home != team or it.state == :played { continue }
     venue = venue_on(league, moves, team, it.night)
     if venue == it.venue { continue }
+
+    // The team has just one match on the board that night, so none that has moved is in the count.
+    prove it.state != :booked or every other, was in old fixtures {
+      (was.is_on(it.night) and was.venue == venue)
+        == (fixtures[other].is_on(it.night) and fixtures[other].venue == venue)
+    }
+
+    prove it.state != :booked
+      or matches_at(fixtures, venue, it.night) == matches_at(old fixtures, venue, it.night)
     is_shut_out = is_closed(closures, venue, it.night)
       or matches_at(fixtures, venue, it.night) >= league.pubs[venue].room
     state = if it.state == :booked and is_shut_out { :displaced } else { it.state }

@@ -104,6 +104,25 @@ pub proof fn booked_just_when_it_can_be(season: Season, id: MatchId) {
   claim if it.state == :displaced { is_shut or is_team_busy or is_full }
 }
 
+// Nobody is sent to a pub that the home team has left, or hasn't yet moved to. This shares no
+// helper either, and so it says what venue_for means.
+pub proof fn the_hosts_are_there(season: Season, id: MatchId, night: Night) {
+  require id < season.fixtures.size
+
+  spec it = season.fixtures[id]
+  claim has_pub(season, it.home, night, season.venue_for(id, night))
+  claim it.state == :played or has_pub(season, it.home, it.night, it.venue)
+}
+
+spec fn has_pub(season: Season, team: TeamId, night: Night, venue: PubId) -> Bool {
+  current = season.moves.filter(it => it.team == team and it.from <= night <= (it.to else night))
+  if current.is_empty() {
+    venue == season.league.teams[team].venue
+  } else {
+    current.all(it => it.venue == venue)
+  }
+}
+
 spec fn needs(it: Fixture, team: TeamId, night: Night) -> Bool {
   it.night == night and it.state is :booked | :played and (it.home == team or it.away == team)
 }
@@ -310,10 +329,54 @@ pub fn Season.set_closures(edit self, closures: [Closure]) {
   put_back(edit @fixtures, @league, @closures)
 }
 
+// Whether a move may go at this place in the list.
+pub spec fn may_move(season: Season, at: Size, team: TeamId, terms: Terms) -> Bool {
+  league = season.league
+  is_another_pub = match terms.host {
+    :listed(venue) => venue != league.teams[team].venue
+    :new(inn) => not unicode.name_key(inn.name).is_empty()
+      and every it in league.pubs { unicode.name_key(it.name) != unicode.name_key(inn.name) }
+  }
+
+  is_another_pub
+    and league.first_night <= terms.from <= league.last_night
+    and not ends_before(terms.to, terms.from)
+    and every index, other in season.moves {
+      index == at
+        or other.team != team
+        or ends_before(other.to, terms.from)
+        or ends_before(terms.to, other.from)
+    }
+}
+
+spec fn ends_before(last: Night?, night: Night) -> Bool { last is some(it) and it < night }
+
 // Puts a move at this place in the list, which is the end, or that of one of the same team's.
 pub fn Season.set_move(edit self, at: Size, team: TeamId, terms: Terms) {
   require team < @league.teams.size and (at == @moves.size or @moves.get(at)?.team == team)
   require if terms.host is :listed(id) { id < @league.pubs.size } else { true }
+  claim succeeds == may_move(old self, at, team, terms)
+  spec asked = terms.move(team, old @league)
+  claim if succeeds {
+    @moves
+      == if at == old @moves.size {
+        old @moves + [asked]
+      } else {
+        (old @moves).with_item_at(at, asked)
+      }
+  } else {
+    identical(self, old self)
+  }
+
+  claim fails
+    or @league.pubs
+      == if terms.host is :new(it) { old @league.pubs + [it] } else { old @league.pubs }
+  claim @league == League { ..old @league, pubs: @league.pubs }
+  claim every id in 0..@fixtures.size {
+    rules.is_rehoused(old @fixtures, @fixtures, @league.pubs, @closures, id)
+  }
+
+  claim @round_nights == old @round_nights and @closures == old @closures
 
   Terms { host, from, to } = terms
   if not @league.has_night(from) { fail Refusal.starts_outside_season }
@@ -344,6 +407,12 @@ fn check_new_name(name: Str, pubs: [Pub]) {
 
 pub fn Season.remove_move(edit self, at: Size) {
   require at < @moves.size
+  claim @moves == (old @moves)[..at] + (old @moves)[at + 1..]
+  claim every id in 0..@fixtures.size {
+    rules.is_rehoused(old @fixtures, @fixtures, @league.pubs, @closures, id)
+  }
+
+  claim @league == old @league and @round_nights == old @round_nights and @closures == old @closures
 
   team = @moves.remove(at).team
   rehouse(edit @fixtures, team, @league, @closures, @moves)

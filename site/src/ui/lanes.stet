@@ -107,7 +107,13 @@ fn stays(season: Season, team: TeamId) -> List<(Move, Extent)> {
 
 // A short move has no room for its pub's name, so each name gets a line below the pegs.
 view Stay(season: Season, move: Move, extent: Extent) {
-  <div class="stay" role="img" aria-label={words.move(season, move)} style.--left="{extent.left}%" style.--width="{extent.width}%">
+  <div
+    class="stay"
+    role="img"
+    aria-label={words.move(season, move)}
+    style.--left="{extent.left}%"
+    style.--width="{extent.width}%"
+  >
     <i class="elsewhere"></i>
     <span><b>"at {words.place(season, move.venue)}"</b></span>
   </div>
@@ -115,7 +121,8 @@ view Stay(season: Season, move: Move, extent: Extent) {
 
 view Peg(season: Season, team: TeamId, id: MatchId) {
   fixture = season.fixtures[id]
-  label = "{short_date(fixture.night)}: {words.pairing_and_pub(season, id)}. {words.status(season, id)}."
+  label =
+    "{short_date(fixture.night)}: {words.pairing_and_pub(season, id)}. {words.status(season, id)}."
 
   <i
     class="peg"
