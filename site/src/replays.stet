@@ -20,6 +20,11 @@ spec fn is_safe(season: Season, id: MatchId, night: Int) -> Bool {
     )
 }
 
+proof fn is_safe_just_when_clear(season: Season, id: MatchId, night: Night) {
+  require id < season.fixtures.size
+  claim is_safe(season, id, night) == (season.obstacle(id, night) is none)
+}
+
 // Lists every night from today on that would do, apart from the one that the match lost.
 pub fn possible_nights(season: Season, id: MatchId, today: Night) -> List<Night> {
   require id < season.fixtures.size
@@ -34,7 +39,16 @@ pub fn possible_nights(season: Season, id: MatchId, today: Night) -> List<Night>
   league = season.league
   var nights = List<Night>()
   for night in max(today, league.first_night)..=league.last_night {
+    invariant every earlier: Night {
+      nights.has(earlier)
+        == (today <= earlier < night
+          and earlier != season.fixtures[id].night
+          and league.plays_on(earlier)
+          and is_safe(season, id, earlier))
+    }
+
     if night == season.fixtures[id].night or not league.plays_on(night) { continue }
+    proof is_safe_just_when_clear(season, id, night)
     if season.obstacle(id, night) is none { nights.push(night) }
   }
 
