@@ -15,18 +15,21 @@ The first visit shows a sample league. **Set up your own** asks for your pubs, t
 
 - **Move a round** by dragging its mat, with the arrow keys, or with **Move to…**. Drop it on another round to swap the two.
 - **Close a pub** by dragging along its lane, or with **Close a pub**, which is the way to do it on a phone. Drag a closure or its ends to change it, and click it to name or remove it.
+- **Move a team** sends it to another pub, or to a new one, for a while or for good. Click a move in the list to change or remove it.
 - **The tray** holds displaced and postponed matches, each with its best nights. Click one to book it, or **Find nights for all**.
 - **Tick matches off** as they're played. Long runs of away matches are flagged in amber.
 - **Fixture cards** prints one team's card, or all of them.
 - **League** has the settings, next season and backups. Ctrl+Z undoes a change, until the page is reloaded or changed in another tab.
 
-If another tab has saved while this one was asleep or asking a question, the change is refused, and the page shows the newer season. A form keeps what's typed unless another tab changes the league, or the closure or pubs, that it's editing.
+If another tab has saved while this one was asleep or asking a question, the change is refused, and the page shows the newer season. A form keeps what's typed unless another tab changes the league, or the closure, move, pubs or teams, that it's editing.
 
 ## What's proved
 
 These hold for every season, however it has been changed. A saved season or a backup that breaks one isn't opened.
 
-- Every pair of teams meets exactly twice, once at each one's pub. A match in the tray counts, though it has no night yet.
+- Every pair of teams meets exactly twice, with each at home once. A match in the tray counts, though it has no night yet.
+- A match that's still to play is at the pub that its home team has on its night.
+- No move is to its team's own pub, or shares a night with another of that team's.
 - No team has two matches on one night.
 - No match that's still to play is booked at a closed pub, or at one that has more matches that night than its room, counting the played ones.
 - A match is only displaced while its pub is closed or full that night, or one of its teams is playing.
@@ -34,12 +37,14 @@ These hold for every season, however it has been changed. A saved season or a ba
 
 These hold for each change to a season. Undo, Redo, a new season and opening a backup replace the whole season, and are outside these proofs.
 
-- No change moves or alters a played match, except taking back its own tick. Then it keeps its night, and drops into the tray just if its pub is closed, or full without it.
+- No change moves or alters a played match, except taking back its own tick. Then it keeps its night, goes to the pub that its home team has that night, and drops into the tray just if that's closed, or full without it.
+- A team's move is refused just for the reasons under "Rules for moving a team", and can always be removed. Which reason is given is only tested, and so is that names are compared without their capitals.
+- Adding, changing or removing a move changes no match's night. A booked match whose pub changes is displaced just if that pub is closed or was already full, and no other match leaves the board.
 - A change of room is never refused. It only displaces a match if its pub is still full that night, of matches that were there already and are played or ahead of it in line.
 - If a refusal of new dates names a match, then only matches in the tray are in the way, and of those it lost the latest night. If it says that a match would be outside the season, then a round or a match on the board would be.
 - A round that's moved takes its own matches, apart from those that are played, postponed or rearranged, and no others. A match is rearranged once it's booked or unticked off its round's night, and stays so until it's booked again, wherever its round goes.
-- Short of a new draw, a match only changes its night if it's booked from the tray or goes with its round. It only drops into the tray if it's postponed, its pub is closed, it goes with its round, or a change of room or its own untick leaves its pub with too many. A postponed match waits until it's booked, and only a tick makes a match played.
-- A change that's accepted is carried out, and leaves the closures and the league alone unless it's about them. Moving a round disturbs no other round but the one that it swaps with, and no change puts two rounds on one night, if none shared one before.
+- Short of a new draw, a match only changes its night if it's booked from the tray or goes with its round. It only drops into the tray if it's postponed, its pub is closed, it goes with its round, or a change of room, a team's move or its own untick would leave its pub with too many. A postponed match waits until it's booked, and only a tick makes a match played.
+- A change that's accepted is carried out, and leaves the closures, the moves and the league alone unless it's about them. All that a move can do to the league is add its new pub, and a new draw leaves no moves. Moving a round disturbs no other round but the one that it swaps with, and no change puts two rounds on one night, if none shared one before.
 - A booked match can always be postponed or ticked, a tick taken back, and a match in the tray booked on any free night of the season. The page's wait for a match's night before it offers the tick is only tested.
 - A round can be moved anywhere in the season, unless it or the round that's there is over. A round is over once one of its matches is played, and the rest are played, postponed or rearranged.
 
@@ -48,8 +53,8 @@ The proofs know a team by its place in the league's list. That the form keeps ea
 These hold for what's worked out from a season.
 
 - The tray has just the displaced and postponed matches.
-- A suggested night never overfills a pub, gives a team two matches or falls in a closure. Every such night on the league's days is suggested, from today to the season's end, apart from the one that the match lost. A date's day of the week is only tested.
-- A match's line on a card has its home team's pub, and its night unless it's in the tray. The line only changes if that match or the league does. Choosing and ordering a card's lines is only tested.
+- A suggested night never overfills a pub, gives a team two matches or falls in a closure, going by the pub that the home team has that night. Every such night on the league's days is suggested, from today to the season's end, apart from the one that the match lost. A date's day of the week is only tested.
+- A match's line on a card has the pub that its home team has on its night, or the one where it was played. It has the night too, unless the match is in the tray. The line only changes if that match or the league does. Choosing and ordering a card's lines is only tested.
 - The draw's table of seats gives no seat two matches in a round, and never has opposite seats at home together.
 - A team's matches are put in order of their nights, and given its homes and aways in order, exactly the long runs are found. Joining those two, and leaving out the runs that have been played, is only tested.
 
@@ -57,14 +62,15 @@ No proof says that the page never panics. An index that isn't proved to be in ra
 
 ## What's only tested
 
-Besides examples, the tests make 40 generated changes to generated leagues of 2 to 8 teams, whose pubs gain and lose room.
+Besides examples, the tests make 40 generated changes to generated leagues of 2 to 8 teams, whose pubs gain and lose room, and whose teams move.
 
 - That teams who share a pub get opposite seats, and that nobody is drawn away three times running.
 - Which rounds a delay bumps, and that a displaced replay goes back ahead of a round's matches.
 - The order of the suggestions, and the search for the whole tray. On small trays it books as many as trying every way does. It also books the whole of tight trays of up to 35 matches that were built to fit. Its work is limited, so on a large one it may still leave out a match that could have fitted.
 - That a season reads back as it was saved, that earlier versions' seasons open, and that one from the first version keeps its replays.
 - The counts in a change's message, including that of the matches on a night that has passed.
-- That in a window 1280 wide, pegs two days apart don't overlap, and no closure's label covers a peg.
+- That in a window 1280 wide, pegs two days apart don't overlap, and no closure's or move's label covers a peg.
+- Which pubs and teams next season's form starts with.
 - The cards, the forms, dragging, saving, Undo, two tabs at once, and all that the page shows.
 
 ## Rules that the brief left open
@@ -97,6 +103,7 @@ Besides examples, the tests make 40 generated changes to generated leagues of 2 
 - A move's message counts the matches that it put on a night that has passed, but not one that was there already and only changed its pub.
 - The tray offers **Move a team** on a match whose pub has any closure of its own, even on other nights. The form starts with the home team, and with what's left of that closure from today.
 - An offered night, a peg and the list of rearranged matches name the pub if it isn't the home team's own.
+- On the board, a move is a band on its team's track, with its pub's name on a line of its own below the pegs. The lane's closures are still those of the team's own pub.
 - Next season has no moves. A team that moved for good starts at its new pub, and pubs with no team are left out. A new draw of this season drops the moves.
 
 ## The code
