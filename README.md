@@ -17,6 +17,7 @@ The first visit shows a sample league. **Set up your own** asks for your pubs, t
 - **Close a pub** by dragging along its lane, or with **Close a pub**, which is the way to do it on a phone. Drag a closure or its ends to change it, and click it to name or remove it.
 - **Move a team** sends it to another pub, or to a new one, for a while or for good. Click a move in the list to change or remove it.
 - **The tray** holds displaced and postponed matches, each with its best nights. Click one to book it, or **Find nights for all**.
+- **Swap home and away**, in a round's list or the tray, turns a match round, and the same two teams' other match with it.
 - **Tick matches off** as they're played. Long runs of away matches are flagged in amber.
 - **Fixture cards** prints one team's card, or all of them.
 - **League** has the settings, next season and backups. Ctrl+Z undoes a change, until the page is reloaded or changed in another tab.
@@ -77,7 +78,7 @@ Besides examples, the tests make 40 generated changes to generated leagues of 2 
 
 - A league has 2 to 20 teams and lasts at most a year. With an odd number, one team sits out of each round.
 - Rounds are weekly from the first night. A new season closes every pub from 21 December to 3 January, and the draw skips those weeks. A season that's stretched over Christmas gets no break, unless the same save draws the rounds again.
-- A displaced match goes back by itself when its night is free again. A postponed one waits to be booked.
+- A displaced match goes back by itself when its night is free again. A postponed one waits to be booked. Of two that are alike and can't both go back, the one whose home team is earlier in the league's list does, or else the one whose visitors are.
 - A change of room is never refused because of the pub's matches. Played matches stay, even if they're more than the new room, and count against it. Of those that are still to play, just the ones that no longer fit are displaced. A rearranged match keeps its place ahead of one that's on its round's night, and of two that are alike, the one whose home team is earlier in the league's list keeps it.
 - A match that lost its table goes back when there's room again, unless its pub has closed or one of its teams has another match that night by then.
 - A match whose tick is taken back is displaced if its pub is closed that night, or the pub's other matches already fill it.
@@ -88,6 +89,7 @@ Besides examples, the tests make 40 generated changes to generated leagues of 2 
 - The first version didn't record which matches were rearranged, so in a season that it saved, they're those that are off their rounds' nights. A replay that's on its round's night moves with the round.
 - The best nights are those that don't have a team out two nights running, and then those nearest to the night that was lost. They take no account of away runs.
 - A peg is at most two nights wide, so it's narrower in a long season or a small window. Pegs on the same night, or on two nights running, can overlap.
+- A card breaks names between words, and splits a word only if it can't otherwise hold it.
 - A long run is three away matches, unless you change that. Matches in the tray don't break a run, and being "away" to the team that shares your pub counts. A run that has all been played isn't flagged.
 - A team that's renamed keeps its matches, and a new team that takes a leaver's place in the list takes its matches and its moves. Any other change to the teams needs a new draw.
 - A match can be ticked from its night on. After the first tick, the teams, their own pubs and the first night are settled, though names, room and the other settings can still change. So a team can't leave in mid-season, and only changes its pub by a move.
@@ -105,6 +107,15 @@ Besides examples, the tests make 40 generated changes to generated leagues of 2 
 - An offered night, a peg and the list of rearranged matches name the pub if it isn't the home team's own.
 - On the board, a move is a band on its team's track, with its pub's name on a line of its own below the pegs. The lane's closures are still those of the team's own pub.
 - Next season has no moves. A team that moved for good starts at its new pub, and pubs with no team are left out. A new draw of this season drops the moves.
+
+## Rules for swapping home and away
+
+- A swap makes the visitors the home team, in both of the two teams' matches. Each keeps its night and its round, and a rearranged one stays rearranged. A new draw forgets it.
+- **A swap is refused if the two teams' other match has been played,** and the message says so. The ticket leaves this case out. A played match can't change, and turning just one round would have the same team at home twice.
+- Each match is then at the pub that its new home team has that night. A booked one stays booked, unless that's a different pub and it's closed or already full. Then it's displaced. No other match leaves the board.
+- Displaced matches then go back if they can, these two included, going by their home teams as they now stand. Postponed ones wait.
+- The message names both matches with their nights, starting with the one that was clicked. It says if one is in the tray, and names its pub if that isn't the home team's own. It counts matches on a night that has passed as a move's does.
+- A swapped match keeps its place in its round's list and in the tray. A double click swaps once.
 
 ## The code
 
