@@ -93,7 +93,8 @@ pub fn rehouse(
 }
 
 // Returns each displaced match to its night, if nothing is in its way now. Replays go first,
-// since a round that lands on a replay's night gives way to it.
+// since a round that lands on a replay's night gives way to it. Of two that are alike, the one
+// whose home team is earlier in the league's list goes first, or else the one whose visitors are.
 pub fn put_back(edit fixtures: List<Fixture>, league: League, closures: [Closure]) {
   proved require keeps_the_rules(fixtures, league, closures)
   claim keeps_the_rules(fixtures, league, closures)
@@ -102,19 +103,11 @@ pub fn put_back(edit fixtures: List<Fixture>, league: League, closures: [Closure
   claim fixtures.size == old fixtures.size
   claim every id, before in old fixtures { rules.is_left_alone(before, fixtures[id]) }
 
-  offer_nights(edit fixtures, league, closures, only_replays: true)
-  offer_nights(edit fixtures, league, closures)
-}
-
-fn offer_nights(
-  edit fixtures: List<Fixture>,
-  league: League,
-  closures: [Closure],
-  only_replays: Bool = false,
-) {
-  for id in 0..fixtures.size {
+  ids = List.filled_by(fixtures.size, id => id)
+  line = ids.sorted_by(id => (not fixtures[id].is_rearranged, fixtures[id].home, fixtures[id].away))
+  for id in line {
     it = fixtures[id]
-    if it.state != :displaced or (only_replays and not it.is_rearranged) { continue }
+    if it.state != :displaced { continue }
     if obstacle_to(it, it.night, fixtures, league.pubs, closures) is none {
       fixtures[id].state = :booked
     }

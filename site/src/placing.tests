@@ -74,3 +74,18 @@ test "once a pub has lost tables, no tick that's taken back leaves a match witho
     expect season.fixtures[id].state == if is_free { :booked } else { :displaced }
   }
 }
+
+test "which matches go back doesn't depend on their places in the season's list" (
+  history: History,
+) {
+  season = history.last_season()
+  var forward = season.fixtures
+  for edit it in forward {
+    if it.state == :booked { it.state = :displaced }
+  }
+
+  var backward = forward.reversed()
+  put_back(edit forward, season.league, season.closures)
+  put_back(edit backward, season.league, season.closures)
+  expect backward.reversed() == forward
+}
