@@ -18,6 +18,7 @@ pub type Change =
   | remove_move(index: Size)
   | book(List<(MatchId, Night)>)
   | postpone(MatchId)
+  | swap_homes(MatchId)
   | mark_played(List<MatchId>)
   | mark_unplayed(MatchId)
   | amend(League)
@@ -79,6 +80,7 @@ spec fn is_carried_out(before: Season, change: Change, after: Season) -> Bool {
     :remove_move(at) => after.moves == before.moves[..at] + before.moves[at + 1..]
     :book(bookings) => bookings.all(((id, night)) => after.fixtures[id].is_on(night))
     :postpone(id) => after.fixtures[id].state == :postponed
+    :swap_homes(id) => after.fixtures[id].home == before.fixtures[id].away
     :mark_played(ids) => ids.all(id => after.fixtures[id].state == :played)
     :mark_unplayed(id) => after.fixtures[id].state is :booked | :displaced
     :amend(league) => after.league == league
@@ -161,6 +163,7 @@ pub fn apply(before: Season, change: Change) -> Season {
       season.book(id, night)
     }
     :postpone(id) => season.postpone(id)
+    :swap_homes(id) => season.swap_homes(id)
     :mark_played(ids) => for at, id in ids {
       invariant at > 0 or identical(season, before)
 

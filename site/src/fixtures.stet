@@ -38,6 +38,8 @@ pub fn Fixture.follows_round(self) -> Bool { @state is :booked | :displaced and 
 
 pub fn Fixture.has_team(self, team: TeamId) -> Bool { @home == team or @away == team }
 
+pub fn Fixture.turned_round(self) -> Fixture { Fixture { ..self, home: @away, away: @home } }
+
 pub fn Closure.shuts(self, venue: PubId, night: Int) -> Bool {
   (@venue is none or @venue == venue) and @from <= night <= @to
 }

@@ -26,6 +26,7 @@ pub type Kind =
   | move_team
   | change_move
   | move_back
+  | swap
 
 pub data Step { kind: Kind, which: Pick, when: Pick }
 
@@ -86,6 +87,7 @@ pub fn Step.change(self, season: Season) -> Change {
       :add_move((@which / 4 + @when / 8) % season.league.teams.size, terms)
     :book => :book([(@choose(season.tray()), night)])
     :postpone => :postpone(booked)
+    :swap => :swap_homes(if @when % 2 == 0 { booked } else { @choose(season.tray()) })
     :play => :mark_played([booked])
     :unplay => :mark_unplayed(@choose(season.matches_where(it => it.state == :played)))
     :set_room => {

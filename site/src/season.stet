@@ -17,7 +17,8 @@ pub type Refusal =
   | must_book_first(MatchId)  // It's in the tray, and lost a night that's outside the new dates.
   | round_played(Round)
   | blocked(MatchId, Night, Obstacle)
-  | under_way  // A new draw would lose matches that have been played.
+  | other_match_played(MatchId)  // It can't be turned round, so nor can its teams' other match.
+  | under_way                    // A new draw would lose matches that have been played.
   | needs_new_draw
   | starts_outside_season
   | ends_before_it_starts
@@ -416,6 +417,30 @@ pub fn Season.remove_move(edit self, at: Size) {
 
   team = @moves.remove(at).team
   rehouse(edit @fixtures, team, @league, @closures, @moves)
+  put_back(edit @fixtures, @league, @closures)
+}
+
+// The same two teams' other match, in which this one's visitors are at home.
+pub fn Season.other_match(self, id: MatchId) -> MatchId {
+  require id < @fixtures.size
+
+  Fixture { home, away, .. } = @fixtures[id]
+  @fixtures.find_where(it => it.home == away and it.away == home)
+    else panic("two teams meet just once")
+}
+
+// Turns round both of two teams' matches, and takes each to the pub that its new hosts have.
+pub fn Season.swap_homes(edit self, id: MatchId) {
+  require id < @fixtures.size
+
+  other = @other_match(id)
+  if @fixtures[id].state == :played { fail Refusal.wrong_state }
+  if @fixtures[other].state == :played { fail Refusal.other_match_played(other) }
+  @fixtures[id] = @fixtures[id].turned_round()
+  @fixtures[other] = @fixtures[other].turned_round()
+  Fixture { home, away, .. } = @fixtures[id]
+  rehouse(edit @fixtures, home, @league, @closures, @moves)
+  rehouse(edit @fixtures, away, @league, @closures, @moves)
   put_back(edit @fixtures, @league, @closures)
 }
 

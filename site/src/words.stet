@@ -27,6 +27,13 @@ pub fn pairing_and_pub(season: Season, id: MatchId) -> Text {
   pairing(season, id) + if_elsewhere(season, id, season.fixtures[id].venue)
 }
 
+// As in "Aces v Dyers on Tue 9 Mar", or "Aces v Dyers in the tray from Tue 9 Mar".
+fn as_it_stands(season: Season, id: MatchId) -> Text {
+  fixture = season.fixtures[id]
+  whereabouts = if fixture.is_in_tray() { "in the tray from" } else { "on" }
+  "{pairing_and_pub(season, id)} {whereabouts} {short_date(fixture.night)}"
+}
+
 // A night that a match in the tray could have.
 pub fn offer(season: Season, id: MatchId, night: Night) -> Text {
   short_date(night) + if_elsewhere(season, id, season.venue_for(id, night))
@@ -82,6 +89,8 @@ pub fn refusal(season: Season, it: Refusal) -> Text {
     }
     :round_played(round) => "Round {round + 1} has been played, and stays where it is"
     :blocked(id, night, why) => obstacle(season, id, night, why)
+    :other_match_played(id) =>
+      "{pairing(season, id)} has been played, so these teams can't swap home and away"
     :under_way => "Matches have been played, so the rounds can't be drawn again"
     :needs_new_draw => "That would need a new draw"
     :starts_outside_season => {
@@ -118,8 +127,8 @@ pub fn outcome(before: Season, change: Change, after: Season, today: Night) -> T
   parts.join(" · ")
 }
 
-// Counts the unplayed matches that a change to a closure, a move, a room or a round put on a past
-// night.
+// Counts the unplayed matches that a swap, or a change to a closure, a move, a room or a round, put
+// on a past night.
 fn backdated_count(before: Season, change: Change, after: Season, today: Night) -> Int {
   match change {
     :book(_) | :postpone(_) | :mark_played(_) | :mark_unplayed(_) | :redraw(_, _) => 0
@@ -152,6 +161,7 @@ fn deed(before: Season, change: Change, after: Season) -> Text {
     :book([(id, night)]) => "{pairing(before, id)} on {offer(before, id, night)}"
     :book(bookings) => "{matches(bookings.size)} booked"
     :postpone(id) => "{pairing(before, id)} postponed"
+    :swap_homes(id) => "{as_it_stands(after, id)}, and {as_it_stands(after, after.other_match(id))}"
     :mark_played(ids) => "{matches(ids.size)} played"
     :mark_unplayed(id) => "{pairing(before, id)} not played"
     :amend(_) => "League saved"
