@@ -115,7 +115,7 @@ Besides examples, the tests make 40 generated changes to generated leagues of 2 
 - Each match is then at the pub that its new home team has that night. A booked one stays booked, unless that's a different pub and it's closed or already full. Then it's displaced. No other match leaves the board.
 - Displaced matches then go back if they can, these two included, going by their home teams as they now stand. Postponed ones wait.
 - The message names both matches with their nights, starting with the one that was clicked. It says if one is in the tray, and names its pub if that isn't the home team's own. It counts matches on a night that has passed as a move's does.
-- A swapped match keeps its place in its round's list and in the tray. A double click swaps once.
+- A swapped match keeps its place in its round's list. A double click swaps once.
 
 ## The code
 

@@ -65,6 +65,19 @@ test "in the largest league, every team moves, four to a pub" {
   expect tab.count(css(".slip")) == 0
 }
 
+test "in the largest league, a whole round swaps home and away" {
+  set_time_limit(120s)
+  tab = open_season(Season(largest_league(), []))
+  pairings = tab.texts(css(".round li b"))
+  for pairing in pairings {
+    tab.press_in(css(".round [aria-label='Swap home and away: {pairing}']"), "enter")
+  }
+
+  expect pairings.size == max_teams / 2
+  expect tab.texts(css(".round li b"))
+    == pairings.map(it => it.split_text(" v ").list().reversed().join(" v "))
+}
+
 test "nothing that's pressed at random makes the page panic" {
   set_time_limit(120s)
   tab = open_after([:postpone(the("AC")), :add_closure(shut(fleece, march(8), march(17)))])

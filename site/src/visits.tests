@@ -20,6 +20,13 @@ pub fn open_season(season: Season) -> BrowserTab {
 // Opens the small season, as it is after these changes.
 pub fn open_after(changes: [Change]) -> BrowserTab { open_season(after(changes)) }
 
+pub fn restore(tab: BrowserTab, contents: [u8]) {
+  tab.click("League")
+  tab.click("Open a backup…")
+  tab.add_file("season.json", "application/json", contents)
+  tab.type("Choose a file", "season.json")
+}
+
 pub fn round_dates(tab: BrowserTab) -> Text { tab.texts(css(".mat small")).join(", ") }
 
 pub fn on_track(team: Str, selector: Str) -> Text { css(".track[aria-label={team}] {selector}") }

@@ -20,6 +20,7 @@ form.inline label { font-size: 0.8rem }
 .round li { display: flex; align-items: center; gap: 0.6rem; padding-block: 0.35rem; border-top: 1px solid var(--border); line-height: 1.3 }
 .round li > div { display: grid; flex: 1 }
 .round li > :not(div) { flex: none; font-size: 0.8rem }
+.round .link { justify-self: start; font-size: 0.8rem; text-align: left; white-space: normal }
 .round label { align-items: center }
 .round label input { margin-block: 0 }
 .round b { font-weight: 600 }

@@ -1,18 +1,11 @@
-import test_tabs { BrowserTab, css, open_tab }
+import test_tabs { css, open_tab }
 import ../helpers {
   aces, after_round_one, at_new_pub, at_pub, bobbins, fleece_room, fleece_shuts, march, the,
   two_played_at_once,
 }
-import ../visits { open_after, open_season, round_dates }
+import ../visits { open_after, open_season, restore, round_dates }
 
 with test_tabs
-
-fn restore(tab: BrowserTab, contents: [u8]) {
-  tab.click("League")
-  tab.click("Open a backup…")
-  tab.add_file("season.json", "application/json", contents)
-  tab.type("Choose a file", "season.json")
-}
 
 test "a backup opens in another browser" {
   tab = open_after([:move_round(1, march(4))])

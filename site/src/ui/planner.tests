@@ -35,13 +35,25 @@ test "a new draw keeps a closure that another tab added while it was asking" {
   expect tab.texts(css(".closures b")) == ["Fleece"] and tab.count(css(".track")) == 3
 }
 
-type Way = postpone | search | closure | move | amend | redraw | next_season | backup | undo | redo
+type Way =
+  | postpone
+  | swap
+  | search
+  | closure
+  | move
+  | amend
+  | redraw
+  | next_season
+  | backup
+  | undo
+  | redo
 
 // Does all but the last step of one way to save, and returns the button that finishes it.
 fn begin(tab: BrowserTab, way: Way) -> Text {
   tab.click("Postpone Dyers v Bobbins")
   match way {
     :postpone => "Postpone Aces v Cobblers"
+    :swap => "Swap home and away: Aces v Cobblers"
     :search => "Find nights for all"
     :closure => {
       tab.click("Close a pub")

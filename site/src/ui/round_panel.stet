@@ -1,4 +1,4 @@
-// One round's matches, to tick off or postpone.
+// One round's matches, to tick off, postpone or swap.
 import icons { Icon }
 import time
 import widgets/menus
@@ -7,6 +7,7 @@ import ../fixtures { Fixture, MatchId, Round }
 import ../words
 import ./planner
 import ./selection
+import ./swap_button { SwapButton }
 
 pub view RoundPanel() {
   live round = selection.round
@@ -79,6 +80,7 @@ view MatchRow(id: MatchId) {
         {words.place(season, fixture.venue)}
         if season.has_own_night(fixture) { ", " <em>{short_date(fixture.night)}</em> }
       </small>
+      if fixture.state != :played { <SwapButton id={id}/> }
     </div>
     if fixture.is_in_tray() { <span class="badge warning">"In the tray"</span> }
     if fixture.state == :booked {

@@ -10,6 +10,7 @@ import ../words
 import ./move_form
 import ./planner
 import ./selection
+import ./swap_button { SwapButton }
 
 const shortlist = 3
 
@@ -97,6 +98,7 @@ view Slip(id: MatchId) {
           "Another night"
         }
       </button>
+      <SwapButton id={id}/>
       <MoveOffer id={id}/>
     </div>
     if @is_open { <OwnNight id={id}/> }

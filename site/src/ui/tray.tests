@@ -13,8 +13,9 @@ test "a displaced match has its reason and its best nights, and a click books on
   tab = open_after([:add_closure(shut(fleece, march(15), march(19)))])
   expect tab.texts(css(".tally, .slip h3, .slip .why"))
     == ["1 match waiting", "Bobbins v Dyers", "Fleece is closed on Tue 16 Mar"]
-  expect tab.texts(css(".slip button"))
-    == ["Thu 11 Mar", "Thu 25 Mar", "Thu 4 Mar", "All 6 nights", "Move a team"]
+  expect tab.texts(css(".slip button")) == [
+    "Thu 11 Mar", "Thu 25 Mar", "Thu 4 Mar", "All 6 nights", "Swap home and away", "Move a team",
+  ]
 
   tab.click("Thu 25 Mar")
   expect tab.has_text(css(".tray"), empty_tray)
