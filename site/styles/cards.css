@@ -10,15 +10,31 @@
   outline: 3px double #1f5c43;
   outline-offset: -9px;
   box-shadow: 0 2px 8px #2a160533;
-  overflow-wrap: anywhere;
+  overflow-wrap: break-word;
 }
 .fixture-card header { margin-bottom: 0.4rem; font-family: var(--font-heading); text-align: center }
 .fixture-card header p { margin: 0; font-size: 0.85rem }
 .fixture-card .moved { color: var(--plum); font-weight: 700 }
 .fixture-card h2 { margin: 0; color: #1f5c43; font-size: 1.6rem; line-height: 1.2 }
-.fixture-card h2::before, .fixture-card h2::after { content: "♦" / ""; margin-inline: 0.6rem; color: var(--red); font-size: 0.9rem; vertical-align: 0.2em }
-.fixture-card table { width: 100%; font-size: 0.78rem }
-.fixture-card :is(th, td) { height: auto; padding: 0.16rem 0.25rem; border-bottom: 1px solid #d9cdb4; font-size: inherit; line-height: 1.3 }
+.fixture-card h2::before, .fixture-card h2::after { content: "♦" / ""; display: inline-block; margin-inline: 0.6rem; color: var(--red); font-size: 0.9rem; vertical-align: 0.2em }
+
+/* A table's own layout either splits words that would fit, or overflows with one that won't. A grid
+   widens all its tracks at the same rate, so a column of names has 64 that stop at its longest word,
+   and one that goes on. That makes room for both columns' words first, and whole names after that.
+   The tracks are spelled out, since Chromium widens those of a repeat() as one. */
+.fixture-card table {
+  --1: minmax(0, min-content);
+  --4: var(--1) var(--1) var(--1) var(--1);
+  --16: var(--4) var(--4) var(--4) var(--4);
+  --names: var(--16) var(--16) var(--16) var(--16) minmax(0, auto);
+  display: grid;
+  grid-template-columns: auto auto var(--names) var(--names) auto;
+  width: 100%;
+  font-size: 0.78rem;
+}
+.fixture-card :is(thead, tbody, tr) { display: contents }
+.fixture-card tr > :is(:nth-child(3), :nth-child(4)) { grid-column: span 65 }
+.fixture-card :is(th, td) { align-content: center; height: auto; padding: 0.16rem 0.25rem; border-bottom: 1px solid #d9cdb4; font-size: inherit; line-height: 1.3 }
 .fixture-card th, .fixture-card td:first-child { white-space: nowrap }
 .fixture-card td:last-child { border-left: 1px solid #d9cdb4 }
 .fixture-card td b { display: block; width: 1.3em; text-align: center; border-radius: 50% }

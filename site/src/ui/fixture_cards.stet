@@ -69,8 +69,8 @@ view CardLine(line: Line) {
       if line.is_rearranged { "*" }
     </td>
     <td><b>{line.side.mark}</b></td>
-    <td>{line.against}</td>
-    <td>{line.venue}</td>
+    <td><span>{line.against}</span></td>
+    <td><span>{line.venue}</span></td>
     <td>
       if line.is_played { "✓" }
     </td>

@@ -1,5 +1,5 @@
-import test_tabs { css, role }
-import ../helpers { aces, at_new_pub, at_pub, crown, march, the }
+import test_tabs { BrowserTab, css, open_tab, role }
+import ../helpers { aces, at_new_pub, at_pub, crown, march, small_league, the }
 import ../visits { open_after }
 
 with test_tabs
@@ -23,6 +23,7 @@ test "a card lists its team's matches by date, with those in the tray last" {
     "Tue 30 Mar|H|Aces|Drovers|",
     "To be fixed|A|Cobblers|Crown|",
   ]
+  expect tab.count(role(:cell)) == 30
 }
 
 test "only the cards go on paper" {
@@ -53,4 +54,61 @@ test "a moved team's card states its moves, and a match at its opponents' pub is
 
   tab.click("All matches")
   expect tab.count(css("td", text: "Woolpack")) == 1
+}
+
+const club = "Grassington Working Men's Club"
+
+// The Aces and the Crown take these names.
+fn open_cards(team: Str, venue: Str, width: Int) -> BrowserTab {
+  var league = small_league()
+  league.teams[aces].name = team
+  league.pubs[crown].name = venue
+  tab = open_after([:amend(league)])
+  tab.resize(width, 900)
+  tab.click("Fixture cards")
+  tab
+}
+
+// Whether this text is on one line, wherever a card has it.
+fn is_unbroken(tab: BrowserTab, name: Str) -> Bool {
+  line = tab.bounding_boxes(css(".fixture-card td b"))[0].height
+  tab.bounding_boxes(css(".fixture-card td span", text: name)).all(it => it.height < line * 1.5)
+}
+
+test "a pub with a long name splits no word on the sample's cards" {
+  set_time_limit(120s)
+  tab = open_tab("/")
+  tab.resize(1280, 900)
+  tab.click(css(".moves header button"))
+  tab.type("Team", "Fifteen Twos")
+  tab.type("Pub", "A new pub…")
+  tab.type("New pub's name", club)
+  tab.type("First night", "2028-01-17")
+  tab.click("For good")
+  tab.click("Save")
+  tab.click("Fixture cards")
+
+  // The longest word of a team's name is "Nineteeners", and of a pub's, "Grassington".
+  expect is_unbroken(tab, "Nineteeners")
+  widths = tab.bounding_boxes(css(".fixture-card td span", text: club)).map(it => it.width)
+  alone = open_cards("Aces", "Grassington", 1280)
+  word = alone.bounding_boxes(css(".fixture-card td span", text: "Grassington"))[0].width
+  expect widths.all(width => width >= word - 0.1)
+}
+
+test "a long word stays whole if the names beside it can break between their words" {
+  (team, venue, word) = each(
+    ("Featherstonehaughs", "The Fox and Hounds at the Top of the Hill", "Featherstonehaughs"),
+    ("The Old Boys of the Top of the Hill", "Featherstonehaughs", "Featherstonehaughs"),
+  )
+  tab = open_cards(team, venue, 1280)
+  expect is_unbroken(tab, word) and not tab.overflows_horizontally(css(".fixture-card"))
+}
+
+test "a word that no card could hold is split, and the others aren't" {
+  word = "Llanfairpwllgwyngyllgogerychwyrndrobwllllantysiliogogogoch"
+  (team, venue, other) = each((word, "Woolpack", "Woolpack"), ("Muggins", word, "Cobblers"))
+  tab = open_cards(team, venue, each(360, 1280))
+  expect not is_unbroken(tab, word) and is_unbroken(tab, other)
+  expect not tab.overflows_horizontally(css(".fixture-card, .fixture-card :is(table, td, h2)"))
 }
