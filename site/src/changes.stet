@@ -5,7 +5,7 @@ import ./fixtures { Closure, Fixture, MatchId, Round, first_open_week, is_closed
 import ./league { League, TeamId }
 import ./moves { Terms }
 import ./rules
-import ./season { Refusal, Season, may_move }
+import ./season { Refusal, Season, may_move, may_swap }
 
 pub type Change =
   | move_round(Round, Night)
@@ -41,12 +41,16 @@ spec fn springs_no_surprise(before: Season, change: Change, after: Season, id: M
   is_shut = is_closed(after.closures, now.venue, was.night)
   is_short_of_room = (change is :amend(_) or change == :mark_unplayed(id))
     and matches_at(before.fixtures, was.venue, was.night) > after.league.pubs[was.venue].room
-  is_rehoused = now.venue != was.venue and (is_about_moves(change) or change == :mark_unplayed(id))
+  is_swapped =
+    change is :swap_homes(chosen) and rules.have_the_same_teams(was, before.fixtures[chosen])
+  (home, away) = if is_swapped { (was.away, was.home) } else { (was.home, was.away) }
+  is_rehoused = now.venue != was.venue
+    and (is_about_moves(change) or change == :mark_unplayed(id) or is_swapped)
   finds_it_full = is_rehoused
     and matches_at(before.fixtures, now.venue, was.night) >= after.league.pubs[now.venue].room
   has_lost_its_night = was.state is :booked | :played and now.state is :displaced | :postponed
 
-  (now.home, now.away, now.round) == (was.home, was.away, was.round)
+  (now.home, now.away, now.round) == (home, away, was.round)
     and (now.venue == was.venue or is_rebooked or is_carried or is_rehoused)
     and (now.night == was.night or is_rebooked or is_carried)
     and (not has_lost_its_night
@@ -56,7 +60,9 @@ spec fn springs_no_surprise(before: Season, change: Change, after: Season, id: M
       or finds_it_full
       or is_carried)
     and (not was.is_rearranged or now.is_rearranged or is_rebooked)
-    and (was.state != :postponed or now == Fixture { ..was, venue: now.venue } or is_rebooked)
+    and (was.state != :postponed
+      or now == Fixture { ..was, home, away, venue: now.venue }
+      or is_rebooked)
     and (now.state != :played or now == was or is_ticked)
 }
 
@@ -104,6 +110,7 @@ spec fn is_always_allowed(season: Season, change: Change) -> Bool {
       and season.league.has_night(night)
       and season.obstacle(id, night) is none
     :postpone(id) | :mark_played([id]) => season.fixtures[id].state == :booked
+    :swap_homes(id) => may_swap(season, id)
     :mark_unplayed(id) => season.fixtures[id].state == :played
     :amend(league) => league.has_same_homes(season.league)
       and league.first_night <= season.league.first_night

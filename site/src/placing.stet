@@ -105,7 +105,16 @@ pub fn put_back(edit fixtures: List<Fixture>, league: League, closures: [Closure
 
   ids = List.filled_by(fixtures.size, id => id)
   line = ids.sorted_by(id => (not fixtures[id].is_rearranged, fixtures[id].home, fixtures[id].away))
+  prove every id in 0..fixtures.size { line.has(id) }
+  spec var tried = 0
   for id in line {
+    invariant every done in 0..tried {
+      offered = fixtures[line[done]]
+      offered.state != :displaced
+        or obstacle_to(offered, offered.night, fixtures, league.pubs, closures) is not none
+    }
+
+    spec tried += 1
     it = fixtures[id]
     if it.state != :displaced { continue }
     if obstacle_to(it, it.night, fixtures, league.pubs, closures) is none {

@@ -13,6 +13,12 @@ pub fn all_meet_home_and_away(fixtures: [Fixture], teams: Size) -> Bool {
   }
 }
 
+pub proof fn count_meetings(fixtures: [Fixture], teams: Size, home: Size, away: Size) {
+  require all_meet_home_and_away(fixtures, teams) and home < teams and away < teams
+  claim fixtures.count(it => it.home == home and it.away == away)
+    == if home == away { 0 } else { 1 }
+}
+
 // A match is between two of the league's teams, at one of its pubs, and within the season.
 pub fn belongs_to(fixture: Fixture, league: League, rounds: Size) -> Bool {
   fixture.home < league.teams.size
@@ -131,6 +137,43 @@ pub spec fn is_rehoused(
   is_shut_out = is_closed(closures, venue, was.night)
     or matches_at(before, venue, was.night) >= pubs[venue].room
   after[id] == Fixture { ..was, venue, state: if is_shut_out { :displaced } else { :booked } }
+}
+
+pub spec fn have_the_same_teams(one: Fixture, other: Fixture) -> Bool {
+  (one.home == other.home and one.away == other.away)
+    or (one.home == other.away and one.away == other.home)
+}
+
+// What a swap does to each of its two matches. One that's booked is displaced just if it changes
+// its pub for one that's closed, or was full already.
+pub spec fn is_swapped(
+  before: [Fixture],
+  after: [Fixture],
+  pubs: [Pub],
+  closures: [Closure],
+  id: Size,
+) -> Bool {
+  (was, venue) = (before[id], after[id].venue)
+  turned = Fixture { ..was, home: was.away, away: was.home, venue }
+  if was.state != :booked or venue == was.venue { return is_left_alone(turned, after[id]) }
+
+  is_shut_out = is_closed(closures, venue, was.night)
+    or matches_at(before, venue, was.night) >= pubs[venue].room
+  after[id] == Fixture { ..turned, state: if is_shut_out { :displaced } else { :booked } }
+}
+
+pub proof fn a_newcomer_adds_to_the_count(before: [Fixture], after: [Fixture], id: Size) {
+  require id < before.size and after.size == before.size
+
+  spec (venue, night) = (after[id].venue, after[id].night)
+  spec has_arrived = after[id].state == :booked and before[id].venue != venue
+  spec have_all_stayed = every at, it in before {
+    not (it.is_on(night) and it.venue == venue) or after[at] == it
+  }
+
+  claim if has_arrived and have_all_stayed {
+    matches_at(after, venue, night) > matches_at(before, venue, night)
+  }
 }
 
 pub fn played_matches_stay(before: [Fixture], after: [Fixture]) -> Bool {

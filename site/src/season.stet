@@ -423,15 +423,44 @@ pub fn Season.remove_move(edit self, at: Size) {
 // The same two teams' other match, in which this one's visitors are at home.
 pub fn Season.other_match(self, id: MatchId) -> MatchId {
   require id < @fixtures.size
+  claim never panics
+  claim result != id and every at, it in @fixtures {
+    rules.have_the_same_teams(it, @fixtures[id]) == (at == id or at == result)
+  }
 
   Fixture { home, away, .. } = @fixtures[id]
+  prove @fixtures.count(it => it.home == home and it.away == away) > 0
+  proof rules.count_meetings(@fixtures, @league.teams.size, home, away)
+  proof rules.count_meetings(@fixtures, @league.teams.size, away, home)
   @fixtures.find_where(it => it.home == away and it.away == home)
     else panic("two teams meet just once")
+}
+
+pub spec fn may_swap(season: Season, id: MatchId) -> Bool {
+  every it in season.fixtures {
+    it.state != :played or not rules.have_the_same_teams(it, season.fixtures[id])
+  }
 }
 
 // Turns round both of two teams' matches, and takes each to the pub that its new hosts have.
 pub fn Season.swap_homes(edit self, id: MatchId) {
   require id < @fixtures.size
+  spec was = old @fixtures[id]
+  claim rules.played_matches_stay(old @fixtures, @fixtures)
+  claim succeeds == may_swap(old self, id)
+  claim succeeds or identical(self, old self)
+  claim fails or every at, before in old @fixtures {
+    if rules.have_the_same_teams(before, was) {
+      rules.is_swapped(old @fixtures, @fixtures, @league.pubs, @closures, at)
+    } else {
+      rules.is_left_alone(before, @fixtures[at])
+    }
+  }
+
+  // Nobody has to find another night.
+  claim @fixtures.size == old @fixtures.size
+  claim every at, before in old @fixtures { @fixtures[at].night == before.night }
+  claim only_matches_differ(old self, self)
 
   other = @other_match(id)
   if @fixtures[id].state == :played { fail Refusal.wrong_state }
@@ -439,9 +468,32 @@ pub fn Season.swap_homes(edit self, id: MatchId) {
   @fixtures[id] = @fixtures[id].turned_round()
   @fixtures[other] = @fixtures[other].turned_round()
   Fixture { home, away, .. } = @fixtures[id]
+  spec second = @fixtures[other]
+  spec first_pub = venue_on(@league, @moves, home, was.night)
+  spec second_pub = venue_on(@league, @moves, away, second.night)
+  prove matches_at(@fixtures, first_pub, was.night)
+    == matches_at(old @fixtures, first_pub, was.night)
   rehouse(edit @fixtures, home, @league, @closures, @moves)
+
+  // If the second match is on the board, the first isn't that night, so it hasn't taken its table.
+  prove second.state != :booked or every at, before in old @fixtures {
+    (before.is_on(second.night) and before.venue == second_pub)
+      == (@fixtures[at].is_on(second.night) and @fixtures[at].venue == second_pub)
+  }
+
+  prove second.state != :booked
+    or matches_at(@fixtures, second_pub, second.night)
+      == matches_at(old @fixtures, second_pub, second.night)
+  prove rules.is_swapped(old @fixtures, @fixtures, @league.pubs, @closures, id)
+  prove @fixtures[other] == second or @fixtures[other] == Fixture { ..second, state: :booked }
   rehouse(edit @fixtures, away, @league, @closures, @moves)
+  prove rules.is_swapped(old @fixtures, @fixtures, @league.pubs, @closures, id)
+  prove rules.is_swapped(old @fixtures, @fixtures, @league.pubs, @closures, other)
   put_back(edit @fixtures, @league, @closures)
+
+  // A pub that was full is still full, so neither has gone straight back to one.
+  proof rules.a_newcomer_adds_to_the_count(old @fixtures, @fixtures, id)
+  proof rules.a_newcomer_adds_to_the_count(old @fixtures, @fixtures, other)
 }
 
 // This includes a played match whose round has since moved.
