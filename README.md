@@ -41,10 +41,11 @@ These hold for each change to a season. Undo, Redo, a new season and opening a b
 - No change moves or alters a played match, except taking back its own tick. Then it keeps its night, goes to the pub that its home team has that night, and drops into the tray just if that's closed, or full without it.
 - A team's move is refused just for the reasons under "Rules for moving a team", and can always be removed. Which reason is given is only tested, and so is that names are compared without their capitals.
 - Adding, changing or removing a move changes no match's night. A booked match whose pub changes is displaced just if that pub is closed or was already full, and no other match leaves the board.
+- A swap is refused just if one of the two teams' matches has been played. It turns both round, and changes no match's night or round, or whether it's postponed or rearranged. A booked one is displaced just if it changes its pub for one that's closed or was already full, and no other match leaves the board. Short of a new draw, nothing else changes who's at home.
 - A change of room is never refused. It only displaces a match if its pub is still full that night, of matches that were there already and are played or ahead of it in line.
 - If a refusal of new dates names a match, then only matches in the tray are in the way, and of those it lost the latest night. If it says that a match would be outside the season, then a round or a match on the board would be.
 - A round that's moved takes its own matches, apart from those that are played, postponed or rearranged, and no others. A match is rearranged once it's booked or unticked off its round's night, and stays so until it's booked again, wherever its round goes.
-- Short of a new draw, a match only changes its night if it's booked from the tray or goes with its round. It only drops into the tray if it's postponed, its pub is closed, it goes with its round, or a change of room, a team's move or its own untick would leave its pub with too many. A postponed match waits until it's booked, and only a tick makes a match played.
+- Short of a new draw, a match only changes its night if it's booked from the tray or goes with its round. It only drops into the tray if it's postponed, its pub is closed, it goes with its round, or a change of room, a team's move, a swap or its own untick would leave its pub with too many. A postponed match waits until it's booked, and only a tick makes a match played.
 - A change that's accepted is carried out, and leaves the closures, the moves and the league alone unless it's about them. All that a move can do to the league is add its new pub, and a new draw leaves no moves. Moving a round disturbs no other round but the one that it swaps with, and no change puts two rounds on one night, if none shared one before.
 - A booked match can always be postponed or ticked, a tick taken back, and a match in the tray booked on any free night of the season. The page's wait for a match's night before it offers the tick is only tested.
 - A round can be moved anywhere in the season, unless it or the round that's there is over. A round is over once one of its matches is played, and the rest are played, postponed or rearranged.
@@ -63,14 +64,16 @@ No proof says that the page never panics. An index that isn't proved to be in ra
 
 ## What's only tested
 
-Besides examples, the tests make 40 generated changes to generated leagues of 2 to 8 teams, whose pubs gain and lose room, and whose teams move.
+Besides examples, the tests make 40 generated changes to generated leagues of 2 to 8 teams, whose pubs gain and lose room, and whose teams move and swap.
 
 - That teams who share a pub get opposite seats, and that nobody is drawn away three times running.
-- Which rounds a delay bumps, and that a displaced replay goes back ahead of a round's matches.
+- Which rounds a delay bumps, and the order in which displaced matches go back, with replays ahead of a round's matches.
+- What a swap's message says, and which reason is given for refusing one.
 - The order of the suggestions, and the search for the whole tray. On small trays it books as many as trying every way does. It also books the whole of tight trays of up to 35 matches that were built to fit. Its work is limited, so on a large one it may still leave out a match that could have fitted.
 - That a season reads back as it was saved, that earlier versions' seasons open, and that one from the first version keeps its replays.
 - The counts in a change's message, including that of the matches on a night that has passed.
 - That in a window 1280 wide, pegs two days apart don't overlap, and no closure's or move's label covers a peg.
+- Where a card breaks a name.
 - Which pubs and teams next season's form starts with.
 - The cards, the forms, dragging, saving, Undo, two tabs at once, and all that the page shows.
 
@@ -89,7 +92,7 @@ Besides examples, the tests make 40 generated changes to generated leagues of 2 
 - The first version didn't record which matches were rearranged, so in a season that it saved, they're those that are off their rounds' nights. A replay that's on its round's night moves with the round.
 - The best nights are those that don't have a team out two nights running, and then those nearest to the night that was lost. They take no account of away runs.
 - A peg is at most two nights wide, so it's narrower in a long season or a small window. Pegs on the same night, or on two nights running, can overlap.
-- A card breaks names between words, and splits a word only if it can't otherwise hold it.
+- A card breaks names between words, and splits a word only if it can't otherwise hold it, to within a pixel or two. Its opponents' column and its pubs' share a fixed width, so their longest words have to fit side by side.
 - A long run is three away matches, unless you change that. Matches in the tray don't break a run, and being "away" to the team that shares your pub counts. A run that has all been played isn't flagged.
 - A team that's renamed keeps its matches, and a new team that takes a leaver's place in the list takes its matches and its moves. Any other change to the teams needs a new draw.
 - A match can be ticked from its night on. After the first tick, the teams, their own pubs and the first night are settled, though names, room and the other settings can still change. So a team can't leave in mid-season, and only changes its pub by a move.
