@@ -113,8 +113,8 @@ Besides examples, the tests make 40 generated changes to generated leagues of 2 
 
 ## Rules for swapping home and away
 
-- A swap makes the visitors the home team, in both of the two teams' matches. Each keeps its night and its round, and a rearranged one stays rearranged. A new draw forgets it.
-- **A swap is refused if the two teams' other match has been played,** and the message says so. The ticket leaves this case out. A played match can't change, and turning just one round would have the same team at home twice.
+- A swap makes the visitors the home team, in both of the two teams' matches. Each keeps its night and its round, and a rearranged one stays rearranged. A new draw forgets it, and warns that it will.
+- **A swap is refused if the two teams' other match has been played,** and the message says so. The ticket leaves this case out. A played match can't change, and swapping just the other would have the same team at home twice.
 - Each match is then at the pub that its new home team has that night. A booked one stays booked, unless that's a different pub and it's closed or already full. Then it's displaced. No other match leaves the board.
 - Displaced matches then go back if they can, these two included, going by their home teams as they now stand. Postponed ones wait.
 - The message names both matches with their nights, starting with the one that was clicked. It says if one is in the tray, and names its pub if that isn't the home team's own. It counts matches on a night that has passed as a move's does.

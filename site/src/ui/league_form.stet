@@ -109,7 +109,7 @@ fn save(draft: Draft, purpose: Purpose) {
 fn may_redraw() -> Bool {
   await dialog.confirm(
     "Draw the rounds again?",
-    detail: "This change needs a new draw. Closures are kept, but moved rounds, replays and teams' moves to other pubs aren't.",
+    detail: "This change needs a new draw. Closures are kept, but moved rounds, replays, swaps of home and away, and teams' moves to other pubs aren't.",
     accept: "Draw again",
     decline: "Go back",
   )

@@ -223,13 +223,13 @@ test "a match in the tray that stops the season ending sooner is named, until it
   expect tab.is_visible("League saved")
 }
 
-test "a new draw warns that it drops the moves" {
+test "a new draw warns that it drops the swaps and the moves" {
   tab = open_after([bobbins_visit_crown()])
   expect tab.count(css(".slip")) == 2
   edit_league(tab)
   tab.type("First night", "2027-02-16")
   tab.click("Save")
-  expect tab.screen().contains("teams' moves to other pubs aren't.")
+  expect tab.screen().contains("swaps of home and away, and teams' moves to other pubs aren't.")
   tab.click("Draw again")
   expect tab.count(css(".slip")) == 0
 }
