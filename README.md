@@ -26,47 +26,53 @@ If another tab has saved while this one was asleep or asking a question, the cha
 
 ## What's proved
 
-These hold for every season, however it has been changed. A saved season or a backup that breaks one isn't opened.
+The proofs are about the season and the changes made to it. That a click, a drag or a form asks for the right change, and that the page shows the answer, is only tested. That includes the night that a dragged round lands on, and the league's form keeping each team's matches with that team.
+
+### In every season
+
+A saved season or a backup that breaks one of these isn't opened.
 
 - Every pair of teams meets exactly twice, with each at home once. A match in the tray counts, though it has no night yet.
-- A match that's still to play is at the pub that its home team has on its night.
-- No move is to its team's own pub, or shares a night with another of that team's.
 - No team has two matches on one night.
+- A match that's still to play is at the pub that its home team has on its night.
 - No match that's still to play is booked at a closed pub, or at one that has more matches that night than its room, counting the played ones.
 - A match is only displaced while its pub is closed or full that night, or one of its teams is playing.
 - A match has its round's night, unless it's played, postponed or rearranged.
+- No team's move is to its own pub, or shares a night with another of its moves.
 
-These hold for each change to a season. Undo, Redo, a new season and opening a backup replace the whole season, and are outside these proofs.
+### In every change
 
-- No change moves or alters a played match, except taking back its own tick. Then it keeps its night, goes to the pub that its home team has that night, and drops into the tray just if that's closed, or full without it.
-- A team's move is refused just for the reasons under "Rules for moving a team", and can always be removed. Which reason is given is only tested, and so is that names are compared without their capitals.
-- Adding, changing or removing a move changes no match's night. A booked match whose pub changes is displaced just if that pub is closed or was already full, and no other match leaves the board.
-- A swap is refused just if one of the two teams' matches has been played. It turns both round, and changes no match's night or round, or whether it's postponed or rearranged. A booked one is displaced just if it changes its pub for one that's closed or was already full, and no other match leaves the board. Short of a new draw, nothing else changes who's at home.
-- A change of room is never refused. It only displaces a match if its pub is still full that night, of matches that were there already and are played or ahead of it in line.
-- If a refusal of new dates names a match, then only matches in the tray are in the way, and of those it lost the latest night. If it says that a match would be outside the season, then a round or a match on the board would be.
-- A round that's moved takes its own matches, apart from those that are played, postponed or rearranged, and no others. A match is rearranged once it's booked or unticked off its round's night, and stays so until it's booked again, wherever its round goes.
-- Short of a new draw, a match only changes its night if it's booked from the tray or goes with its round. It only drops into the tray if it's postponed, its pub is closed, it goes with its round, or a change of room, a team's move, a swap or its own untick would leave its pub with too many. A postponed match waits until it's booked, and only a tick makes a match played.
-- A change that's accepted is carried out, and leaves the closures, the moves and the league alone unless it's about them. All that a move can do to the league is add its new pub, and a new draw leaves no moves. Moving a round disturbs no other round but the one that it swaps with, and no change puts two rounds on one night, if none shared one before.
-- A booked match can always be postponed or ticked, a tick taken back, and a match in the tray booked on any free night of the season. The page's wait for a match's night before it offers the tick is only tested.
-- A round can be moved anywhere in the season, unless it or the round that's there is over. A round is over once one of its matches is played, and the rest are played, postponed or rearranged.
+Undo, Redo, a new season and opening a backup replace the whole season, and are outside these proofs. So is a refusal because another tab has saved.
 
-The proofs know a team by its place in the league's list. That the form keeps each team in its place, or else asks for a new draw, is only tested.
+- **Played matches.** No change moves or alters one, except taking back its own tick. Then it keeps its night and goes to the pub that its home team has that night. It drops into the tray just if that pub is closed, or other matches fill it.
+- **Nights.** Short of a new draw, a match only changes its night if it's booked from the tray or goes with its round.
+- **The tray.** Short of a new draw, a match only drops in if it's postponed, its pub is closed, or it goes with its round. Or else its pub would have too many, after a change of room, a team's move, a swap or its own untick. A postponed match waits until it's booked.
+- **Booking and ticking.** A booked match can always be postponed or ticked, a tick taken back, and a match in the tray booked on any free night of the season. Only a tick makes a match played. That the tick isn't offered before the match's night is only tested.
+- **Rearranged matches.** A match is rearranged once it's booked or unticked off its round's night. It stays so until it's booked again, wherever its round goes.
+- **Moving a round.** It can go anywhere in the season, unless it or the round that's there is over. A round is over once one of its matches is played, and the rest are played, postponed or rearranged. It takes its own matches, apart from those three kinds, and no others. It disturbs no round but the one that it swaps with.
+- **Putting a round back a week.** It goes at least a week later, and may take other rounds back too. Just where they all land is only tested. No change puts two rounds on one night, if none shared one before.
+- **Swapping home and away.** It's refused just if one of the two teams' matches has been played. It turns both round, and changes no match's night or round, or whether it's postponed or rearranged. Short of a new draw, nothing else changes who's at home.
+- **Moving a team.** It's refused just for the reasons under "Rules for moving a team", and a move can always be removed. Adding, changing or removing one changes no match's night. Which reason is given, and that a pub's capitals are ignored, is only tested.
+- **When a swap or a team's move changes a booked match's pub,** the match is displaced just if the new pub is closed or was already full. No other match leaves the board.
+- **Changing a pub's room.** It's never refused. A match only loses its table if the pub is still full without it, and each match that stays is played or has the better right, as the rules below give it.
+- **Changing the season's dates.** If the refusal names a match, only matches in the tray are in the way, and that one lost the latest night. If it says that a match would be outside the season, then a round or a match on the board would be.
+- **Nothing else changes.** A change that's accepted is carried out, and leaves the closures, the moves and the league alone unless it's about them. All that a team's move can do to the league is add its new pub. A new draw leaves no moves, and which closures it keeps is only tested.
 
-These hold for what's worked out from a season.
+### In what's worked out from a season
 
-- The tray has just the displaced and postponed matches.
-- A suggested night never overfills a pub, gives a team two matches or falls in a closure, going by the pub that the home team has that night. Every such night on the league's days is suggested, from today to the season's end, apart from the one that the match lost. A date's day of the week is only tested.
-- A match's line on a card has the pub that its home team has on its night, or the one where it was played. It has the night too, unless the match is in the tray. The line only changes if that match or the league does. Choosing and ordering a card's lines is only tested.
-- The draw's table of seats gives no seat two matches in a round, and never has opposite seats at home together.
-- A team's matches are put in order of their nights, and given its homes and aways in order, exactly the long runs are found. Joining those two, and leaving out the runs that have been played, is only tested.
+- **The tray** has just the displaced and postponed matches.
+- **A suggested night** never overfills a pub, gives a team two matches or falls in a closure, going by the pub that the home team has that night. Every such night on the league's days is suggested, from today to the season's end, apart from the one that the match lost. A date's day of the week is only tested.
+- **A match's line on a card** has the right pub, and the right night unless the match is in the tray. The line only changes if that match or the league does. Its opponent, its H or A, and which lines a card has in what order, are only tested.
+- **The draw** follows a pattern that gives no team two matches in a round, and has pairs of teams that are never at home together. Fitting the teams to that pattern, so that those who share a pub make a pair, is only tested.
+- **Long runs away** are proved in two parts: a team's matches are put in order of their nights, and every long run in a list of homes and aways is found, and nothing else. That the flags use those rightly, and leave out runs that have been played, is only tested.
 
-No proof says that the page never panics. An index that isn't proved to be in range is checked as it runs.
+No proof says that the page never stops with an error.
 
 ## What's only tested
 
 Besides examples, the tests make 40 generated changes to generated leagues of 2 to 8 teams, whose pubs gain and lose room, and whose teams move and swap.
 
-- That teams who share a pub get opposite seats, and that nobody is drawn away three times running.
+- That teams who share a pub take turns at home, and that nobody is drawn away three times running.
 - Which rounds a delay bumps, and the order in which displaced matches go back, with replays ahead of a round's matches.
 - What a swap's message says, and which reason is given for refusing one.
 - The order of the suggestions, and the search for the whole tray. On small trays it books as many as trying every way does. It also books the whole of tight trays of up to 35 matches that were built to fit. Its work is limited, so on a large one it may still leave out a match that could have fitted.
