@@ -1,5 +1,8 @@
 import test_tabs { BrowserTab, css, open_tab }
-import ../helpers { bobbins_visit_crown, fleece_room, march, small_season, the, two_played_at_once }
+import ../helpers {
+  bobbins_visit_crown, crown, drovers, fleece_room, march, shut, small_season, the,
+  two_played_at_once,
+}
 import ../visits { on_track, open_after, round_dates, save_elsewhere }
 
 with test_tabs
@@ -232,4 +235,62 @@ test "a new draw warns that it drops the swaps and the moves" {
   expect tab.screen().contains("swaps of home and away, and teams' moves to other pubs aren't.")
   tab.click("Draw again")
   expect tab.count(css(".slip")) == 0
+}
+
+fn closures(tab: BrowserTab) -> List<Text> { tab.texts(css(".closures b, .closures small")) }
+
+fn slips(tab: BrowserTab) -> List<Text> { tab.texts(css(".slip h3, .why")) }
+
+// Adds a third pub, with the Eagles as its team, and draws the rounds again.
+fn add_eagles(tab: BrowserTab, venue: Str) {
+  tab.click("Add a pub")
+  tab.type("Pub 3", venue)
+  tab.type("Team 1 at pub 3", "Eagles")
+  tab.click("Save")
+  tab.click("Draw again")
+}
+
+fn replace_dyers(venue: Str) -> BrowserTab {
+  tab = open_after([:add_closure(shut(drovers, march(1), march(31) + 8))])
+  edit_league(tab)
+  tab.click("Remove team 1 at pub 3")
+  add_eagles(tab, venue)
+  tab
+}
+
+test "a pub that's removed and added again in one save is still closed" {
+  tab = replace_dyers("Drovers")
+  expect closures(tab) == ["Drovers", "1 Mar – 8 Apr"]
+  expect slips(tab) == [
+    "Eagles v Bobbins",
+    "Drovers is closed on Tue 2 Mar",
+    "Eagles v Cobblers",
+    "Drovers is closed on Tue 23 Mar",
+    "Eagles v Aces",
+    "Drovers is closed on Tue 30 Mar",
+  ]
+}
+
+test "another pub in a closed one's place is open" {
+  tab = replace_dyers("Woolpack")
+  expect tab.texts(css(".names span")) == ["Aces", "Bobbins", "Cobblers", "Eagles"]
+  expect closures(tab).is_empty() and slips(tab).is_empty()
+}
+
+test "a renamed pub keeps its closures, and so does one that's added again in capitals" {
+  tab = open_after([
+    :add_closure(shut(crown, march(22), march(24))),
+    :add_closure(shut(drovers, march(8), march(10))),
+  ])
+  edit_league(tab)
+  tab.click("Remove team 1 at pub 2")
+  tab.type("Pub 2", "Woolpack")
+  add_eagles(tab, "CROWN")
+  expect closures(tab) == ["CROWN", "22 Mar – 24 Mar", "Woolpack", "8 Mar – 10 Mar"]
+  expect slips(tab) == [
+    "Dyers v Eagles",
+    "Woolpack is closed on Tue 9 Mar",
+    "Eagles v Dyers",
+    "CROWN is closed on Tue 23 Mar",
+  ]
 }
