@@ -1,0 +1,93 @@
+// Which closures outlast a draw, whatever is done to the pubs in the league's form.
+import ./calendar { date_of }
+import ./changes { apply }
+import ./drafts { Draft, Mistake, PubDraft, TeamDraft }
+import ./helpers { after, february, shut, small_league }
+import ./season { Season }
+import ./fixtures { Closure }
+import ./league { League }
+
+// The first three are the small league's pubs.
+const names: List<Text> = ["Fleece", "Crown", "Drovers", "CROWN", " drovers ", "Star", "Plough"]
+
+type Name = Int where 0 <= it < 7
+type Row = Int where 0 <= it < 3
+type Day = Int where 0 <= it < 50
+
+// `replace` removes a row, and adds one with the same name in capitals.
+type Edit = remove(Row) | blank(Row) | replace(Row) | rename(Row, Name) | add(Name)
+
+data Shutting { venue: Row?, start: Day, length: Day }
+data Story { shuttings: [Shutting; 4], edits: [Edit; 3], delay: Day }
+
+fn Story.season(self) -> Season {
+  after(@shuttings.map(it => {
+    from = february(16) + it.start
+    :add_closure(Closure { venue: it.venue, from, to: from + it.length, reason: "Day {it.start}" })
+  }))
+}
+
+// The draft ends in October, so it has room for the rounds, and no Christmas.
+fn Story.fill_in(self, take draft: Draft) -> Draft {
+  draft.first = date_of(february(24) + @delay)
+  draft.last = date_of(february(24) + 240)
+  for number, step in @edits {
+    teams: List<TeamDraft> = [TeamDraft { name: "New {number}" }]
+    match step {
+      :add(name) => draft.pubs.push(PubDraft { name: names[name], teams })
+      _ if draft.pubs.is_empty() => {}
+      :remove(row) => _ = draft.pubs.remove(row % draft.pubs.size)
+      :rename(row, name) => draft.pubs[row % draft.pubs.size].name = names[name]
+      :blank(row) => {
+        edit it = draft.pubs[row % draft.pubs.size]
+        it = PubDraft { was: it.was }
+      }
+      :replace(row) => {
+        gone = draft.pubs.remove(row % draft.pubs.size)
+        draft.pubs.push(PubDraft { name: gone.name.upper_ascii(), teams })
+      }
+    }
+  }
+
+  draft
+}
+
+// What each of the draft's pubs was called before, in lower case. A row that has stayed is the pub
+// that it was. A new one is the pub that it's named after, unless that has stayed.
+fn old_names(draft: Draft) -> List<Text?> {
+  rows = draft.pubs.filter(it => not it.name.is_blank())
+  stayed = rows.map(it => it.was.map(id => names[id].lower_ascii()))
+  List.filled_by(rows.size, at => {
+    typed = rows[at].name.trim().lower_ascii()
+    if stayed[at] is none and not stayed.has(typed) { some(typed) } else { stayed[at] }
+  })
+}
+
+fn expect_closures_kept(before: Season, draft: Draft, drawn: Season) {
+  were = old_names(draft)
+  League { first_night, last_night, .. } = drawn.league
+  var wanted = List<Closure>()
+  for it in before.closures {
+    name = it.venue.map(id => names[id].lower_ascii())
+    for fixture in drawn.fixtures {
+      is_shut = (name is none or name == were[fixture.venue]) and it.from <= fixture.night <= it.to
+      expect not (is_shut and fixture.state == :booked)
+    }
+
+    if it.to < first_night or last_night < it.from { continue }
+    if name is none {
+      wanted.push(it)
+    } else if were.find(name) is some(venue) {
+      wanted.push(Closure { ..it, venue })
+    }
+  }
+
+  expect drawn.closures == wanted
+}
+
+test "a new draw books no closed pub, and closes no other" (story: Story) {
+  before = story.season()
+  draft = story.fill_in(drafts.of(before.league))
+  change = draft.change(before) catch Mistake(_) { return }
+  expect_closures_kept(before, draft, apply(before, change))
+}
