@@ -103,6 +103,11 @@ Besides examples, the tests make 40 generated changes to generated leagues of 2 
 - A team that's renamed keeps its matches, and a new team that takes a leaver's place in the list takes its matches and its moves. Any other change to the teams needs a new draw.
 - A match can be ticked from its night on. After the first tick, the teams, their own pubs and the first night are settled, though names, room and the other settings can still change. So a team can't leave in mid-season, and only changes its pub by a move.
 
+## Rules for keeping closures
+
+- A new draw keeps each closure that covers any night from its first to its last, with its dates and reason, if it's of every pub or of a pub that's still in the league.
+- A pub that's renamed keeps its own closures, and gets no other's. A new row with the name of a pub that was removed in the same save, ignoring capitals, has that pub's.
+
 ## Rules for moving a team
 
 - A move takes a team to another pub from a first night, to a last night or for good. Both ends are included. It never needs a new draw. Its pub and dates can be changed, but not its team.

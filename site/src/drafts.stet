@@ -136,6 +136,21 @@ fn holidays(league: League) -> List<Closure> {
   [christmas_break(date_of(league.first_night).year)].filter(closure => closure.touches(league))
 }
 
+// A pub keeps its row whatever it's renamed. If that has gone, a new row with its name stands for it.
+fn row_of(before: League, venue: PubId, pubs: [PubDraft]) -> PubId? {
+  if pubs.find_where(it => it.was == venue) is some(row) { return row }
+  name = unicode.name_key(before.pubs[venue].name)
+  pubs.find_where(it => it.was is none and unicode.name_key(it.name) == name)
+}
+
+// The season's closures that reach into the league's dates, apart from those of pubs that have left.
+fn kept_closures(season: Season, pubs: [PubDraft], league: League) -> List<Closure> {
+  season.closures.filter(it => it.touches(league)).filter_map(closure => {
+    venue = closure.venue else return closure
+    Closure { ..closure, venue: try row_of(season.league, venue, pubs) }
+  })
+}
+
 fn check_length(league: League, closures: [Closure]) {
   rounds = draw.round_count(league.teams.size)
   end = weekly_nights(closures, league.first_night, rounds)[rounds - 1]
@@ -163,15 +178,8 @@ pub fn Draft.change(self, season: Season) -> Change {
   has_same_places = league.has_same_homes(before) and keep_their_places(pubs)
   if has_same_places and league.first_night == before.first_night { return :amend(league) }
 
-  var kept = holidays(league).filter(closure => not closure.touches(before))
-  for closure in season.closures.filter(it => it.touches(league)) {
-    if closure.venue is none {
-      kept.push(closure)
-    } else if pubs.find_where(it => it.was == closure.venue) is some(venue) {
-      kept.push(Closure { ..closure, venue })
-    }
-  }
-
+  kept = holidays(league).filter(closure => not closure.touches(before))
+    + kept_closures(season, pubs, league)
   check_length(league, kept)
   :redraw(league, kept)
 }
