@@ -136,14 +136,16 @@ fn holidays(league: League) -> List<Closure> {
   [christmas_break(date_of(league.first_night).year)].filter(closure => closure.touches(league))
 }
 
-// A pub keeps its row whatever it's renamed. If that has gone, a new row with its name stands for it.
+// A pub keeps its row whatever it's renamed. If that has gone, a new row with its name stands for
+// it.
 fn row_of(before: League, venue: PubId, pubs: [PubDraft]) -> PubId? {
   if pubs.find_where(it => it.was == venue) is some(row) { return row }
   name = unicode.name_key(before.pubs[venue].name)
   pubs.find_where(it => it.was is none and unicode.name_key(it.name) == name)
 }
 
-// The season's closures that reach into the league's dates, apart from those of pubs that have left.
+// The season's closures that reach into the league's dates, apart from those of pubs that have
+// left.
 fn kept_closures(season: Season, pubs: [PubDraft], league: League) -> List<Closure> {
   season.closures.filter(it => it.touches(league)).filter_map(closure => {
     venue = closure.venue else return closure

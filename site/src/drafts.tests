@@ -56,6 +56,15 @@ test "closures stay with their pubs when another pub leaves" {
   expect draft.change(season) is :redraw(_, kept) and kept == [shut(1, march(3), march(4))]
 }
 
+test "a season that's cut short and then drawn again over Christmas has just one break" {
+  var draft = Draft { ..of(small_league()), first: time.Date.of(2027, 10, 19) }
+  draft.last = time.Date.of(2028, 3, 23)
+  whole = draft.new_season()
+  short = apply(whole, :amend(League { ..whole.league, last_night: night_of(2027, 12, 16) }))
+  draft.pubs[crown].teams.push(TeamDraft { name: "Eagles" })
+  expect draft.change(short) is :redraw(_, kept) and kept == [christmas_break(2027)]
+}
+
 test "after the first tick, the first night and the teams' pubs are settled" {
   season = after([:mark_played([the("AD")])])
   var draft = of(season.league)

@@ -1,9 +1,12 @@
 import test_tabs { BrowserTab, css, open_tab }
+import ../calendar { night_of }
+import ../fixtures { Closure }
 import ../helpers {
-  bobbins_visit_crown, crown, drovers, fleece_room, march, shut, small_season, the,
+  after, bobbins_visit_crown, crown, drovers, fleece_room, march, shut, small_season, the,
   two_played_at_once,
 }
-import ../visits { on_track, open_after, round_dates, save_elsewhere }
+import ../season { Season }
+import ../visits { on_track, open_after, open_season, round_dates, save_elsewhere }
 
 with test_tabs
 
@@ -293,4 +296,110 @@ test "a renamed pub keeps its closures, and so does one that's added again in ca
     "Eagles v Dyers",
     "CROWN is closed on Tue 23 Mar",
   ]
+}
+
+fn open_next_season(tab: BrowserTab) {
+  tab.click("League")
+  tab.click("Start next season…")
+}
+
+fn draw_and_replace(tab: BrowserTab) {
+  tab.click("Draw the rounds")
+  tab.click("Replace it")
+}
+
+fn refitting() -> Season {
+  after([
+    :add_closure(Closure { ..shut(drovers, march(1), night_of(2028, 3, 10)), reason: "Refit" }),
+    :add_closure(shut(crown, march(8), march(10))),
+  ])
+}
+
+const refit: List<Text> = ["Drovers", "1 Mar 2027 – 10 Mar 2028 · Refit"]
+
+test "next season keeps a closure that runs into it, through Undo, Redo and a reload" {
+  tab = open_season(refitting())
+  open_next_season(tab)
+  expect [tab.value("First night"), tab.value("Last night")] == ["2028-02-22", "2028-04-06"]
+  draw_and_replace(tab)
+  expect closures(tab) == refit
+  expect slips(tab) == ["Dyers v Bobbins", "Drovers is closed on Tue 29 Feb"]
+  expect tab.texts(css(".offer")) == ["Thu 16 Mar", "Thu 23 Mar", "Thu 30 Mar"]
+
+  tab.click("Undo")
+  expect closures(tab) == refit + ["Crown", "8 Mar – 10 Mar"]
+  expect round_dates(tab).starts_with("23 Feb")
+  tab.click("Redo")
+  tab.reload()
+  expect closures(tab) == refit and round_dates(tab).starts_with("22 Feb")
+}
+
+test "a new league keeps no closure, though it has the same pubs and next season's dates" {
+  tab = open_season(refitting())
+  tab.click("League")
+  tab.click("Start a new league…")
+  tab.type("League name", "Dale League")
+  for at, name in ["Fleece", "Crown", "Drovers"] { tab.type("Pub {at + 1}", name) }
+  tab.click("Add a team at pub 1")
+  tab.type("First night", "2028-02-22")
+  tab.type("Last night", "2028-04-06")
+  draw_and_replace(tab)
+  expect closures(tab).is_empty() and round_dates(tab).starts_with("22 Feb")
+}
+
+test "next season's rounds wait for a closure of every pub to end" {
+  tab = open_after([:add_closure(shut(none, march(31) + 7, night_of(2028, 2, 25)))])
+  open_next_season(tab)
+  draw_and_replace(tab)
+  expect round_dates(tab) == "29 Feb, 7 Mar, 14 Mar, 21 Mar, 28 Mar, 4 Apr"
+  expect slips(tab).is_empty()
+}
+
+test "next season is refused if a closure of every pub leaves it too short" {
+  tab = open_after([:add_closure(shut(none, march(31) + 7, night_of(2028, 3, 3)))])
+  open_next_season(tab)
+  tab.click("Draw the rounds")
+  expect tab.texts(css("dialog .alert"))
+    == ["6 weekly rounds need the season to last until Tuesday 11 April."]
+  tab.click("Cancel")
+  expect round_dates(tab).starts_with("23 Feb") and tab.is_disabled("Undo")
+}
+
+test "the sample's next season has a closure that runs into it, and its own Christmas" {
+  tab = open_tab("/")
+  tab.click("Close a pub")
+  tab.type("Pub", "The Drovers")
+  tab.type("First night closed", "2028-03-01")
+  tab.type("Last night closed", "2028-12-31")
+  tab.click("Save")
+  open_next_season(tab)
+  draw_and_replace(tab)
+  expect closures(tab)
+    == ["The Drovers", "1 Mar – 31 Dec", "Every pub", "21 Dec – 3 Jan · Christmas"]
+  waiting = tab.texts(css(".slip h3"))
+  expect waiting.size == 5 and waiting.all(it => it.starts_with("Double Run v "))
+  expect tab.texts(css(".why")).last() == "The Drovers is closed on Tue 19 Dec"
+}
+
+test "next season closes the right pub, if another tab changes the pubs while its form is open" {
+  tab = open_season(refitting())
+  open_next_season(tab)
+  other = open_tab("/")
+  edit_league(other)
+  other.click("Remove team 1 at pub 2")
+  other.click("Save")
+  other.click("Draw again")
+
+  tab.type("Pub 1", "Golden Fleece")
+  draw_and_replace(tab)
+  expect closures(tab) == refit and tab.count(css("dialog")) == 0
+}
+
+test "next season's form keeps what's typed, and a closure that another tab has just added" {
+  tab = open_after([])
+  open_next_season(tab)
+  tab.type("League name", "Wolds")
+  save_elsewhere(tab, refitting())
+  draw_and_replace(tab)
+  expect closures(tab) == refit and tab.texts(css("h1")) == ["Wolds"]
 }
