@@ -1,8 +1,9 @@
 // Which closures outlast a draw, whatever is done to the pubs in the league's form.
-import ./calendar { date_of }
+import ./calendar { date_of, night_of }
 import ./changes { apply }
 import ./drafts { Draft, Mistake, PubDraft, TeamDraft }
-import ./helpers { after, february, shut, small_league }
+import ./helpers { after, at_pub, crown, february, march, shut, small_league }
+import ./sample { christmas_break }
 import ./season { Season }
 import ./fixtures { Closure }
 import ./league { League }
@@ -90,4 +91,50 @@ test "a new draw books no closed pub, and closes no other" (story: Story) {
   draft = story.fill_in(drafts.of(before.league))
   change = draft.change(before) catch Mistake(_) { return }
   expect_closures_kept(before, draft, apply(before, change))
+}
+
+test "next season books no closed pub, and closes no other" (story: Story, has_moved: Bool) {
+  var before = story.season()
+
+  // With the Dyers gone for good, the form leaves out the Drovers.
+  dyers = 3
+  if has_moved {
+    before = apply(before, :add_move(dyers, at_pub(crown, march(9))))
+  }
+
+  draft = story.fill_in(drafts.following(before))
+  next = draft.new_season() catch Mistake(_) { return }
+  expect_closures_kept(before, draft, next)
+}
+
+test "a draw over Christmas has one break, which is the secretary's if she has changed it" {
+  usual = christmas_break(2027)
+  hers = each(
+    usual,
+    Closure { ..usual, reason: "Holidays" },
+    Closure { ..usual, from: usual.from - 2, to: usual.to - 2 },
+  )
+  flood = shut(each(none, some(crown)), usual.from - 1, usual.to)
+  league = League { ..small_league(), first_night: night_of(2027, 10, 19), last_night: usual.from }
+  var before = Season(league, [hers, flood])
+  before.amend(League { ..league, last_night: usual.from + each(-5, 0, 60) })
+
+  var draft = drafts.of(before.league)
+  draft.first = date_of(usual.from + each(-20, 0, 11))
+  draft.last = date_of(usual.from + 90)
+  drawn = if each(true, false) { draft.new_season() } else { apply(before, draft.change(before)) }
+  expect drawn.closures == [hers, flood]
+}
+
+test "no other closure takes the place of next season's Christmas break" {
+  usual = christmas_break(2027)
+  other = each(
+    Closure { ..usual, venue: crown },
+    shut(none, usual.from - 1, usual.to + 1),
+    Closure { ..usual, from: usual.from - 9, to: usual.from - 1 },
+  )
+  before = after([:add_closure(other)])
+  var draft = drafts.following(before)
+  draft.first = date_of(night_of(2027, 11, 2))
+  expect draft.new_season().closures == [other, usual]
 }
