@@ -22,7 +22,7 @@ The first visit shows a sample league. **Set up your own** asks for your pubs, t
 - **Fixture cards** prints one team's card, or all of them.
 - **League** has the settings, next season and backups. Ctrl+Z undoes a change, until the page is reloaded or changed in another tab.
 
-If another tab has saved while this one was asleep or asking a question, the change is refused, and the page shows the newer season. A form keeps what's typed unless another tab changes the league, or the closure, move, pubs or teams, that it's editing.
+If another tab has saved while this one was asleep or asking a question, the change is refused, and the page shows the newer season. A form keeps what's typed unless another tab changes the league, or the closure, move, pubs or teams, that it's editing. Next season's starts over if another tab changes the pubs.
 
 ## What's proved
 
@@ -81,6 +81,7 @@ Besides examples, the tests make 40 generated changes to generated leagues of 2 
 - That in a window 1280 wide, pegs two days apart don't overlap, and no closure's or move's label covers a peg.
 - Where a card breaks a name.
 - Which pubs and teams next season's form starts with.
+- Which closures a new draw and next season keep, and so that neither books a pub that was closed. The tests generate closures, and pubs that are removed, renamed and added again.
 - The cards, the forms, dragging, saving, Undo, two tabs at once, and all that the page shows.
 
 ## Rules that the brief left open
@@ -105,8 +106,10 @@ Besides examples, the tests make 40 generated changes to generated leagues of 2 
 
 ## Rules for keeping closures
 
-- A new draw keeps each closure that covers any night from its first to its last, with its dates and reason, if it's of every pub or of a pub that's still in the league.
-- A pub that's renamed keeps its own closures, and gets no other's. A new row with the name of a pub that was removed in the same save, ignoring capitals, has that pub's.
+- A new draw and next season keep each closure that covers any night from their first to their last, with its dates and reason, if it's of every pub or of a pub that's still in the league. A new league keeps none.
+- A pub that's renamed keeps its own closures, and gets no other's. A new row with the name of a pub that was removed in the same save, ignoring capitals, has that pub's. So does one with the name of a pub that next season's form left out.
+- A kept closure is like any other. The draw skips the weeks when every pub is closed, and is refused if that leaves the season too short. A match at a closed pub starts in the tray.
+- No Christmas break is added to a draw that keeps that one. A closure of every pub counts as the break if it has the same dates, or overlaps them and has the reason "Christmas".
 
 ## Rules for moving a team
 

@@ -132,8 +132,17 @@ fn Draft.league(self) -> League {
   }
 }
 
-fn holidays(league: League) -> List<Closure> {
-  [christmas_break(date_of(league.first_night).year)].filter(closure => closure.touches(league))
+// The Christmas break, if the season reaches it and doesn't keep it already.
+fn holidays(league: League, kept: [Closure]) -> List<Closure> {
+  usual = christmas_break(date_of(league.first_night).year)
+  if usual.touches(league) and not kept.any(it => is_same_break(it, usual)) { [usual] } else { [] }
+}
+
+// The secretary may have changed the break's name, or its dates.
+fn is_same_break(kept: Closure, usual: Closure) -> Bool {
+  has_its_dates = kept.from == usual.from and kept.to == usual.to
+  overlaps = kept.from <= usual.to and usual.from <= kept.to
+  kept.venue is none and (has_its_dates or (overlaps and kept.reason == usual.reason))
 }
 
 // A pub keeps its row whatever it's renamed. If that has gone, a new row with its name stands for
@@ -160,10 +169,18 @@ fn check_length(league: League, closures: [Closure]) {
   insist(end <= league.last_night, "{rounds} weekly rounds need the season to last until {until}.")
 }
 
-pub fn Draft.new_season(self) -> Season {
+pub fn Draft.new_season(self) -> Season { first_draw(@league(), []) }
+
+// The draft has to have begun from this season's list of pubs.
+pub fn Draft.season_after(self, season: Season) -> Season {
   league = @league()
-  check_length(league, holidays(league))
-  Season(league, holidays(league))
+  first_draw(league, kept_closures(season, @filled_pubs(), league))
+}
+
+fn first_draw(league: League, kept: [Closure]) -> Season {
+  closures = kept + holidays(league, kept)
+  check_length(league, closures)
+  Season(league, closures)
 }
 
 // Matches know their pubs and teams by place, so one that moved would get another's matches. A new
@@ -180,8 +197,8 @@ pub fn Draft.change(self, season: Season) -> Change {
   has_same_places = league.has_same_homes(before) and keep_their_places(pubs)
   if has_same_places and league.first_night == before.first_night { return :amend(league) }
 
-  kept = holidays(league).filter(closure => not closure.touches(before))
-    + kept_closures(season, pubs, league)
-  check_length(league, kept)
-  :redraw(league, kept)
+  kept = kept_closures(season, pubs, league)
+  closures = holidays(league, kept).filter(closure => not closure.touches(before)) + kept
+  check_length(league, closures)
+  :redraw(league, closures)
 }

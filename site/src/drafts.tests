@@ -92,7 +92,7 @@ test "next season has a team at the pub that it moved to for good, and no pub wi
     :add_move(bobbins, at_pub(drovers, march(1), to: small_league().last_night)),
     :add_move(dyers, at_pub(crown, march(20))),
   ])
-  next = following(season).new_season()
+  next = following(season).season_after(season)
   expect next.league.teams.map(it => "{it.name} {words.place(next, it.venue)}")
     == ["Bobbins Fleece", "Cobblers Crown", "Dyers Crown", "Aces Woolpack"]
   expect next.league.pubs.size == 3 and next.moves.is_empty()

@@ -103,7 +103,7 @@ test "next season books no closed pub, and closes no other" (story: Story, has_m
   }
 
   draft = story.fill_in(drafts.following(before))
-  next = draft.new_season() catch Mistake(_) { return }
+  next = draft.season_after(before) catch Mistake(_) { return }
   expect_closures_kept(before, draft, next)
 }
 
@@ -122,7 +122,12 @@ test "a draw over Christmas has one break, which is the secretary's if she has c
   var draft = drafts.of(before.league)
   draft.first = date_of(usual.from + each(-20, 0, 11))
   draft.last = date_of(usual.from + 90)
-  drawn = if each(true, false) { draft.new_season() } else { apply(before, draft.change(before)) }
+  drawn = if each(true, false) {
+    draft.season_after(before)
+  } else {
+    apply(before, draft.change(before))
+  }
+
   expect drawn.closures == [hers, flood]
 }
 
@@ -136,5 +141,5 @@ test "no other closure takes the place of next season's Christmas break" {
   before = after([:add_closure(other)])
   var draft = drafts.following(before)
   draft.first = date_of(night_of(2027, 11, 2))
-  expect draft.new_season().closures == [other, usual]
+  expect draft.season_after(before).closures == [other, usual]
 }

@@ -29,13 +29,13 @@ fn first_draft(purpose: Purpose) -> Draft {
   }
 }
 
-// The form starts over if another tab changes the league that it's amending.
+// The form starts over if another tab changes the league that it's amending. Next season's knows
+// the pubs by their places, to give them their closures, so it starts over if those change.
 pub view LeagueDialog() {
   if @open_for is some(purpose) {
-    <LeagueForm
-      key={if purpose == :amend { some(planner.league) } else { none }}
-      purpose={purpose}
-    />
+    amended = if purpose == :amend { some(planner.league) } else { none }
+    pubs = if purpose == :next_season { some(planner.league.pubs) } else { none }
+    <LeagueForm key={(amended, pubs)} purpose={purpose}/>
   }
 }
 
@@ -99,7 +99,13 @@ fn save(draft: Draft, purpose: Purpose) {
     if change is :redraw(_, _) and not await may_redraw() { return }
     planner.apply(seen, change)
   } else {
-    if not await planner.replace_season(draft.new_season()) { return }
+    next = if purpose == :next_season {
+      draft.season_after(planner.season)
+    } else {
+      draft.new_season()
+    }
+
+    if not await planner.replace_season(next) { return }
     selection.reset()
   }
 

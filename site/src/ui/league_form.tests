@@ -376,9 +376,9 @@ test "the sample's next season has a closure that runs into it, and its own Chri
   draw_and_replace(tab)
   expect closures(tab)
     == ["The Drovers", "1 Mar – 31 Dec", "Every pub", "21 Dec – 3 Jan · Christmas"]
-  waiting = tab.texts(css(".slip h3"))
-  expect waiting.size == 5 and waiting.all(it => it.starts_with("Double Run v "))
-  expect tab.texts(css(".why")).last() == "The Drovers is closed on Tue 19 Dec"
+  expect tab.texts(css(".slip h3")).all(it => it.starts_with("Double Run v "))
+  dates = ["17 Oct", "31 Oct", "14 Nov", "28 Nov", "12 Dec", "19 Dec"]
+  expect tab.texts(css(".why")) == dates.map(date => "The Drovers is closed on Tue {date}")
 }
 
 test "next season closes the right pub, if another tab changes the pubs while its form is open" {
