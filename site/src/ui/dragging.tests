@@ -134,3 +134,19 @@ test "a closure can be slid by a peg that stands on it" {
   tab.pointer_up()
   expect tab.name_of(css(".span")) == "Fleece closed 12 Mar – 19 Mar"
 }
+
+test "a round swaps with one that it's dropped on or next to, whatever day that is on" {
+  (day, aim, date) =
+    each((10, 10, "Wed 10"), (8, 8, "Mon 8"), (12, 12, "Fri 12"), (10, 11, "Wed 10"))
+  tab = open_after([:move_round(2, march(day))])
+  sweep(tab, mats, 23, aim)
+  expect round_dates(tab) == "23 Feb, 2 Mar, 23 Mar, 16 Mar, {day} Mar, 30 Mar"
+  expect tab.is_visible("Round 5 on {date} Mar, swapped with round 3")
+}
+
+test "a round that's aimed two nights from another lands there" {
+  tab = open_after([])
+  sweep(tab, mats, 23, 11)
+  expect round_dates(tab) == "23 Feb, 2 Mar, 9 Mar, 16 Mar, 11 Mar, 30 Mar"
+  expect tab.is_visible("Round 5 on Thu 11 Mar")
+}
