@@ -19,6 +19,32 @@ pub fn Gesture.change(self, season: Season) -> Change {
   }
 }
 
+// A round that has left its own night goes to that of the nearest round within one of its aim, or
+// the earlier of two. Season's changes say that the two then swap.
+pub proof fn a_drop_finds_the_round_under_it(
+  season: Season,
+  it: Gesture,
+  round: Round,
+  night: Night,
+) {
+  require it.grip == :round(round) and round < season.round_nights.size and it.to != it.from
+
+  spec own = season.round_nights[round]
+  spec aim = own + it.to - it.from
+  spec is_the_nearest = every rival in season.round_nights {
+    rival == own
+      or (night - aim).abs() < (rival - aim).abs()
+      or ((night - aim).abs() == (rival - aim).abs() and night <= rival)
+  }
+
+  claim if season.round_nights.has(night)
+      and night != own
+      and aim - 1 <= night <= aim + 1
+      and is_the_nearest {
+    it.change(season) == :move_round(round, night)
+  }
+}
+
 // A round lands on the nearest night that the league plays. A night is only a few pixels wide, so
 // the usual night of the week also catches a drop that's one off.
 fn Gesture.landing(self, league: League, start: Night) -> Night {

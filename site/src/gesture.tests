@@ -1,4 +1,7 @@
+import ./changes { apply }
 import ./helpers { after, crown, february, march, shut, small_season }
+import ./histories { History, Pick }
+import ./season { Refusal }
 
 fn dropped(from: Int, to: Int) -> Change {
   Gesture { grip: :round(1), from: march(from), to: march(to) }.change(small_season())
@@ -36,4 +39,43 @@ test "a drop that just misses Tuesday lands on it, though Monday can still be re
     == march(9)
   expect Gesture { grip: :round(1), from: march(2), to: march(7) }.landing(league, march(2))
     == march(8)
+}
+
+test "a round that's dropped squarely on another swaps with it, unless either is over" (
+  history: History,
+  which: Pick,
+  day: Pick,
+) {
+  // A history only moves rounds to Tuesdays and Thursdays, so this one goes to any day, if it can.
+  last = history.last_season()
+  other = which % last.round_nights.size
+  season = apply(last, :move_round(other, last.league.first_night + day)) catch _ { last }
+  nights = season.round_nights
+  for round, from in nights {
+    if round == other { continue }
+    change = Gesture { grip: :round(round), from, to: nights[other] }.change(season)
+    if season.is_over(round) or season.is_over(other) {
+      expect apply(season, change) fails Refusal.round_played(_)
+    } else {
+      var swapped = copy nights
+      swapped.swap(round, other)
+      expect apply(season, change).round_nights == swapped
+    }
+  }
+}
+
+test "of two rounds that are close to the aim, the nearer is taken, and then the earlier" {
+  (third, fourth, taken) = each((9, 11, 9), (11, 9, 9), (9, 10, 10), (10, 11, 10))
+  season =
+    after([:move_round(3, march(18)), :move_round(2, march(third)), :move_round(3, march(fourth))])
+  expect Gesture { grip: :round(4), from: march(23), to: march(10) }.change(season)
+    == :move_round(4, march(taken))
+}
+
+test "a round that's brought back stays, and one that's moved a night isn't caught by its own" {
+  season = after([:move_round(2, march(3)), :move_round(3, march(17))])
+  expect Gesture { grip: :round(1), from: march(2), to: march(2) }.change(season)
+    == :move_round(1, march(2))
+  expect Gesture { grip: :round(3), from: march(17), to: march(18) }.change(season)
+    == :move_round(3, march(18))
 }
