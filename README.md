@@ -26,7 +26,7 @@ If another tab has saved while this one was asleep or asking a question, the cha
 
 ## What's proved
 
-The proofs are about the season and the changes made to it. That a click, a drag or a form asks for the right change, and that the page shows the answer, is only tested. That includes the night that a dragged round lands on, and the league's form keeping each team's matches with that team.
+The proofs are about the season and the changes made to it. That a click, a drag or a form asks for the right change, and that the page shows the answer, is only tested. That includes the night that a dragged round is aimed at, and the league's form keeping each team's matches with that team.
 
 ### In every season
 
@@ -62,6 +62,7 @@ Undo, Redo, a new season and opening a backup replace the whole season, and are 
 
 - **The tray** has just the displaced and postponed matches.
 - **A suggested night** never overfills a pub, gives a team two matches or falls in a closure, going by the pub that the home team has that night. Every such night on the league's days is suggested, from today to the season's end, apart from the one that the match lost. A date's day of the week is only tested.
+- **A dragged round** that's aimed off its own night, and within one night of another round, asks for that round's night. Of two, it takes the nearer, and then the earlier. Where any other drop lands is only tested.
 - **A match's line on a card** has the right pub, and the right night unless the match is in the tray. The line only changes if that match or the league does. Its opponent, its H or A, and which lines a card has in what order, are only tested.
 - **The draw** follows a pattern that gives no team two matches in a round, and has pairs of teams that are never at home together. Fitting the teams to that pattern, so that those who share a pub make a pair, is only tested.
 - **Long runs away** are proved in two parts: a team's matches are put in order of their nights, and every long run in a list of homes and aways is found, and nothing else. That the flags use those rightly, and leave out runs that have been played, is only tested.
@@ -103,6 +104,12 @@ Besides examples, the tests make 40 generated changes to generated leagues of 2 
 - A long run is three away matches, unless you change that. Matches in the tray don't break a run, and being "away" to the team that shares your pub counts. A run that has all been played isn't flagged.
 - A team that's renamed keeps its matches, and a new team that takes a leaver's place in the list takes its matches and its moves. Any other change to the teams needs a new draw.
 - A match can be ticked from its night on. After the first tick, the teams, their own pubs and the first night are settled, though names, room and the other settings can still change. So a team can't leave in mid-season, and only changes its pub by a move.
+
+## Rules for dropping a round
+
+- If another round is on the night that's aimed at, or one night off, the two swap. Of two such rounds it's the nearer, and then the earlier. If that round or the dragged one is over, the drop is refused.
+- Any other drop lands on the league's own night of the week if that's within one night, or else on the nearest night that the league plays.
+- A round that's brought back to its own night stays there, even if another is on the next night.
 
 ## Rules for keeping closures
 

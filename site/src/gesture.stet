@@ -13,14 +13,14 @@ pub data Gesture { grip: Grip, from: Night, to: Night }
 
 pub fn Gesture.change(self, season: Season) -> Change {
   match @grip {
-    :round(round) => :move_round(round, @landing(season.league, season.round_nights[round]))
+    :round(round) => :move_round(round, @landing(season, season.round_nights[round]))
     :lane(venue) => :add_closure(Closure { venue, from: min(@from, @to), to: max(@from, @to) })
     :closure(index, part) => :replace_closure(index, @reshape(season.closures[index], part))
   }
 }
 
 // A round that has left its own night goes to that of the nearest round within one of its aim, or
-// the earlier of two. Season's changes say that the two then swap.
+// the earlier of two. Moving it there swaps them.
 pub proof fn a_drop_finds_the_round_under_it(
   season: Season,
   it: Gesture,
@@ -45,11 +45,16 @@ pub proof fn a_drop_finds_the_round_under_it(
   }
 }
 
-// A round lands on the nearest night that the league plays. A night is only a few pixels wide, so
-// the usual night of the week also catches a drop that's one off.
-fn Gesture.landing(self, league: League, start: Night) -> Night {
+// A round lands on another round, or else on the nearest night that the league plays. A night is
+// only a few pixels wide, so a round, and then the usual night of the week, catch a drop that's one
+// off.
+fn Gesture.landing(self, season: Season, start: Night) -> Night {
   if @to == @from { return start }
   aim = start + @to - @from
+  in_reach = season.round_nights.filter(night => night != start and (night - aim).abs() <= 1)
+  if in_reach.min_by(night => ((night - aim).abs(), night)) is some(night) { return night }
+
+  league = season.league
   nights = match_nights(league)
   usual =
     nights.first_where(night => weekday_of(night) == league.weekday() and (night - aim).abs() <= 1)

@@ -35,9 +35,10 @@ test "a closure that never ends can still be slid" {
 test "a drop that just misses Tuesday lands on it, though Monday can still be reached" {
   var league = small_season().league
   league.spare_days = [:monday]
-  expect Gesture { grip: :round(1), from: march(2), to: march(8) }.landing(league, march(2))
+  season = after([:amend(league), :move_round(2, march(12))])
+  expect Gesture { grip: :round(1), from: march(2), to: march(8) }.landing(season, march(2))
     == march(9)
-  expect Gesture { grip: :round(1), from: march(2), to: march(7) }.landing(league, march(2))
+  expect Gesture { grip: :round(1), from: march(2), to: march(7) }.landing(season, march(2))
     == march(8)
 }
 
