@@ -1,6 +1,6 @@
 import test_tabs { BrowserTab, css, open_tab }
 import ../helpers { fleece, march, shut, the }
-import ../visits { open_after, round_dates }
+import ../visits { middle_of, open_after, round_dates }
 
 with test_tabs
 
@@ -149,4 +149,31 @@ test "a round that's aimed two nights from another lands there" {
   sweep(tab, mats, 23, 11)
   expect round_dates(tab) == "23 Feb, 2 Mar, 9 Mar, 16 Mar, 11 Mar, 30 Mar"
   expect tab.is_visible("Round 5 on Thu 11 Mar")
+}
+
+type Hold = left | middle | right
+
+// Presses a round's mat, and returns how far that is to the right of its middle.
+fn pick_up(tab: BrowserTab, round: Int, spot: Hold) -> F64 {
+  mat = css(".mat:nth-child({round})")
+  width = tab.bounding_box(mat).width
+  x = match spot {
+    :left => 3.0
+    :middle => width / 2.0
+    :right => width - 3.0
+  }
+
+  tab.point_at(mat, x, 15.0)
+  tab.pointer_down()
+  x - width / 2.0
+}
+
+test "the sample's round 1 swaps with round 4, wherever its mat is held" {
+  tab = open_tab("/")
+  tab.resize(1280, 900)
+  fourth = middle_of(tab, css(".mat:nth-child(4)")) - tab.bounding_box(css(mats)).x
+  offset = pick_up(tab, 1, Hold.all[each(0..3)])
+  tab.point_at(css(mats), fourth + offset, 25.0)
+  tab.pointer_up()
+  expect tab.has_text(css(".toasts"), "Round 1 on Tue 9 Nov, swapped with round 4")
 }
