@@ -1,5 +1,7 @@
 import test_tabs { BrowserTab, css, open_tab }
-import ../helpers { fleece, march, shut, the }
+import ../calendar { Weekday }
+import ../helpers { fleece, march, shut, small_league, the }
+import ../league { League }
 import ../visits { middle_of, open_after, round_dates }
 
 with test_tabs
@@ -176,4 +178,26 @@ test "the sample's round 1 swaps with round 4, wherever its mat is held" {
   tab.point_at(css(mats), fourth + offset, 25.0)
   tab.pointer_up()
   expect tab.has_text(css(".toasts"), "Round 1 on Tue 9 Nov, swapped with round 4")
+}
+
+test "a round is aimed at the night under its mat's middle, wherever it is and however it's held" {
+  set_time_limit(120s)
+  every_day = League { ..small_league(), spare_days: Weekday.all }
+  tab = open_after([:amend(every_day), :move_round(5, every_day.last_night)])
+  night_width = across(tab, 1) - across(tab, 0)
+
+  // These are on the season's first night, in its middle, and on its last.
+  round = each(1, 3, 6)
+  for spot in Hold.all {
+    offset = pick_up(tab, round, spot)
+    for (day, date) in [(4, "Thu 4"), (19, "Fri 19"), (28, "Sun 28")] {
+      for part in [-0.4, 0.0, 0.4] {
+        tab.point_at(css(mats), across(tab, day) + part * night_width + offset, 25.0)
+        expect tab.texts(css(".caption")) == ["Round {round} on {date} Mar"]
+      }
+    }
+
+    tab.press("escape")
+    tab.pointer_up()
+  }
 }
