@@ -107,6 +107,7 @@ Besides examples, the tests make 40 generated changes to generated leagues of 2 
 
 ## Rules for dropping a round
 
+- A round is aimed at the night under its mat's middle, as if the mat went with the pointer, wherever it's held. Meanwhile the board shows where it would land.
 - If another round is on the night that's aimed at, or one night off, the two swap. Of two such rounds it's the nearer, and then the earlier. If that round or the dragged one is over, the drop is refused.
 - Any other drop lands on the league's own night of the week if that's within one night, or else on the nearest night that the league plays.
 - A round that's brought back to its own night stays there, even if another is on the next night.

@@ -8,7 +8,8 @@ import ./season { Season }
 pub type Part = start | body | end
 pub type Grip = round(Round) | lane(PubId?) | closure(index: Size, Part)
 
-// The pointer went down on the night `from`, and is now on `to`.
+// The pointer went down on the night `from`, and is now on `to`. For a round, `to` is as many
+// nights from `from` as its mat's middle has been carried, which may take it outside the season.
 pub data Gesture { grip: Grip, from: Night, to: Night }
 
 pub fn Gesture.change(self, season: Season) -> Change {

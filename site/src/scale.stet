@@ -1,6 +1,6 @@
 // Where nights are on the board, in percent of its width.
 import ./calendar { Night, date_of }
-import ./league { League }
+import ./league { League, max_nights }
 
 // The board is a whole number of weeks wide, with a league night in the middle of each.
 const margin = 3
@@ -30,6 +30,11 @@ pub fn extent(league: League, from: Night, to: Night) -> Extent? {
 pub fn night_at(league: League, fraction: F64) -> Night {
   offset = (fraction * F64(7 * weeks(league))).floor() - F64(margin)
   league.first_night + offset.to_int_clamped(0, league.last_night - league.first_night)
+}
+
+// How many nights on a night's middle is, once it's carried this fraction of the way across.
+pub fn nights_carried(league: League, fraction: F64) -> Int {
+  (fraction * F64(7 * weeks(league)) + 0.5).floor().to_int_clamped(-max_nights, max_nights)
 }
 
 // The first and last nights of each month that the season touches.

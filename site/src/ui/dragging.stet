@@ -1,6 +1,5 @@
 // The drag that's under way on the board. Nothing is saved until it's let go.
 import page
-import ../calendar { Night }
 import ../changes
 import ../gesture { Gesture, Grip }
 import ../scale
@@ -11,7 +10,7 @@ import ./planner
 // A press that wanders less than this many pixels is only a click.
 const slack = 4.0
 
-data Drag { gesture: Gesture, pointer: Int, start_x: F64, revision: Int }
+data Drag { gesture: Gesture, pointer: Int, start_x: F64, start_fraction: F64, revision: Int }
 pub data Preview { season: Season, caption: Text, is_refused: Bool = false }
 
 var drag: Drag? = none
@@ -35,27 +34,36 @@ fn preview_of(it: Gesture, before: Season) -> Preview {
   Preview { season: after, caption: words.outcome(before, change, after, planner.today) }
 }
 
-fn night_under(event: PointerEvent) -> Night? {
+// How far across the board the pointer is.
+fn fraction_at(event: PointerEvent) -> F64? {
   nights = try page.rect("#nights")
-  scale.night_at(planner.league, (event.client_x - nights.x) / nights.width)
+  (event.client_x - nights.x) / nights.width
 }
 
 pub fn grab(grip: Grip, event: PointerEvent) {
   event.stop_propagation()
   if event.button != 0 { return }
-  night = night_under(event) else return
+  fraction = fraction_at(event) else return
+  night = scale.night_at(planner.league, fraction)
   @has_moved = false
   @drag = Drag {
     gesture: Gesture { grip, from: night, to: night },
     pointer: event.id,
     start_x: event.client_x,
+    start_fraction: fraction,
     revision: planner.revision,
   }
 }
 
 pub fn follow(event: PointerEvent) {
   if edit @drag is some(held) and held.pointer == event.id {
-    held.gesture.to = night_under(event) else return
+    fraction = fraction_at(event) else return
+    held.gesture.to = if held.gesture.grip is :round(_) {
+      held.gesture.from + scale.nights_carried(planner.league, fraction - held.start_fraction)
+    } else {
+      scale.night_at(planner.league, fraction)
+    }
+
     if (event.client_x - held.start_x).abs() >= slack { @has_moved = true }
   }
 }
