@@ -1,6 +1,8 @@
 import test_tabs { BrowserTab, css, open_tab, role }
 import ../helpers { aces, at_new_pub, at_pub, crown, march, small_league, the }
-import ../visits { open_after }
+import ../league { League, Pub, Team }
+import ../season { Season }
+import ../visits { open_after, open_season }
 
 with test_tabs
 
@@ -111,4 +113,83 @@ test "a word that no card could hold is split, and the others aren't" {
   tab = open_cards(team, venue, each(360, 1280))
   expect not is_unbroken(tab, word) and is_unbroken(tab, other)
   expect not tab.overflows_horizontally(css(".fixture-card, .fixture-card :is(table, td, h2)"))
+}
+
+// What's left of A4 inside its margins, in pixels.
+const sheet_width = 718
+const sheet_height = 1047
+
+const long_names: List<Text> = [
+  club,
+  "The Shoulder of Mutton",
+  "Skipton Conservative Club",
+  "The Black Bull",
+  "Craven Heifer",
+  "The Foresters Arms",
+  "Old Hall Inn",
+  "The Fountaine Inn",
+  "The Gamekeepers Inn",
+  "Devonshire Arms",
+]
+
+// A year's season, with two teams at each pub that are named after it.
+fn two_at_each(names: [Text]) -> Season {
+  league = League {
+    ..small_league(),
+    pubs: names.map(name => Pub { name }),
+    teams: List.filled_by(2 * names.size, id => Team {
+      name: "{names[id / 2]} {if id % 2 == 0 { "A" } else { "B" }}",
+      venue: id / 2,
+    }),
+    last_night: small_league().first_night + 364,
+  }
+
+  Season(league, [])
+}
+
+fn print(tab: BrowserTab) -> BrowserTab {
+  tab.click("Fixture cards")
+  tab.resize(sheet_width, sheet_height)
+  tab.set_printing(true)
+  tab
+}
+
+// Each card is on the paper, is no taller than a sheet, and has all of its lines inside it.
+fn expect_whole_cards(tab: BrowserTab, teams: Int, lines: Int) {
+  cards = tab.bounding_boxes(css(".fixture-card"))
+  nights = tab.bounding_boxes(css(".fixture-card td:first-child"))
+  expect cards.size == teams and nights.size == teams * lines
+  for at, it in cards {
+    expect it.height <= F64(sheet_height) and it.x + it.width <= F64(sheet_width) + 0.1
+    last = nights[(at + 1) * lines - 1]
+    expect last.y + last.height < it.y + it.height
+  }
+
+  expect not tab.overflows_horizontally(css("html, .fixture-card, .fixture-card td"))
+}
+
+test "each card of a league with long names is whole on a sheet, and splits no word" {
+  set_time_limit(120s)
+  names = long_names[..each(7, 10)]
+  longest = names.map(name => Text(name.words().list().max_by(word => word.size) else ""))
+  alone = print(open_season(two_at_each(longest)))
+  widths = longest.map(word => alone.bounding_boxes(css("td span", text: word))[0].width)
+  alone.set_printing(false)
+
+  tab = print(open_season(two_at_each(names)))
+  expect_whole_cards(tab, 2 * names.size, 4 * names.size - 2)
+  for at, name in names {
+    boxes = tab.bounding_boxes(css("td span", text: name))
+      + tab.bounding_boxes(css("td span", text: "{name} A"))
+    expect boxes.all(it => it.width >= widths[at] - 0.1)
+  }
+}
+
+test "the sample's cards are printed two abreast" {
+  tab = print(open_tab("/"))
+  expect_whole_cards(tab, 10, 18)
+  for pair in tab.bounding_boxes(css(".fixture-card")).chunks(2) {
+    expect pair[0].y == pair[1].y and pair[0].height == pair[1].height
+    expect pair[0].x + pair[0].width < pair[1].x
+  }
 }
