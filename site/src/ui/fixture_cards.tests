@@ -1,4 +1,5 @@
 import test_tabs { BrowserTab, css, open_tab, role }
+import ../changes { apply }
 import ../helpers { aces, at_new_pub, at_pub, crown, march, small_league, the }
 import ../league { League, Pub, Team }
 import ../season { Season }
@@ -192,4 +193,52 @@ test "the sample's cards are printed two abreast" {
     expect pair[0].y == pair[1].y and pair[0].height == pair[1].height
     expect pair[0].x + pair[0].width < pair[1].x
   }
+}
+
+test "whatever the league's size, a card is whole, and is only wide if half a sheet can't hold it" {
+  set_time_limit(120s)
+
+  // These many cards are whole at half a sheet's width, by a pixel for four of the fourteen.
+  (pubs, narrow) = each((1, 2), (5, 10), (6, 10), (7, 12), (8, 0))
+  tab = print(open_season(two_at_each(long_names[..pubs])))
+  expect_whole_cards(tab, 2 * pubs, 4 * pubs - 2)
+  cards = tab.bounding_boxes(css(".fixture-card"))
+  expect cards.count(it => it.width < F64(sheet_width) / 2.0) == narrow
+  expect cards.count(it => it.x > 0.0) == narrow / 2
+}
+
+test "twenty teams with short names are printed two abreast" {
+  set_time_limit(120s)
+  tab = print(open_season(two_at_each(List.filled_by(10, at => "Inn {at}"))))
+  expect_whole_cards(tab, 20, 38)
+  expect tab.bounding_boxes(css(".fixture-card")).count(it => it.x > 0.0) == 10
+}
+
+test "the fullest cards within the README's limit are whole, in the sample's size of print" {
+  set_time_limit(120s)
+  sample = print(open_tab("/"))
+  letter = sample.bounding_boxes(css("td span", text: "Muggins"))[0].height
+  sample.set_printing(false)
+
+  name = each(club, club.upper_ascii())
+  var season = two_at_each(List.filled_by(10, at => "{name.first_bytes(29)}{at}"))
+  season.amend(League { ..season.league, name: "{name} {name}" })
+  for week in 0..8 {
+    from = march(1) + 7 * week
+    season = apply(season, :add_move(aces, at_pub(week + 1, from, to: from + 6)))
+  }
+
+  season.postpone(season.matches_where(it => it.has_team(aces) and it.state == :booked)[0])
+  tab = print(open_season(season))
+  expect_whole_cards(tab, 20, 38)
+  expect tab.bounding_boxes(css("td span")).all(it => it.height >= letter)
+}
+
+test "a card that no sheet could hold runs on, and the next doesn't cover it" {
+  set_time_limit(120s)
+  tab = print(open_season(two_at_each(long_names[..4].map(name => "{name} ".repeat(20)))))
+  cards = tab.bounding_boxes(css(".fixture-card"))
+  ends = tab.bounding_boxes(css(".fixture-card footer"))
+  expect cards[0].height > F64(sheet_height)
+  for at in 2..cards.size { expect ends[at - 2].y < cards[at].y }
 }
