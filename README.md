@@ -80,7 +80,7 @@ Besides examples, the tests make 40 generated changes to generated leagues of 2 
 - That a season reads back as it was saved, that earlier versions' seasons open, and that one from the first version keeps its replays.
 - The counts in a change's message, including that of the matches on a night that has passed.
 - That in a window 1280 wide, pegs two days apart don't overlap, and no closure's or move's label covers a peg.
-- Where a card breaks a name.
+- Where a card breaks a name, and that a printed card is no taller than a sheet. The tests measure the print layout, and don't cut it into sheets.
 - Which pubs and teams next season's form starts with.
 - Which closures a new draw and next season keep, and so that neither books a pub that was closed. The tests generate closures, and pubs that are removed, renamed and added again.
 - The cards, the forms, dragging, saving, Undo, two tabs at once, and all that the page shows.
@@ -101,6 +101,8 @@ Besides examples, the tests make 40 generated changes to generated leagues of 2 
 - The best nights are those that don't have a team out two nights running, and then those nearest to the night that was lost. They take no account of away runs.
 - A peg is at most two nights wide, so it's narrower in a long season or a small window. Pegs on the same night, or on two nights running, can overlap.
 - A card breaks names between words, and splits a word only if it can't otherwise hold it, to within a pixel or two. Its opponents' column and its pubs' share a fixed width, so their longest words have to fit side by side.
+- **A printed card is whole on one sheet of A4,** upright, for up to 20 teams, with teams' and pubs' names of up to 32 characters, a league's name of up to 60, and up to eight moves for its team. That's for ordinary words, even in capitals, and at the page's own margins. Past that limit a card may run on to a second sheet.
+- Cards are printed two abreast. One that would then be taller than the sheet takes its whole width, in the same size of print. That relies on how Chromium lays out columns, and another browser may leave it at half width.
 - A long run is three away matches, unless you change that. Matches in the tray don't break a run, and being "away" to the team that shares your pub counts. A run that has all been played isn't flagged.
 - A team that's renamed keeps its matches, and a new team that takes a leaver's place in the list takes its matches and its moves. Any other change to the teams needs a new draw.
 - A match can be ticked from its night on. After the first tick, the teams, their own pubs and the first night are settled, though names, room and the other settings can still change. So a team can't leave in mid-season, and only changes its pub by a move.

@@ -1,6 +1,7 @@
 .card-tools { margin-bottom: 1rem }
 .card-tools select { width: auto; max-width: 100% }
 .fixture-cards { display: grid; grid-template-columns: repeat(auto-fill, minmax(min(23rem, 100%), 1fr)); gap: 1.2rem }
+.card-slot { display: contents }
 
 .fixture-card {
   padding: 1.1rem 1.1rem 0.9rem;
@@ -48,6 +49,15 @@
   @page { margin: 10mm }
   html { font-size: 14px }
   .card-tools { display: none }
-  .fixture-cards { grid-template-columns: 1fr 1fr; gap: 4mm }
-  .fixture-card { background: none; border: 1px dashed #999; border-radius: 0; box-shadow: none; break-inside: avoid }
+  .fixture-cards { display: flex; flex-wrap: wrap; gap: 4mm; container-type: inline-size }
+  .fixture-card { padding-top: 0.9rem; background: none; border: 1px dashed #999; border-radius: 0; box-shadow: none }
+
+  /* A card that's too tall for A4 at half its width takes the whole width. Only the browser knows how
+     the names wrap, so it decides. It finds a slot's width by laying out the half-width card, and
+     then an empty box, in columns that are a sheet tall. If the card overfills the first, the box
+     starts a second. The card is then stretched to the slot, which grows if it's still too tall. */
+  .card-slot { display: flex; flex-flow: column wrap; column-gap: 4mm; max-height: 277mm; min-height: min-content; break-inside: avoid }
+  .card-slot::after { content: "" }
+  .card-slot::after, .fixture-card { width: calc(50cqw - 2mm) }
+  .fixture-card { flex: 1 0 auto; min-width: 100% }
 }

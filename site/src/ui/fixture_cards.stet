@@ -21,7 +21,7 @@ pub view FixtureCards() {
   </div>
   <div class="fixture-cards">
     for team in 0..planner.league.teams.size {
-      if @only is none or @only == team { <Card team={team}/> }
+      if @only is none or @only == team { <div class="card-slot"><Card team={team}/></div> }
     }
   </div>
 }
