@@ -2,7 +2,10 @@ import test_tabs { BrowserTab, css, open_tab }
 import ./helpers { after, at_pub, fleece, march, shut, small_league, the }
 import ./league { League, Pub, Team, max_teams }
 import ./season { Season }
-import ./visits { middle_of, open_after, open_season, save_elsewhere }
+import ./visits {
+  edit_league, middle_of, open_after, open_season, save_elsewhere, start_new_league,
+  start_next_season,
+}
 
 with test_tabs
 
@@ -88,15 +91,14 @@ type Form = new_league | next_season | amend | new_closure | old_closure | new_m
 
 // Opens a form, and returns one of its fields.
 fn open_form(tab: BrowserTab, form: Form) -> Text {
-  if form is :new_league | :next_season | :amend { tab.click("League") }
-  tab.click(match form {
-    :new_league => "Start a new league…"
-    :next_season => "Start next season…"
-    :amend => "Teams, pubs and dates…"
-    :new_closure => "Close a pub"
-    :old_closure => "Fleece closed 3 Mar – 8 Mar"
-    :new_move => "Move a team"
-  })
+  match form {
+    :new_league => start_new_league(tab)
+    :next_season => start_next_season(tab)
+    :amend => edit_league(tab)
+    :new_closure => tab.click("Close a pub")
+    :old_closure => tab.click("Fleece closed 3 Mar – 8 Mar")
+    :new_move => tab.click("Move a team")
+  }
 
   if form == :new_move {
     tab.type("Pub", "A new pub…")

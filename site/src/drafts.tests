@@ -2,8 +2,8 @@ import ./calendar { night_of }
 import ./changes { apply }
 import ./fixtures { Fixture }
 import ./helpers {
-  aces, after, at_new_pub, at_pub, bobbins, crown, drovers, fleece, march, shut, small_league,
-  small_season, the,
+  aces, after, at_new_pub, at_pub, bobbins, crown, drovers, dyers, fleece, march, shut,
+  small_league, small_season, the,
 }
 import ./histories { History, Pick }
 import ./season { Refusal }
@@ -85,7 +85,6 @@ test "a new team can take over a leaver's matches, if that moves nobody else" {
 }
 
 test "next season has a team at the pub that it moved to for good, and no pub without a team" {
-  dyers = 3
   season = after([
     :add_move(aces, at_new_pub("Star", march(1), to: march(8))),
     :add_move(aces, at_new_pub("Woolpack", march(9))),

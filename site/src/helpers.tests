@@ -1,10 +1,11 @@
 // What the tests share. Their clock starts on Monday 1 March 2027.
-import ./calendar { Night, night_of }
+import ./calendar { Night, day_and_month, night_of }
 import ./changes { Change, apply }
 import ./fixtures { Closure, MatchId }
 import ./league { League, Pub, PubId, Room, Team }
 import ./moves { Terms }
 import ./season { Season }
+import ./words
 
 pub fn march(day: Int) -> Night { night_of(2027, 3, day) }
 pub fn february(day: Int) -> Night { night_of(2027, 2, day) }
@@ -32,6 +33,8 @@ pub const drovers = 2
 
 pub const aces = 0
 pub const bobbins = 1
+pub const cobblers = 2
+pub const dyers = 3
 
 // Its rounds are on the six Tuesdays from 23 February, as season.tests lists.
 pub fn small_season() -> Season {
@@ -56,6 +59,17 @@ pub fn on_night(season: Season, night: Night) -> List<Text> {
 }
 
 pub fn in_tray(season: Season) -> List<Text> { season.tray().map(id => initials(season, id)) }
+
+// As in "booked 9 Mar Drovers".
+pub fn whereabouts(season: Season, pair: Str) -> Text {
+  it = season.fixtures[id_of(season, pair)]
+  "{it.state.name} {day_and_month(it.night)} {words.place(season, it.venue)}"
+}
+
+// The message that a change gets.
+pub fn told(before: Season, change: Change, today: Night = march(1)) -> Text {
+  words.outcome(before, change, apply(before, change), today)
+}
 
 pub fn shut(venue: PubId?, from: Night, to: Night) -> Closure { Closure { venue, from, to } }
 

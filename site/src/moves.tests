@@ -1,20 +1,15 @@
-import ./calendar { day_and_month }
 import ./changes { apply }
 import ./helpers {
-  aces, after, after_round_one, at_new_pub, at_pub, bobbins, bobbins_visit_crown, crown, drovers,
-  february, fleece, fleece_shuts, in_tray, march, shut, small_league, small_season, the,
+  aces, after, after_round_one, at_new_pub, at_pub, bobbins, bobbins_visit_crown, cobblers, crown,
+  drovers, february, fleece, fleece_shuts, in_tray, march, shut, small_league, small_season, the,
+  told, whereabouts,
 }
 import ./fixtures { Fixture }
 import ./histories { History, pub_of }
-import ./season { Refusal, Season }
+import ./season { Refusal }
 import ./words
 
 const woolpack = 3
-
-fn whereabouts(season: Season, pair: Str) -> Text {
-  it = season.fixtures[the(pair)]
-  "{it.state.name} {day_and_month(it.night)} {words.place(season, it.venue)}"
-}
 
 test "a shut pub's teams move to a new one, and get their nights back" {
   one = after_round_one([fleece_shuts(), :add_move(aces, at_new_pub("Woolpack", march(1)))])
@@ -27,7 +22,7 @@ test "a shut pub's teams move to a new one, and get their nights back" {
 test "a pub's matches keep their tables when a team that's earlier in the list moves in" {
   season = after_round_one([bobbins_visit_crown()])
   expect in_tray(season) == ["BA", "BD"] and whereabouts(season, "BC") == "booked 30 Mar Fleece"
-  expect words.outcome(after_round_one([]), bobbins_visit_crown(), season, march(1))
+  expect told(after_round_one([]), bobbins_visit_crown())
     == "Bobbins at Crown 9 Mar – 16 Mar · 2 matches to the tray"
 }
 
@@ -84,12 +79,11 @@ test "a played match keeps its pub, until its tick is taken back" {
   expect words.why_in_tray(unticked, the("AD")) == "Crown is full on Tue 23 Feb"
   back = apply(unticked, :remove_move(0))
   expect back == after([:mark_played([the("CB")])])
-  expect words.outcome(unticked, :remove_move(0), back, march(1))
+  expect told(unticked, :remove_move(0))
     == "Move removed · 1 match back on the board · 1 match is on a night that has passed"
 }
 
 test "an unticked match that goes to another pub leaves its table to one that was waiting" {
-  cobblers = 2
   season = after([
     :mark_played([the("AD")]),
     :add_move(aces, at_pub(drovers, february(23), to: february(23))),

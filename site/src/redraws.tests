@@ -2,7 +2,7 @@
 import ./calendar { date_of, night_of }
 import ./changes { apply }
 import ./drafts { Draft, Mistake, PubDraft, TeamDraft }
-import ./helpers { after, at_pub, crown, february, march, shut, small_league }
+import ./helpers { after, at_pub, crown, dyers, february, march, shut, small_league }
 import ./sample { christmas_break }
 import ./season { Season }
 import ./fixtures { Closure }
@@ -97,7 +97,6 @@ test "next season books no closed pub, and closes no other" (story: Story, has_m
   var before = story.season()
 
   // With the Dyers gone for good, the form leaves out the Drovers.
-  dyers = 3
   if has_moved {
     before = apply(before, :add_move(dyers, at_pub(crown, march(9))))
   }

@@ -1,33 +1,21 @@
-import ./calendar { day_and_month }
 import ./changes { apply }
 import ./fixtures { Fixture }
 import ./helpers {
-  aces, after, after_round_one, at_new_pub, at_pub, crown, february, fleece, id_of, in_tray, march,
-  shut, small_league, small_season, the,
+  aces, after, after_round_one, at_new_pub, at_pub, crown, dyers, february, fleece, id_of, in_tray,
+  march, shut, small_league, small_season, the, told, whereabouts,
 }
 import ./histories { History, pub_of }
 import ./season { Refusal, Season }
 import ./words
 
-const dyers = 3
-
 fn swap(season: Season, pair: Str) -> Season { apply(season, :swap_homes(id_of(season, pair))) }
-
-fn told(season: Season, pair: Str) -> Text {
-  words.outcome(season, :swap_homes(id_of(season, pair)), swap(season, pair), march(1))
-}
-
-fn whereabouts(season: Season, pair: Str) -> Text {
-  it = season.fixtures[id_of(season, pair)]
-  "{it.state.name} {day_and_month(it.night)} {words.place(season, it.venue)}"
-}
 
 test "a swap gets a match out of a closed pub, with no new night" {
   closed = after_round_one([:add_closure(shut(crown, march(8), march(10)))])
   season = swap(closed, "CD")
   expect whereabouts(season, "DC") == "booked 9 Mar Drovers"
   expect whereabouts(season, "CD") == "booked 23 Mar Crown"
-  expect told(closed, "CD")
+  expect told(closed, :swap_homes(the("CD")))
     == "Dyers v Cobblers on Tue 9 Mar, and Cobblers v Dyers on Tue 23 Mar · 1 match back on the board"
 }
 
@@ -36,7 +24,7 @@ test "a swapped match takes nobody's table, and goes back when another swap free
   expect whereabouts(one, "CA") == "booked 2 Mar Crown"
   expect whereabouts(one, "BD") == "booked 16 Mar Fleece"
   expect whereabouts(one, "AC") == "displaced 16 Mar Fleece"
-  expect told(after_round_one([]), "AC")
+  expect told(after_round_one([]), :swap_homes(the("AC")))
     == "Cobblers v Aces on Tue 2 Mar, and Aces v Cobblers in the tray from Tue 16 Mar · 1 match to the tray"
 
   two = swap(one, "BD")
@@ -61,7 +49,7 @@ test "a booked match stays booked at a free pub, though a replay is waiting for 
 test "a postponed match waits, and a rearranged one stays behind when its round moves" {
   before =
     after_round_one([:postpone(the("CD")), :postpone(the("DC")), :book([(the("DC"), march(25))])])
-  expect told(before, "CD")
+  expect told(before, :swap_homes(the("CD")))
     == "Dyers v Cobblers in the tray from Tue 9 Mar, and Cobblers v Dyers on Thu 25 Mar"
   season = apply(swap(before, "CD"), :move_round(4, march(31) + 6))
   expect ["DC", "CD", "AB"].map(pair => whereabouts(season, pair))
@@ -70,7 +58,7 @@ test "a postponed match waits, and a rearranged one stays behind when its round 
 
 test "a swapped match goes to the pub that its new hosts have that night" {
   moved = after_round_one([:add_move(dyers, at_new_pub("Woolpack", march(8), to: march(10)))])
-  expect told(moved, "CD")
+  expect told(moved, :swap_homes(the("CD")))
     == "Dyers v Cobblers at Woolpack on Tue 9 Mar, and Cobblers v Dyers on Tue 23 Mar"
   season = apply(swap(moved, "CD"), :move_round(2, march(11)))
   expect whereabouts(season, "DC") == "booked 11 Mar Drovers"
@@ -87,9 +75,11 @@ test "a swap is refused once either of the teams' matches has been played" {
 
 test "a swap counts a match that it puts on a past night, but not one that was there already" {
   passed = " · 1 match back on the board · 1 match is on a night that has passed"
-  expect told(after([:add_closure(shut(fleece, february(23), february(23)))]), "AD")
-    .ends_with(passed)
-  expect told(small_season(), "AD")
+  expect told(
+    after([:add_closure(shut(fleece, february(23), february(23)))]),
+    :swap_homes(the("AD")),
+  ).ends_with(passed)
+  expect told(small_season(), :swap_homes(the("AD")))
     == "Dyers v Aces on Tue 23 Feb, and Aces v Dyers in the tray from Tue 30 Mar · 1 match to the tray"
 }
 

@@ -20,14 +20,44 @@ pub fn open_season(season: Season) -> BrowserTab {
 // Opens the small season, as it is after these changes.
 pub fn open_after(changes: [Change]) -> BrowserTab { open_season(after(changes)) }
 
-pub fn restore(tab: BrowserTab, contents: [u8]) {
+fn choose_from_menu(tab: BrowserTab, item: Str) {
   tab.click("League")
-  tab.click("Open a backup…")
+  tab.click(item)
+}
+
+pub fn edit_league(tab: BrowserTab) { choose_from_menu(tab, "Teams, pubs and dates…") }
+pub fn start_next_season(tab: BrowserTab) { choose_from_menu(tab, "Start next season…") }
+pub fn start_new_league(tab: BrowserTab) { choose_from_menu(tab, "Start a new league…") }
+
+// Returns the file's contents.
+pub fn save_backup(tab: BrowserTab) -> List<u8> {
+  choose_from_menu(tab, "Save a backup")
+  (tab.downloads().last() else panic("nothing was downloaded")).body
+}
+
+pub fn restore(tab: BrowserTab, contents: [u8]) {
+  choose_from_menu(tab, "Open a backup…")
   tab.add_file("season.json", "application/json", contents)
   tab.type("Choose a file", "season.json")
 }
 
+// Saves a backup, and opens it in another browser.
+pub fn hand_over(tab: BrowserTab) -> BrowserTab {
+  backup = save_backup(tab)
+  other = open_tab("/", browser: "laptop")
+  restore(other, backup)
+  other
+}
+
 pub fn round_dates(tab: BrowserTab) -> Text { tab.texts(css(".mat small")).join(", ") }
+
+// Each match in the tray, and why it's there.
+pub fn slips(tab: BrowserTab) -> List<Text> { tab.texts(css(".slip h3, .slip .why")) }
+
+// Each closure's pub, and then its dates and reason.
+pub fn listed_closures(tab: BrowserTab) -> List<Text> {
+  tab.texts(css(".closures b, .closures small"))
+}
 
 pub fn on_track(team: Str, selector: Str) -> Text { css(".track[aria-label={team}] {selector}") }
 

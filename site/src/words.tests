@@ -1,10 +1,7 @@
 import ./changes { apply }
 import ./helpers {
-  after, crown, february, fleece, fleece_room, march, shut, small_season, the, two_played_at_once,
-}
-
-fn told(before: Season, change: Change, today: Night = march(1)) -> Text {
-  outcome(before, change, apply(before, change), today)
+  after, crown, february, fleece, fleece_room, march, shut, small_season, the, told,
+  two_played_at_once,
 }
 
 test "a move says which other rounds it disturbs" {

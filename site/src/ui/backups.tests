@@ -3,18 +3,14 @@ import ../helpers {
   aces, after_round_one, at_new_pub, at_pub, bobbins, fleece_room, fleece_shuts, march, the,
   two_played_at_once,
 }
-import ../visits { open_after, open_season, restore, round_dates }
+import ../visits { hand_over, open_after, open_season, restore, round_dates }
 
 with test_tabs
 
 test "a backup opens in another browser" {
   tab = open_after([:move_round(1, march(4))])
-  tab.click("League")
-  tab.click("Save a backup")
+  other = hand_over(tab)
   expect tab.downloads()[0].name == "Dale League 2027.json"
-
-  other = open_tab("/", browser: "laptop")
-  restore(other, tab.downloads()[0].body)
   expect round_dates(other) == "23 Feb, 4 Mar, 9 Mar, 16 Mar, 23 Mar, 30 Mar"
 }
 
@@ -22,11 +18,7 @@ test "a replay on its round's night is still a replay after a reload, and in a b
   tab = open_after([:postpone(the("AC")), :book([(the("AC"), march(4))])])
   tab.press_in("Round 2, Tue 2 Mar", "right")
   tab.reload()
-  tab.click("League")
-  tab.click("Save a backup")
-
-  other = open_tab("/", browser: "laptop")
-  restore(other, tab.downloads()[0].body)
+  other = hand_over(tab)
   expect other.texts(css(".replays li > *")) == ["Thu 4 Mar", "Aces v Cobblers"]
   other.press_in("Round 2, Thu 4 Mar", "left")
   expect other.texts(css(".replays li > *")) == ["Thu 4 Mar", "Aces v Cobblers"]
@@ -41,11 +33,7 @@ test "a backup opens though a pub has lost a table that it used" {
       fleece_room(1),
     ]
   )
-  tab.click("League")
-  tab.click("Save a backup")
-
-  other = open_tab("/", browser: "laptop")
-  restore(other, tab.downloads()[0].body)
+  other = hand_over(tab)
   expect other.count(css(".track .home.played[aria-label^='Thu 25 Feb']")) == 2
   expect other.texts(css(".replays li > *")) == ["Thu 18 Mar", "Aces v Cobblers"]
   expect other.texts(css(".offer")) == ["Thu 11 Mar", "Thu 25 Mar", "Thu 4 Mar"]
@@ -57,11 +45,7 @@ test "a backup keeps the moves, and their new pub" {
     :add_move(aces, at_new_pub("Woolpack", march(1))),
     :add_move(bobbins, at_pub(3, march(1))),
   ]))
-  tab.click("League")
-  tab.click("Save a backup")
-
-  other = open_tab("/", browser: "laptop")
-  restore(other, tab.downloads()[0].body)
+  other = hand_over(tab)
   expect other.texts(css(".slip, .moves b")) == ["Aces at Woolpack", "Bobbins at Woolpack"]
   other.click("Fixture cards")
   expect other.texts(css("[aria-label=Dyers] .side-away td:nth-child(4)"))

@@ -1,6 +1,6 @@
 import test_tabs { BrowserTab, css }
 import ../helpers { after, crown, fleece, march, shut, the }
-import ../visits { open_after, open_season, save_elsewhere }
+import ../visits { listed_closures, open_after, open_season, save_elsewhere }
 
 with test_tabs
 
@@ -16,7 +16,7 @@ test "a pub is closed by the form, and then every pub is" {
   tab.type("Pub", "Crown")
   tab.type("Reason", " Flood ")
   save_nights(tab, "2027-03-09", "2027-03-15")
-  expect tab.texts(css(".closures b, .closures small")) == ["Crown", "9 Mar – 15 Mar · Flood"]
+  expect listed_closures(tab) == ["Crown", "9 Mar – 15 Mar · Flood"]
   expect tab.texts(css(".slip h3")) == ["Cobblers v Dyers"]
 
   tab.click(css(".closures li button"))

@@ -6,14 +6,12 @@ import ../helpers {
   two_played_at_once,
 }
 import ../season { Season }
-import ../visits { on_track, open_after, open_season, round_dates, save_elsewhere }
+import ../visits {
+  edit_league, listed_closures, on_track, open_after, open_season, round_dates, save_elsewhere,
+  slips, start_new_league, start_next_season,
+}
 
 with test_tabs
-
-fn edit_league(tab: BrowserTab) {
-  tab.click("League")
-  tab.click("Teams, pubs and dates…")
-}
 
 test "a secretary sets up her own league in place of the sample" {
   tab = open_tab("/")
@@ -66,8 +64,7 @@ test "dropping a team asks before it draws again" {
 
 test "next season keeps the teams, and replaces this one only if she agrees" {
   tab = open_after([:mark_played([the("AD")])])
-  tab.click("League")
-  tab.click("Start next season…")
+  start_next_season(tab)
   tab.click("Draw the rounds")
   tab.click("Keep it")
   expect tab.count(css(".track .played")) == 2
@@ -200,7 +197,7 @@ test "of two replays, the earlier home team keeps the last table, and Undo bring
   set_fleece_room(tab, "1 match")
   expect tab.is_visible("League saved · 1 match to the tray")
   expect tab.texts(css(".replays li > *")) == ["Thu 11 Mar", "Aces v Cobblers"]
-  expect tab.texts(css(".slip h3, .why")) == ["Bobbins v Dyers", "Fleece is full on Thu 11 Mar"]
+  expect slips(tab) == ["Bobbins v Dyers", "Fleece is full on Thu 11 Mar"]
 
   tab.click("Undo")
   expect tab.texts(css(".replays b")) == ["Thu 11 Mar", "Thu 11 Mar"]
@@ -240,10 +237,6 @@ test "a new draw warns that it drops the swaps and the moves" {
   expect tab.count(css(".slip")) == 0
 }
 
-fn closures(tab: BrowserTab) -> List<Text> { tab.texts(css(".closures b, .closures small")) }
-
-fn slips(tab: BrowserTab) -> List<Text> { tab.texts(css(".slip h3, .why")) }
-
 // Adds a third pub, with the Eagles as its team, and draws the rounds again.
 fn add_eagles(tab: BrowserTab, venue: Str) {
   tab.click("Add a pub")
@@ -263,7 +256,7 @@ fn replace_dyers(venue: Str) -> BrowserTab {
 
 test "a pub that's removed and added again in one save is still closed" {
   tab = replace_dyers("Drovers")
-  expect closures(tab) == ["Drovers", "1 Mar – 8 Apr"]
+  expect listed_closures(tab) == ["Drovers", "1 Mar – 8 Apr"]
   expect slips(tab) == [
     "Eagles v Bobbins",
     "Drovers is closed on Tue 2 Mar",
@@ -277,7 +270,7 @@ test "a pub that's removed and added again in one save is still closed" {
 test "another pub in a closed one's place is open" {
   tab = replace_dyers("Woolpack")
   expect tab.texts(css(".names span")) == ["Aces", "Bobbins", "Cobblers", "Eagles"]
-  expect closures(tab).is_empty() and slips(tab).is_empty()
+  expect listed_closures(tab).is_empty() and slips(tab).is_empty()
 }
 
 test "a renamed pub keeps its closures, and so does one that's added again in capitals" {
@@ -289,18 +282,13 @@ test "a renamed pub keeps its closures, and so does one that's added again in ca
   tab.click("Remove team 1 at pub 2")
   tab.type("Pub 2", "Woolpack")
   add_eagles(tab, "CROWN")
-  expect closures(tab) == ["CROWN", "22 Mar – 24 Mar", "Woolpack", "8 Mar – 10 Mar"]
+  expect listed_closures(tab) == ["CROWN", "22 Mar – 24 Mar", "Woolpack", "8 Mar – 10 Mar"]
   expect slips(tab) == [
     "Dyers v Eagles",
     "Woolpack is closed on Tue 9 Mar",
     "Eagles v Dyers",
     "CROWN is closed on Tue 23 Mar",
   ]
-}
-
-fn open_next_season(tab: BrowserTab) {
-  tab.click("League")
-  tab.click("Start next season…")
 }
 
 fn draw_and_replace(tab: BrowserTab) {
@@ -319,37 +307,36 @@ const refit: List<Text> = ["Drovers", "1 Mar 2027 – 10 Mar 2028 · Refit"]
 
 test "next season keeps a closure that runs into it, through Undo, Redo and a reload" {
   tab = open_season(refitting())
-  open_next_season(tab)
+  start_next_season(tab)
   expect [tab.value("First night"), tab.value("Last night")] == ["2028-02-22", "2028-04-06"]
   draw_and_replace(tab)
-  expect closures(tab) == refit
+  expect listed_closures(tab) == refit
   expect slips(tab) == ["Dyers v Bobbins", "Drovers is closed on Tue 29 Feb"]
   expect tab.texts(css(".offer")) == ["Thu 16 Mar", "Thu 23 Mar", "Thu 30 Mar"]
 
   tab.click("Undo")
-  expect closures(tab) == refit + ["Crown", "8 Mar – 10 Mar"]
+  expect listed_closures(tab) == refit + ["Crown", "8 Mar – 10 Mar"]
   expect round_dates(tab).starts_with("23 Feb")
   tab.click("Redo")
   tab.reload()
-  expect closures(tab) == refit and round_dates(tab).starts_with("22 Feb")
+  expect listed_closures(tab) == refit and round_dates(tab).starts_with("22 Feb")
 }
 
 test "a new league keeps no closure, though it has the same pubs and next season's dates" {
   tab = open_season(refitting())
-  tab.click("League")
-  tab.click("Start a new league…")
+  start_new_league(tab)
   tab.type("League name", "Dale League")
   for at, name in ["Fleece", "Crown", "Drovers"] { tab.type("Pub {at + 1}", name) }
   tab.click("Add a team at pub 1")
   tab.type("First night", "2028-02-22")
   tab.type("Last night", "2028-04-06")
   draw_and_replace(tab)
-  expect closures(tab).is_empty() and round_dates(tab).starts_with("22 Feb")
+  expect listed_closures(tab).is_empty() and round_dates(tab).starts_with("22 Feb")
 }
 
 test "next season's rounds wait for a closure of every pub to end" {
   tab = open_after([:add_closure(shut(none, march(31) + 7, night_of(2028, 2, 25)))])
-  open_next_season(tab)
+  start_next_season(tab)
   draw_and_replace(tab)
   expect round_dates(tab) == "29 Feb, 7 Mar, 14 Mar, 21 Mar, 28 Mar, 4 Apr"
   expect slips(tab).is_empty()
@@ -357,7 +344,7 @@ test "next season's rounds wait for a closure of every pub to end" {
 
 test "next season is refused if a closure of every pub leaves it too short" {
   tab = open_after([:add_closure(shut(none, march(31) + 7, night_of(2028, 3, 3)))])
-  open_next_season(tab)
+  start_next_season(tab)
   tab.click("Draw the rounds")
   expect tab.texts(css("dialog .alert"))
     == ["6 weekly rounds need the season to last until Tuesday 11 April."]
@@ -372,9 +359,9 @@ test "the sample's next season has a closure that runs into it, and its own Chri
   tab.type("First night closed", "2028-03-01")
   tab.type("Last night closed", "2028-12-31")
   tab.click("Save")
-  open_next_season(tab)
+  start_next_season(tab)
   draw_and_replace(tab)
-  expect closures(tab)
+  expect listed_closures(tab)
     == ["The Drovers", "1 Mar – 31 Dec", "Every pub", "21 Dec – 3 Jan · Christmas"]
   expect tab.texts(css(".slip h3")).all(it => it.starts_with("Double Run v "))
   dates = ["17 Oct", "31 Oct", "14 Nov", "28 Nov", "12 Dec", "19 Dec"]
@@ -383,7 +370,7 @@ test "the sample's next season has a closure that runs into it, and its own Chri
 
 test "next season closes the right pub, if another tab changes the pubs while its form is open" {
   tab = open_season(refitting())
-  open_next_season(tab)
+  start_next_season(tab)
   other = open_tab("/")
   edit_league(other)
   other.click("Remove team 1 at pub 2")
@@ -392,14 +379,14 @@ test "next season closes the right pub, if another tab changes the pubs while it
 
   tab.type("Pub 1", "Golden Fleece")
   draw_and_replace(tab)
-  expect closures(tab) == refit and tab.count(css("dialog")) == 0
+  expect listed_closures(tab) == refit and tab.count(css("dialog")) == 0
 }
 
 test "next season's form keeps what's typed, and a closure that another tab has just added" {
   tab = open_after([])
-  open_next_season(tab)
+  start_next_season(tab)
   tab.type("League name", "Wolds")
   save_elsewhere(tab, refitting())
   draw_and_replace(tab)
-  expect closures(tab) == refit and tab.texts(css("h1")) == ["Wolds"]
+  expect listed_closures(tab) == refit and tab.texts(css("h1")) == ["Wolds"]
 }

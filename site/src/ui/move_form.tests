@@ -3,7 +3,7 @@ import ../helpers {
   aces, after, after_round_one, at_new_pub, at_pub, bobbins_visit_crown, crown, fleece_shuts, march,
   the,
 }
-import ../visits { open_after, open_season, save_elsewhere }
+import ../visits { edit_league, open_after, open_season, save_elsewhere, start_next_season }
 
 with test_tabs
 
@@ -49,14 +49,12 @@ test "both of a shut pub's teams move to a new one for good" {
   expect pubs_on_card(tab, "Dyers") == "Fleece Drovers Crown Woolpack Drovers Drovers"
 
   let_toasts_fade()
-  tab.click("League")
-  tab.click("Teams, pubs and dates…")
+  edit_league(tab)
   tab.type("Room at pub 4", "2 matches")
   tab.click("Save")
   expect tab.is_visible("League saved")
 
-  tab.click("League")
-  tab.click("Start next season…")
+  start_next_season(tab)
   expect tab.count(css(".pub-row select")) == 3
   expect ["Pub 1", "Pub 2", "Pub 3", "Team 1 at pub 3", "Team 2 at pub 3"].map(it => tab.value(it))
     == ["Crown", "Drovers", "Woolpack", "Aces", "Bobbins"]
@@ -81,8 +79,7 @@ test "a move is cut short, given a new pub, and removed" {
   tab.click(css(".moves li button"))
   tab.click("Remove")
   expect tab.is_visible("Move removed") and tab.is_visible("Every team plays at its own pub.")
-  tab.click("League")
-  tab.click("Teams, pubs and dates…")
+  edit_league(tab)
   expect tab.value("Pub 4") == "Star" and tab.value("Room at pub 4") == "3"
 }
 

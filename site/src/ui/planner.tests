@@ -1,6 +1,6 @@
 import test_tabs { BrowserTab, css, open_tab, wait }
 import ../helpers { after, drovers, march, shut, small_season, the }
-import ../visits { open_after, save_elsewhere }
+import ../visits { edit_league, open_after, restore, save_elsewhere, start_next_season }
 
 with test_tabs
 
@@ -18,8 +18,7 @@ test "a tab that slept through another's ticks doesn't erase them" {
 
 test "a new draw keeps a closure that another tab added while it was asking" {
   tab = open_after([])
-  tab.click("League")
-  tab.click("Teams, pubs and dates…")
+  edit_league(tab)
   tab.click("Remove team 1 at pub 2")
   tab.click("Save")
 
@@ -64,8 +63,7 @@ fn begin(tab: BrowserTab, way: Way) -> Text {
       "Save"
     }
     :amend | :redraw => {
-      tab.click("League")
-      tab.click("Teams, pubs and dates…")
+      edit_league(tab)
       tab.type("League name", "Wolds")
       if way == :amend { return "Save" }
       tab.type("First night", "2027-02-16")
@@ -73,16 +71,12 @@ fn begin(tab: BrowserTab, way: Way) -> Text {
       "Draw again"
     }
     :next_season => {
-      tab.click("League")
-      tab.click("Start next season…")
+      start_next_season(tab)
       tab.click("Draw the rounds")
       "Replace it"
     }
     :backup => {
-      tab.click("League")
-      tab.click("Open a backup…")
-      tab.add_file("season.json", "application/json", json.encode(small_season()))
-      tab.type("Choose a file", "season.json")
+      restore(tab, json.encode(small_season()))
       "Replace it"
     }
     :undo => "Undo"

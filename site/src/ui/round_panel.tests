@@ -1,6 +1,6 @@
 import test_tabs { css }
 import ../helpers { march, the }
-import ../visits { on_track, open_after, round_dates }
+import ../visits { on_track, open_after, round_dates, slips }
 
 with test_tabs
 
@@ -45,7 +45,7 @@ test "a ticked match stays on its night when its round is moved" {
 test "a postponed match drops into the tray" {
   tab = open_after([])
   tab.click("Postpone Dyers v Bobbins")
-  expect tab.texts(css(".slip h3, .slip .why")) == ["Dyers v Bobbins", "Postponed from Tue 2 Mar"]
+  expect slips(tab) == ["Dyers v Bobbins", "Postponed from Tue 2 Mar"]
 }
 
 test "rounds are put back a week until the season runs out" {

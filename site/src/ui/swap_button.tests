@@ -1,12 +1,10 @@
 import json
-import test_tabs { BrowserTab, css, open_tab }
+import test_tabs { BrowserTab, css }
 import ../changes { Change }
-import ../helpers { after_round_one, at_new_pub, crown, march, shut, the }
-import ../visits { on_track, open_season, restore }
+import ../helpers { after_round_one, at_new_pub, crown, dyers, march, shut, the }
+import ../visits { hand_over, on_track, open_season, save_backup, slips }
 
 with test_tabs
-
-const dyers = 3
 
 fn open_dale(changes: [Change]) -> BrowserTab { open_season(after_round_one(changes)) }
 
@@ -19,8 +17,6 @@ fn listed(tab: BrowserTab, round: Str) -> List<Text> {
   tab.click(css(".mat[aria-label^='Round {round},']"))
   tab.texts(css(".round li :is(b, small, .badge)"))
 }
-
-fn slips(tab: BrowserTab) -> List<Text> { tab.texts(css(".slip h3, .slip .why")) }
 
 // A team's lines for its matches against another.
 fn on_card(tab: BrowserTab, team: Str, against: Str) -> List<Text> {
@@ -56,10 +52,7 @@ test "a swap in the tray gets round a closure, and lasts through Undo, Redo, a r
   tab.click("Redo")
   tab.reload()
   expect on_card(tab, "Dyers", "Cobblers") == swapped
-  tab.click("League")
-  tab.click("Save a backup")
-  other = open_tab("/", browser: "laptop")
-  restore(other, tab.downloads()[0].body)
+  other = hand_over(tab)
   expect on_card(other, "Dyers", "Cobblers") == swapped
 }
 
@@ -91,9 +84,7 @@ test "teams that share a pub stay booked, their runs are flagged, and either mat
   expect listed(tab, round)[0] == pairing
   tab.click(swap_in("round", pairing))
   expect tab.is_visible("No team faces 3 away matches in a row.")
-  tab.click("League")
-  tab.click("Save a backup")
-  expect tab.downloads()[0].body == json.encode(after_round_one([])).bytes
+  expect save_backup(tab) == json.encode(after_round_one([])).bytes
 }
 
 test "a swap into a closed pub drops that match into the tray" {
