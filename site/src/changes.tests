@@ -2,7 +2,7 @@ import ./helpers {
   after, crown, february, fleece, fleece_room, in_tray, march, on_night, shut, small_league,
   small_season, the, two_played_at_once,
 }
-import ./histories { History }
+import ./histories { History, Step }
 import ./season { Refusal }
 
 test "a round takes its matches to its new night" {
@@ -226,31 +226,12 @@ test "the rounds can be drawn again until a match is played" {
   expect after([:mark_played([the("AD")]), :redraw(small_league(), [])]) fails Refusal.under_way
 }
 
-type Offset = Int where 0 <= it < 45
-type SmallId = Int where 0 <= it < 12
-type Kind = move | delay | close | reopen | book | postpone | play | unplay
-
-fn change_for(season: Season, kind: Kind, id: SmallId, offset: Offset) -> Change {
-  night = february(23) + offset
-  match kind {
-    :move => :move_round(id / 2, night)
-    :delay => :delay_from(id / 2)
-    :reopen if not season.closures.is_empty() => :remove_closure(id % season.closures.size)
-    :close | :reopen =>
-      :add_closure(shut(if id % 4 == 3 { none } else { id % 4 }, night, night + id))
-    :book => :book([(season.tray().first() else id, night)])
-    :postpone => :postpone(id)
-    :play => :mark_played([id])
-    :unplay => :mark_unplayed(id)
-  }
-}
-
-test "no match is displaced without cause, and no rounds share a night" (
-  steps: List<(Kind, SmallId, Offset)>,
+test "on any day of the week, no match is displaced without cause, and no rounds share a night" (
+  steps: List<Step>,
 ) {
   var season = small_season()
-  for (kind, id, offset) in steps {
-    season = apply(season, change_for(season, kind, id, offset)) catch _ { continue }
+  for step in steps {
+    season = apply(season, step.change(season, reach: :spread)) catch _ { continue }
     expect Set.of(season.round_nights).size == 6
     for other, fixture in season.fixtures {
       expect fixture.state != :displaced or season.obstacle(other, fixture.night) is not none
