@@ -1,10 +1,7 @@
 import ./calendar { night_of }
 import ./changes { apply }
 import ./fixtures { Fixture }
-import ./helpers {
-  aces, after, at_new_pub, at_pub, bobbins, crown, drovers, dyers, fleece, march, shut,
-  small_league, small_season, the,
-}
+import ./helpers { after, crown, fleece, small_league, small_season, the }
 import ./histories { History, Pick }
 import ./season { Refusal }
 import ./words
@@ -46,25 +43,6 @@ test "a new season skips blank rows, names teams after their pubs, and breaks fo
     == [(night_of(2027, 12, 21), night_of(2028, 1, 3))]
 }
 
-test "closures stay with their pubs when another pub leaves" {
-  season = after([
-    :add_closure(shut(crown, march(1), march(2))),
-    :add_closure(shut(drovers, march(3), march(4))),
-  ])
-  var draft = of(season.league)
-  _ = draft.pubs.remove(crown)
-  expect draft.change(season) is :redraw(_, kept) and kept == [shut(1, march(3), march(4))]
-}
-
-test "a season that's cut short and then drawn again over Christmas has just one break" {
-  var draft = Draft { ..of(small_league()), first: time.Date.of(2027, 10, 19) }
-  draft.last = time.Date.of(2028, 3, 23)
-  whole = draft.new_season()
-  short = apply(whole, :amend(League { ..whole.league, last_night: night_of(2027, 12, 16) }))
-  draft.pubs[crown].teams.push(TeamDraft { name: "Eagles" })
-  expect draft.change(short) is :redraw(_, kept) and kept == [christmas_break(2027)]
-}
-
 test "after the first tick, the first night and the teams' pubs are settled" {
   season = after([:mark_played([the("AD")])])
   var draft = of(season.league)
@@ -82,35 +60,6 @@ test "a new team can take over a leaver's matches, if that moves nobody else" {
   var draft = of(small_league())
   draft.pubs[fleece].teams[1] = TeamDraft { name: "Ewes" }
   expect draft.change(small_season()) is :amend(_)
-}
-
-test "next season has a team at the pub that it moved to for good, and no pub without a team" {
-  season = after([
-    :add_move(aces, at_new_pub("Star", march(1), to: march(8))),
-    :add_move(aces, at_new_pub("Woolpack", march(9))),
-    :add_move(bobbins, at_pub(drovers, march(1), to: small_league().last_night)),
-    :add_move(dyers, at_pub(crown, march(20))),
-  ])
-  next = following(season).season_after(season)
-  expect next.league.teams.map(it => "{it.name} {words.place(next, it.venue)}")
-    == ["Bobbins Fleece", "Cobblers Crown", "Dyers Crown", "Aces Woolpack"]
-  expect next.league.pubs.size == 3 and next.moves.is_empty()
-}
-
-test "a new pub is renamed and given room with no new draw, needs a name, and outlasts a draw" {
-  season = after([:add_move(aces, at_new_pub("Woolpack", march(1)))])
-  var draft = of(season.league)
-  draft.pubs[3].name = ""
-  expect draft.change(season) fails Mistake { message: "Every pub needs a name." }
-
-  draft.pubs[3].name = "Star"
-  draft.pubs[3].room = 2
-  amended = apply(season, draft.change(season))
-  expect amended.league.pubs[3] == Pub { name: "Star", room: 2 } and amended.moves == season.moves
-
-  draft.first = time.Date.of(2027, 2, 16)
-  drawn = apply(season, draft.change(season))
-  expect drawn.league.pubs == amended.league.pubs and drawn.moves.is_empty()
 }
 
 type Edit = add_team | remove_team | replace_team | add_pub

@@ -1,12 +1,18 @@
-// Which closures outlast a draw, whatever is done to the pubs in the league's form.
+// What a new draw and next season keep, whatever is done in the league's form. ui/redraws.tests
+// tries the same rules on the page.
+import time
 import ./calendar { date_of, night_of }
 import ./changes { apply }
 import ./drafts { Draft, Mistake, PubDraft, TeamDraft }
-import ./helpers { after, at_pub, crown, dyers, february, march, shut, small_league }
+import ./fixtures { Closure }
+import ./helpers {
+  aces, after, at_new_pub, at_pub, bobbins, crown, drovers, dyers, february, march, shut,
+  small_league,
+}
+import ./league { League, Pub }
 import ./sample { christmas_break }
 import ./season { Season }
-import ./fixtures { Closure }
-import ./league { League }
+import ./words
 
 // The first three are the small league's pubs.
 const names: List<Text> = ["Fleece", "Crown", "Drovers", "CROWN", " drovers ", "Star", "Plough"]
@@ -86,6 +92,45 @@ fn expect_closures_kept(before: Season, draft: Draft, drawn: Season) {
   expect drawn.closures == wanted
 }
 
+test "next season has a team at the pub that it moved to for good, and no pub without a team" {
+  season = after([
+    :add_move(aces, at_new_pub("Star", march(1), to: march(8))),
+    :add_move(aces, at_new_pub("Woolpack", march(9))),
+    :add_move(bobbins, at_pub(drovers, march(1), to: small_league().last_night)),
+    :add_move(dyers, at_pub(crown, march(20))),
+  ])
+  next = drafts.following(season).season_after(season)
+  expect next.league.teams.map(it => "{it.name} {words.place(next, it.venue)}")
+    == ["Bobbins Fleece", "Cobblers Crown", "Dyers Crown", "Aces Woolpack"]
+  expect next.league.pubs.size == 3 and next.moves.is_empty()
+}
+
+test "a new pub is renamed and given room with no new draw, needs a name, and outlasts a draw" {
+  season = after([:add_move(aces, at_new_pub("Woolpack", march(1)))])
+  var draft = drafts.of(season.league)
+  draft.pubs[3].name = ""
+  expect draft.change(season) fails Mistake { message: "Every pub needs a name." }
+
+  draft.pubs[3].name = "Star"
+  draft.pubs[3].room = 2
+  amended = apply(season, draft.change(season))
+  expect amended.league.pubs[3] == Pub { name: "Star", room: 2 } and amended.moves == season.moves
+
+  draft.first = time.Date.of(2027, 2, 16)
+  drawn = apply(season, draft.change(season))
+  expect drawn.league.pubs == amended.league.pubs and drawn.moves.is_empty()
+}
+
+test "closures stay with their pubs when another pub leaves" {
+  season = after([
+    :add_closure(shut(crown, march(1), march(2))),
+    :add_closure(shut(drovers, march(3), march(4))),
+  ])
+  var draft = drafts.of(season.league)
+  _ = draft.pubs.remove(crown)
+  expect draft.change(season) is :redraw(_, kept) and kept == [shut(1, march(3), march(4))]
+}
+
 test "a new draw books no closed pub, and closes no other" (story: Story) {
   before = story.season()
   draft = story.fill_in(drafts.of(before.league))
@@ -104,6 +149,15 @@ test "next season books no closed pub, and closes no other" (story: Story, has_m
   draft = story.fill_in(drafts.following(before))
   next = draft.season_after(before) catch Mistake(_) { return }
   expect_closures_kept(before, draft, next)
+}
+
+test "a season that's cut short and then drawn again over Christmas has just one break" {
+  var draft = Draft { ..drafts.of(small_league()), first: time.Date.of(2027, 10, 19) }
+  draft.last = time.Date.of(2028, 3, 23)
+  whole = draft.new_season()
+  short = apply(whole, :amend(League { ..whole.league, last_night: night_of(2027, 12, 16) }))
+  draft.pubs[crown].teams.push(TeamDraft { name: "Eagles" })
+  expect draft.change(short) is :redraw(_, kept) and kept == [christmas_break(2027)]
 }
 
 test "a draw over Christmas has one break, which is the secretary's if she has changed it" {
