@@ -1,5 +1,6 @@
 import test_tabs { BrowserTab, css, open_tab }
-import ./helpers { after, at_pub, fleece, march, shut, small_league, the }
+import ./changes { apply }
+import ./helpers { aces, after, at_pub, crown, fleece, fleece_room, march, shut, small_league, the }
 import ./league { League, Pub, Team, max_teams }
 import ./season { Season }
 import ./visits {
@@ -124,4 +125,38 @@ test "no form loses typing unasked, unless another tab changes the very thing th
 
   tab.reload()
   expect tab.browser_messages() == ["Leave site?"]
+}
+
+test "renaming a team elsewhere closes just a move's form, and renaming a pub closes either" {
+  tab = open_after([])
+  form = each(Form.new_closure, Form.new_move)
+  field = open_form(tab, form)
+  tab.type(field, "Flood")
+
+  var league = small_league()
+  is_team_renamed = each(true, false)
+  if is_team_renamed {
+    league.teams[aces].name = "Anvils"
+  } else {
+    league.pubs[crown].name = "Star"
+  }
+
+  save_elsewhere(tab, after([:amend(league)]))
+  if form == :new_closure and is_team_renamed {
+    expect tab.value(field) == "Flood"
+  } else {
+    expect tab.count(css("dialog")) == 0
+  }
+}
+
+test "a form stays gone if another tab changes the pubs and changes them back, even out of sight" {
+  season = after([:add_closure(shut(fleece, march(3), march(8)))])
+  tab = open_season(season)
+  _ = open_form(tab, each(Form.new_closure, Form.old_closure, Form.new_move))
+  expect tab.count(css("dialog")) == 1
+  tab.hide()
+  save_elsewhere(tab, apply(season, fleece_room(2)))
+  save_elsewhere(tab, season)
+  tab.show()
+  expect tab.count(css("dialog")) == 0
 }

@@ -1,6 +1,6 @@
 // Ways for page tests to open the page, and to read it back.
 import json
-import test_tabs { BrowserTab, css, open_tab }
+import test_tabs { BrowserTab, css, open_tab, wait }
 import ./changes { Change }
 import ./helpers { after }
 import ./season { Season }
@@ -19,6 +19,9 @@ pub fn open_season(season: Season) -> BrowserTab {
 
 // Opens the small season, as it is after these changes.
 pub fn open_after(changes: [Change]) -> BrowserTab { open_season(after(changes)) }
+
+// A test's clock stands still, so its toasts pile up over the corner of the window.
+pub fn let_toasts_fade() { wait(5s) }
 
 fn choose_from_menu(tab: BrowserTab, item: Str) {
   tab.click("League")

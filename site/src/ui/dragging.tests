@@ -153,6 +153,47 @@ test "a round that's aimed two nights from another lands there" {
   expect tab.is_visible("Round 5 on Thu 11 Mar")
 }
 
+// Drags from a day of March to one end of the board, which is a few nights outside the season.
+fn sweep_to_end(tab: BrowserTab, lane: Str, from: Int, is_right: Bool) {
+  tab.resize(1280, 900)
+  point(tab, lane, from)
+  tab.pointer_down()
+  tab.point_at(
+    css(lane),
+    if is_right { tab.bounding_box(css(lane)).width - 1.0 } else { 1.0 },
+    25.0,
+  )
+  tab.pointer_up()
+}
+
+test "a round that's dragged to the board's end lands on the last night, or swaps with the first" {
+  tab = open_after([])
+  if each(true, false) {
+    sweep_to_end(tab, mats, 30, true)
+    expect tab.is_visible("Round 6 on Thu 8 Apr")
+  } else {
+    sweep_to_end(tab, mats, 2, false)
+    expect round_dates(tab) == "2 Mar, 23 Feb, 9 Mar, 16 Mar, 23 Mar, 30 Mar"
+  }
+}
+
+test "a closure that's drawn to the board's end stops at the last night" {
+  tab = open_after([])
+  sweep_to_end(tab, ".lane[aria-label=Crown] .nights", 29, true)
+  expect tab.name_of(css(".span")) == "Crown closed 29 Mar – 8 Apr"
+}
+
+test "a round that's over catches a drop that's one night off, but not two" {
+  tab = open_after([:mark_played([the("AD"), the("CB")])])
+  tab.resize(1280, 900)
+  sweep(tab, mats, 2, -4)
+  expect round_dates(tab) == as_drawn
+  expect tab.is_visible("Round 1 has been played, and stays where it is")
+  sweep(tab, mats, 2, -3)
+  expect round_dates(tab) == "23 Feb, 25 Feb, 9 Mar, 16 Mar, 23 Mar, 30 Mar"
+  expect tab.is_visible("Round 2 on Thu 25 Feb · 2 matches are on a night that has passed")
+}
+
 type Hold = left | middle | right
 
 // Presses a round's mat, and returns how far that is to the right of its middle.

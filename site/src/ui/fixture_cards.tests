@@ -3,7 +3,7 @@ import ../changes { apply }
 import ../helpers { aces, at_new_pub, at_pub, crown, march, small_league, the }
 import ../league { League, Pub, Team }
 import ../season { Season }
-import ../visits { open_after, open_season }
+import ../visits { edit_league, open_after, open_season }
 
 with test_tabs
 
@@ -193,6 +193,26 @@ test "the sample's cards are printed two abreast" {
     expect pair[0].y == pair[1].y and pair[0].height == pair[1].height
     expect pair[0].x + pair[0].width < pair[1].x
   }
+}
+
+test "a card that's printed by itself is half a sheet wide, and has its team's byes" {
+  tab = open_after([])
+  edit_league(tab)
+  tab.click("Remove team 1 at pub 3")
+  tab.click("Save")
+  tab.click("Draw again")
+  tab.click("Fixture cards")
+  tab.type("Team", "Aces")
+  expect_whole_cards(print(tab), 1, 6)
+  expect 0.48 < tab.bounding_box(css(".fixture-card")).width / F64(sheet_width) < 0.5
+  expect tab.texts(css(".fixture-card td")).chunks(5).map(cells => cells[..3].join("|")) == [
+    "Tue 23 Feb|–|No match",
+    "Tue 2 Mar|H|Bobbins",
+    "Tue 9 Mar|A|Cobblers",
+    "Tue 16 Mar|A|Bobbins",
+    "Tue 23 Mar|H|Cobblers",
+    "Tue 30 Mar|–|No match",
+  ]
 }
 
 test "whatever the league's size, a card is whole, and is only wide if half a sheet can't hold it" {

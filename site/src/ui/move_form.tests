@@ -1,9 +1,11 @@
-import test_tabs { BrowserTab, css, wait }
+import test_tabs { BrowserTab, css }
 import ../helpers {
   aces, after, after_round_one, at_new_pub, at_pub, bobbins_visit_crown, crown, fleece_shuts, march,
   the,
 }
-import ../visits { edit_league, open_after, open_season, save_elsewhere, start_next_season }
+import ../visits {
+  edit_league, let_toasts_fade, open_after, open_season, save_elsewhere, start_next_season,
+}
 
 with test_tabs
 
@@ -20,9 +22,6 @@ fn begin_move(tab: BrowserTab, team: Str, venue: Str) {
   tab.type("Team", team)
   tab.type("Pub", venue)
 }
-
-// A test's clock stands still, so its toasts pile up over the corner of the window.
-fn let_toasts_fade() { wait(5s) }
 
 fn listed(tab: BrowserTab) -> List<Text> { tab.texts(css(".moves b, .moves small")) }
 
@@ -130,4 +129,18 @@ test "the form goes if another tab puts a different move in its place, or change
     ),
   )
   expect tab.count(css("dialog")) == 0
+}
+
+test "nights in the wrong order are refused, and Escape forgets them without asking" {
+  tab = open_after([])
+  tab.click("Move a team")
+  save_nights(tab, "2027-03-10", last: "2027-03-09")
+  expect tab.texts(css("dialog .alert")) == ["The last night can't be before the first."]
+  tab.press("escape")
+  expect tab.count(css("dialog")) == 0 and tab.browser_messages().is_empty()
+  expect listed(tab).is_empty()
+
+  tab.click("Move a team")
+  expect ["Team", "Pub", "First night", "Last night"].map(it => tab.value(it))
+    == ["{aces}", "{crown}", "2027-03-01", "2027-03-01"]
 }

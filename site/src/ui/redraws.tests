@@ -6,8 +6,8 @@ import ../fixtures { Closure }
 import ../helpers { after, bobbins_visit_crown, crown, drovers, march, shut }
 import ../season { Season }
 import ../visits {
-  edit_league, listed_closures, open_after, open_season, round_dates, save_elsewhere, slips,
-  start_new_league, start_next_season,
+  edit_league, let_toasts_fade, listed_closures, open_after, open_season, round_dates,
+  save_elsewhere, slips, start_new_league, start_next_season,
 }
 
 with test_tabs
@@ -35,6 +35,14 @@ fn replace_dyers(venue: Str) -> BrowserTab {
   edit_league(tab)
   tab.click("Remove team 1 at pub 3")
   add_eagles(tab, venue)
+  tab
+}
+
+fn sample_without_christmas() -> BrowserTab {
+  tab = open_tab("/")
+  tab.click("Every pub closed 21 Dec – 3 Jan")
+  tab.click("Remove")
+  let_toasts_fade()
   tab
 }
 
@@ -175,4 +183,36 @@ test "next season's form keeps what's typed, and a closure that another tab has 
   save_elsewhere(tab, refitting())
   draw_and_replace(tab)
   expect listed_closures(tab) == refit and tab.texts(css("h1")) == ["Wolds"]
+}
+
+test "a season that's stretched over Christmas and drawn again lists its new break first" {
+  tab = open_after([:add_closure(shut(crown, march(15), march(17)))])
+  edit_league(tab)
+  tab.type("First night", "2027-03-02")
+  tab.type("Last night", "2028-01-31")
+  tab.click("Save")
+  tab.click("Draw again")
+  expect listed_closures(tab)
+    == ["Every pub", "21 Dec – 3 Jan · Christmas", "Crown", "15 Mar – 17 Mar"]
+  expect round_dates(tab) == "2 Mar, 9 Mar, 16 Mar, 23 Mar, 30 Mar, 6 Apr"
+  expect slips(tab) == ["Cobblers v Dyers", "Crown is closed on Tue 16 Mar"]
+}
+
+test "a Christmas break that she has removed stays out of a new draw" {
+  tab = sample_without_christmas()
+  edit_league(tab)
+  tab.type("First night", "2027-10-26")
+  tab.click("Save")
+  tab.click("Draw again")
+  expect tab.texts(css(".closures b")) == ["The Fleece", "The Woolpack"]
+  expect tab.texts(css(".mat small"))[8..10] == ["21 Dec", "28 Dec"]
+}
+
+test "next season has a Christmas break, though she removed this season's" {
+  tab = sample_without_christmas()
+  start_next_season(tab)
+  draw_and_replace(tab)
+  expect listed_closures(tab) == ["Every pub", "21 Dec – 3 Jan · Christmas"]
+  expect tab.is_visible("Fixture calendar, 2028–29")
+  expect tab.texts(css(".mat small"))[9..11] == ["19 Dec", "9 Jan"]
 }

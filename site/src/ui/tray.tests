@@ -1,9 +1,10 @@
 import test_tabs { css, in_row }
+import ../changes { Change }
 import ../helpers {
   aces, after_round_one, at_pub, bobbins, bobbins_visit_crown, crown, drovers, february, fleece,
   fleece_shuts, march, shut, the,
 }
-import ../visits { day_of, on_track, open_after, open_season }
+import ../visits { day_of, on_track, open_after, open_season, slips }
 
 with test_tabs
 
@@ -53,6 +54,19 @@ test "a night of her own is checked, and may be on any day" {
   tab.type("Or any other night", "2027-02-28")
   tab.click("Book")
   expect tab.is_visible("Aces v Cobblers on Sun 28 Feb")
+}
+
+test "a night of her own is refused for a closed pub ahead of a team that's playing" {
+  (closures, reason) = each(
+    (List<Change>(), "Dyers already play on Tue 9 Mar"),
+    ([:add_closure(shut(drovers, march(9), march(9)))], "Drovers is closed on Tue 9 Mar"),
+  )
+  tab = open_after([Change.postpone(the("DB"))] + closures)
+  tab.click("All 7 nights")
+  tab.type("Or any other night", "2027-03-09")
+  tab.click("Book")
+  expect tab.is_visible(reason)
+  expect slips(tab) == ["Dyers v Bobbins", "Postponed from Tue 2 Mar"]
 }
 
 test "a postponed match can be put back" {
