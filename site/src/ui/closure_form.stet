@@ -1,35 +1,23 @@
 // The dialog for adding a closure without a pointer, or for changing one.
-import router
 import time
-import widgets/dialog
 import ../calendar { date_of }
 import ../changes { Change }
 import ../fixtures { Closure }
-import ../league { Pub, PubId }
-import ../words
+import ../league { League, PubId }
+import ./forms { ChangeDialog, Editing, Request }
 import ./planner
 
+// With no venue, every pub is closed.
+data Fields { venue: PubId?, first: time.Date?, last: time.Date?, reason: Text }
+
+var editing: Editing<Fields>? = none
+
 // A new closure has no index.
-data Editing { index: Size?, start: Closure, pubs: List<Pub> }
-
-var editing: Editing? = none
-
-// The form knows its closure and the pubs by their places, so it goes if another tab changes those.
-live is_stale = @editing is some(it)
-  and (it.pubs != planner.league.pubs
-    or (it.index is some(at) and planner.season.closures.get(at) != it.start))
-
-task close_when_stale {
-  run while @is_stale
-
-  close()
-}
-
 pub fn open(index: Size?) {
-  @editing = Editing { index, start: closure_at(index), pubs: planner.league.pubs }
+  Closure { venue, from, to, reason } = closure_at(index)
+  start = Fields { venue, first: date_of(from), last: date_of(to), reason }
+  @editing = Editing { index, start }
 }
-
-fn close() { @editing = none }
 
 fn closure_at(index: Size?) -> Closure {
   if index is some(at) { return planner.season.closures[at] }
@@ -37,78 +25,53 @@ fn closure_at(index: Size?) -> Closure {
   Closure { venue: 0, from: night, to: night }
 }
 
-pub view ClosureDialog() {
-  if @editing is some(it) and not @is_stale {
-    <dialog.Dialog aria-label="Closure" on.close={close()}>
-      <ClosureForm index={it.index} start={it.start}/>
-    </dialog.Dialog>
+// The season takes any closure, so it's the form that refuses nights that make no sense.
+fn Fields.request(self, index: Size?, league: League) -> Request {
+  from = @first?.day_number() else return :blank
+  to = @last?.day_number() else return :blank
+  if to < from {
+    return :mistaken("The last night can't be before the first.")
   }
+
+  closure = Closure { venue: @venue, from, to, reason: @reason.trim() }
+  if not closure.touches(league) { return :mistaken("Those nights are all outside the season.") }
+  :ready(if index is some(at) { :replace_closure(at, closure) } else { :add_closure(closure) })
 }
 
-view ClosureForm(index: Size?, start: Closure) {
-  var venue: PubId? = start.venue
-  var first: time.Date? = date_of(start.from)
-  var last: time.Date? = date_of(start.to)
-  var reason = start.reason
-  var problem = ""
-  live is_untouched = @venue == start.venue
-    and @first == date_of(start.from)
-    and @last == date_of(start.to)
-    and @reason == start.reason
+pub view ClosureDialog() {
+  if @editing is some(it) { <ClosureForm index={it.index} start={it.start}/> }
+}
 
-  task guard_typing {
-    run while not @is_untouched
+view ClosureForm(index: Size?, start: Fields) {
+  var fields = start
+  live listed: Closure? = if index is some(at) { planner.season.closures.get(at) } else { none }
 
-    await router.ask_before_leaving("Discard what you've typed?")
-  }
+  <ChangeDialog
+    label="Closure"
+    title={if index is none { "Close a pub" } else { "Change this closure" }}
+    basis={(@listed, planner.league.pubs)}
+    has_typing={@fields != start}
+    request={@fields.request(index, planner.league)}
+    removal={index.map(at => Change.remove_closure(at))}
+    on.close={@editing = none}
+  >
+    <ClosureFields fields={edit @fields}/>
+  </ChangeDialog>
+}
 
-  fn finish(change: Change) {
-    planner.apply(copy planner.season, change) catch refusal {
-      @problem = "{words.refusal(planner.season, refusal)}."
-      return
-    }
-
-    close()
-  }
-
-  fn submit() {
-    from = @first?.day_number() else return
-    to = @last?.day_number() else return
-    if to < from {
-      @problem = "The last night can't be before the first."
-    } else if not (Closure { venue: @venue, from, to }).touches(planner.league) {
-      @problem = "Those nights are all outside the season."
-    } else {
-      closure = Closure { venue: @venue, from, to, reason: @reason.trim() }
-      finish(if index is some(at) { :replace_closure(at, closure) } else { :add_closure(closure) })
-    }
-  }
-
-  <form on.submit={submit()}>
-    <h2>
-      if index is none { "Close a pub" } else { "Change this closure" }
-    </h2>
-    <label>
-      "Pub"
-      <select value={edit @venue}>
-        for id, it in planner.league.pubs key id { <option value="{id}">{it.name}</option> }
-        <option value="">"Every pub"</option>
-      </select>
-    </label>
-    <div class="pair">
-      <label>"First night closed" <input type="date" required value={edit @first}/></label>
-      <label>"Last night closed" <input type="date" required value={edit @last}/></label>
-    </div>
-    <label>"Reason" <input placeholder="Refit, darts final, snow…" value={edit @reason}/></label>
-    if not @problem.is_empty() { <p class="alert danger" role="alert">{@problem}</p> }
-    <footer>
-      if index is some(at) {
-        <button type="button" class="ghost danger apart" on.click={finish(:remove_closure(at))}>
-          "Remove"
-        </button>
-      }
-      <button type="button" on.click={close()}>"Cancel"</button>
-      <button class="primary">"Save"</button>
-    </footer>
-  </form>
+view ClosureFields(edit fields: Fields) {
+  <label>
+    "Pub"
+    <select value={edit @fields.venue}>
+      for id, it in planner.league.pubs key id { <option value="{id}">{it.name}</option> }
+      <option value="">"Every pub"</option>
+    </select>
+  </label>
+  <div class="pair">
+    <label>"First night closed" <input type="date" required value={edit @fields.first}/></label>
+    <label>"Last night closed" <input type="date" required value={edit @fields.last}/></label>
+  </div>
+  <label>
+    "Reason" <input placeholder="Refit, darts final, snow…" value={edit @fields.reason}/>
+  </label>
 }

@@ -1,13 +1,12 @@
 // The dialog for moving a team to another pub, or for changing a move.
-import router
 import time
 import unicode
-import widgets/dialog
 import ../calendar { Night, date_of }
 import ../changes { Change }
 import ../league { Pub, PubId, Room, Team, TeamId, max_room }
 import ../moves { Host, Move, Terms }
 import ../words
+import ./forms { ChangeDialog, Editing, Request }
 import ./planner
 
 // With no venue, the move is to a new pub, which has this name and room.
@@ -21,36 +20,21 @@ data Fields {
   is_for_good: Bool = false,
 }
 
-// `listed` is the move that's being changed, and its index.
-data Editing { listed: (Size, Move)?, start: Fields, pubs: List<Pub>, teams: List<Team> }
-
-var editing: Editing? = none
-
-// The form knows its move, the pubs and the teams by their places, so it goes if another tab
-// changes those.
-live is_stale = @editing is some(it)
-  and (it.pubs != planner.league.pubs
-    or it.teams != planner.league.teams
-    or (it.listed is some((at, move)) and planner.season.moves.get(at) != move))
-
-task close_when_stale {
-  run while @is_stale
-
-  close()
-}
+var editing: Editing<Fields>? = none
 
 // The form starts with as much of these nights as is still to come.
 pub fn open_new(team: TeamId, from: Night, to: Night) {
   first = max(from, planner.today).clamp(planner.league.first_night, planner.league.last_night)
   last = max(to, first)
-  open(none, Fields { team, venue: other_pub(team), first: date_of(first), last: date_of(last) })
+  start = Fields { team, venue: other_pub(team), first: date_of(first), last: date_of(last) }
+  @editing = Editing { index: none, start }
 }
 
 pub fn open_listed(index: Size) {
-  move = planner.season.moves[index]
-  Move { team, venue, from, to } = move
+  Move { team, venue, from, to } = planner.season.moves[index]
   last = date_of(to else from)
-  open((index, move), Fields { team, venue, first: date_of(from), last, is_for_good: to is none })
+  start = Fields { team, venue, first: date_of(from), last, is_for_good: to is none }
+  @editing = Editing { index, start }
 }
 
 fn other_pub(team: TeamId) -> PubId? {
@@ -58,18 +42,10 @@ fn other_pub(team: TeamId) -> PubId? {
   if planner.league.teams[team].venue == 0 { 1 } else { 0 }
 }
 
-fn open(listed: (Size, Move)?, start: Fields) {
-  @editing = Editing { listed, start, pubs: planner.league.pubs, teams: planner.league.teams }
-}
-
-fn close() { @editing = none }
-
-pub view MoveDialog() {
-  if @editing is some(it) and not @is_stale {
-    <dialog.Dialog aria-label="Team's move" on.close={close()}>
-      <MoveForm index={it.listed.map(((at, _)) => at)} start={it.start}/>
-    </dialog.Dialog>
-  }
+// The season refuses a move that makes no sense, so the form has no checks of its own.
+fn Fields.request(self, index: Size?) -> Request {
+  terms = @terms() else return :blank
+  :ready(if index is some(at) { :replace_move(at, terms) } else { :add_move(@team, terms) })
 }
 
 fn Fields.terms(self) -> Terms? {
@@ -84,48 +60,26 @@ fn Fields.terms(self) -> Terms? {
   Terms { host, from, to: try @last?.day_number() }
 }
 
+pub view MoveDialog() {
+  if @editing is some(it) { <MoveForm index={it.index} start={it.start}/> }
+}
+
+// Unlike a closure, a move names a team, so the teams are part of its form's basis.
 view MoveForm(index: Size?, start: Fields) {
   var fields = start
-  var problem = ""
+  live listed: Move? = if index is some(at) { planner.season.moves.get(at) } else { none }
 
-  task guard_typing {
-    run while @fields != start
-
-    await router.ask_before_leaving("Discard what you've typed?")
-  }
-
-  fn finish(change: Change) {
-    planner.apply(copy planner.season, change) catch refusal {
-      @problem = "{words.refusal(planner.season, refusal)}."
-      return
-    }
-
-    close()
-  }
-
-  fn submit() {
-    terms = @fields.terms() else return
-    finish(
-      if index is some(at) { :replace_move(at, terms) } else { :add_move(@fields.team, terms) }
-    )
-  }
-
-  <form on.submit={submit()}>
-    <h2>
-      if index is none { "Move a team" } else { "Change this move" }
-    </h2>
+  <ChangeDialog
+    label="Team's move"
+    title={if index is none { "Move a team" } else { "Change this move" }}
+    basis={(@listed, planner.league.pubs, planner.league.teams)}
+    has_typing={@fields != start}
+    request={@fields.request(index)}
+    removal={index.map(at => Change.remove_move(at))}
+    on.close={@editing = none}
+  >
     <MoveFields fields={edit @fields} is_listed={index is not none}/>
-    if not @problem.is_empty() { <p class="alert danger" role="alert">{@problem}</p> }
-    <footer>
-      if index is some(at) {
-        <button type="button" class="ghost danger apart" on.click={finish(:remove_move(at))}>
-          "Remove"
-        </button>
-      }
-      <button type="button" on.click={close()}>"Cancel"</button>
-      <button class="primary">"Save"</button>
-    </footer>
-  </form>
+  </ChangeDialog>
 }
 
 view MoveFields(edit fields: Fields, is_listed: Bool) {
