@@ -1,10 +1,10 @@
 // The dialog for changing the league, or for starting a new season in place of this one.
-import router
 import widgets/dialog
 import ../drafts { Draft, Mistake }
 import ../sample
-import ../season { Refusal }
+import ../season { Refusal, Season }
 import ../words
+import ./forms { Problem, TypingGuard, discard_question }
 import ./league_fields { LeagueFields }
 import ./planner
 import ./selection
@@ -29,13 +29,15 @@ fn first_draft(purpose: Purpose) -> Draft {
   }
 }
 
-// The form starts over if another tab changes the league that it's amending. Next season's knows
-// the pubs by their places, to give them their closures, so it starts over if those change.
+// A form starts over if another tab changes its key, which is what it relies on in this season.
+// Next season's knows the pubs by their places, to give them their closures.
 pub view LeagueDialog() {
-  if @open_for is some(purpose) {
-    amended = if purpose == :amend { some(planner.league) } else { none }
-    pubs = if purpose == :next_season { some(planner.league.pubs) } else { none }
-    <LeagueForm key={(amended, pubs)} purpose={purpose}/>
+  purpose = @open_for else return
+
+  match purpose {
+    :amend => <LeagueForm purpose={purpose} key={planner.league}/>
+    :next_season => <LeagueForm purpose={purpose} key={planner.league.pubs}/>
+    :new_league => <LeagueForm purpose={purpose}/>
   }
 }
 
@@ -43,13 +45,7 @@ view LeagueForm(purpose: Purpose) {
   var start = first_draft(purpose)
   var draft = @start
   var problem = ""
-  live is_untouched = @draft == @start
-
-  task guard_typing {
-    run while not @is_untouched
-
-    await router.ask_before_leaving("Discard what you've typed?")
-  }
+  live has_typing = @draft != @start
 
   action submit() {
     skip if running
@@ -66,16 +62,13 @@ view LeagueForm(purpose: Purpose) {
   action leave() {
     skip if running
 
-    if @is_untouched
-        or await dialog.confirm(
-          "Discard what you've typed?",
-          accept: "Discard",
-          decline: "Go back",
-        ) {
+    if not @has_typing
+        or await dialog.confirm(discard_question, accept: "Discard", decline: "Go back") {
       close()
     }
   }
 
+  <TypingGuard has_typing={@has_typing}/>
   <dialog.AlertDialog class="league" aria-label={purpose.title} on.close={leave()}>
     <form on.submit={submit()}>
       <h2>{purpose.title}</h2>
@@ -84,7 +77,7 @@ view LeagueForm(purpose: Purpose) {
         is_locked={purpose == :amend and planner.season.is_under_way()}
       />
       <footer>
-        if not @problem.is_empty() { <p class="alert danger" role="alert">{@problem}</p> }
+        <Problem message={@problem}/>
         <button type="button" on.click={close()}>"Cancel"</button>
         <button class="primary">{purpose.action_label}</button>
       </footer>
@@ -92,24 +85,29 @@ view LeagueForm(purpose: Purpose) {
   </dialog.AlertDialog>
 }
 
+// The form stays open if she says no to a question.
 fn save(draft: Draft, purpose: Purpose) {
-  if purpose == :amend {
-    seen = copy planner.season
-    change = draft.change(seen)
-    if change is :redraw(_, _) and not await may_redraw() { return }
-    planner.apply(seen, change)
-  } else {
-    next = if purpose == :next_season {
-      draft.season_after(planner.season)
-    } else {
-      draft.new_season()
-    }
-
-    if not await planner.replace_season(next) { return }
-    selection.reset()
+  is_saved = match purpose {
+    :amend => await amend(draft)
+    :next_season => await begin(draft.season_after(planner.season))
+    :new_league => await begin(draft.new_season())
   }
 
-  close()
+  if is_saved { close() }
+}
+
+fn amend(draft: Draft) -> Bool {
+  seen = copy planner.season
+  change = draft.change(seen)
+  if change is :redraw(_, _) and not await may_redraw() { return false }
+  planner.apply(seen, change)
+  true
+}
+
+fn begin(next: Season) -> Bool {
+  if not await planner.replace_season(next) { return false }
+  selection.reset()
+  true
 }
 
 fn may_redraw() -> Bool {
