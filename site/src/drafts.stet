@@ -1,13 +1,16 @@
-// A league as it's being typed, and how that becomes a real one.
+// A league as it's being typed, and the season or the change that saving it makes.
 import time
 import unicode
 import ./calendar { Night, Weekday, date_of, long_date }
 import ./changes { Change }
 import ./draw
+import ./draw_closures
 import ./fixtures { Closure, weekly_nights }
 import ./league { League, Pub, PubId, Room, RunLength, Team, TeamId, max_nights, max_teams }
-import ./sample { christmas_break, sample_league }
+import ./sample { sample_league }
 import ./season { Season }
+
+part draft_checks
 
 // `was` is the team's or the pub's place in the league that the draft began from.
 pub data TeamDraft { was: TeamId? = none, name: Text = "" }
@@ -27,8 +30,6 @@ pub data Draft {
   spare_days: List<Weekday>,
   long_run: RunLength,
 }
-
-pub data Mistake { message: Text }
 
 pub fn of(league: League) -> Draft {
   var pubs = List<PubDraft>()
@@ -86,101 +87,29 @@ fn Draft.filled_pubs(self) -> List<PubDraft> {
   )
 }
 
-fn insist(holds: Bool, message: Str) {
-  if not holds { fail Mistake { message } }
-}
-
-fn check_names(names: [Text], kind: Str) {
-  var seen = Set<Text>()
-  for name in names {
-    insist(not name.is_empty(), "Every {kind} needs a name.")
-    insist(not seen.has(unicode.name_key(name)), "There are two {kind}s called {name}.")
-    seen.add(unicode.name_key(name))
-  }
-}
-
-fn Draft.nights(self) -> (Night, Night) {
-  (some(first), some(last)) = (@first, @last)
-    else fail Mistake { message: "Give the first and last nights." }
-  insist(2000 <= first.year < 3000, "Check the year of the first night.")
-  insist(first < last, "The last night has to come after the first.")
-  insist(time.days_between(first, last) < max_nights, "A season can't be longer than a year.")
-  (first.day_number(), last.day_number())
-}
-
-fn Draft.league(self) -> League {
-  var pubs = List<Pub>(), teams = List<Team>()
-  for venue, it in @filled_pubs() {
-    pubs.push(Pub { name: unicode.trim(it.name), room: it.room })
-    for team in 0..it.teams.size { teams.push(Team { name: it.team_name(team), venue }) }
-  }
-
-  name = unicode.trim(@name)
-  insist(not name.is_empty(), "The league needs a name.")
-  check_names(pubs.map(it => it.name), "pub")
-  check_names(teams.map(it => it.name), "team")
-  insist(2 <= teams.size <= max_teams, "A league has from 2 to {max_teams} teams.")
-  (first_night, last_night) = @nights()
-  League {
-    name,
-    pubs,
-    teams,
-    first_night,
-    last_night,
-    spare_days: @spare_days,
-    long_run: @long_run,
-  }
-}
-
-// The Christmas break, if the season reaches it and doesn't keep it already.
-fn holidays(league: League, kept: [Closure]) -> List<Closure> {
-  usual = christmas_break(date_of(league.first_night).year)
-  if usual.touches(league) and not kept.any(it => is_same_break(it, usual)) { [usual] } else { [] }
-}
-
-// The secretary may have changed the break's name, or its dates.
-fn is_same_break(kept: Closure, usual: Closure) -> Bool {
-  has_its_dates = kept.from == usual.from and kept.to == usual.to
-  overlaps = kept.from <= usual.to and usual.from <= kept.to
-  kept.venue is none and (has_its_dates or (overlaps and kept.reason == usual.reason))
-}
-
-// A pub keeps its row whatever it's renamed. If that has gone, a new row with its name stands for
-// it.
-fn row_of(before: League, venue: PubId, pubs: [PubDraft]) -> PubId? {
-  if pubs.find_where(it => it.was == venue) is some(row) { return row }
-  name = unicode.name_key(before.pubs[venue].name)
-  pubs.find_where(it => it.was is none and unicode.name_key(it.name) == name)
-}
-
-// The season's closures that reach into the league's dates, apart from those of pubs that have
-// left.
-fn kept_closures(season: Season, pubs: [PubDraft], league: League) -> List<Closure> {
-  season.closures.filter(it => it.touches(league)).filter_map(closure => {
-    venue = closure.venue else return closure
-    Closure { ..closure, venue: try row_of(season.league, venue, pubs) }
-  })
-}
-
-fn check_length(league: League, closures: [Closure]) {
-  rounds = draw.round_count(league.teams.size)
-  end = weekly_nights(closures, league.first_night, rounds)[rounds - 1]
-  until = Night.of(end).map(night => long_date(night)) else "the pubs reopen"
-  insist(end <= league.last_night, "{rounds} weekly rounds need the season to last until {until}.")
-}
-
 pub fn Draft.new_season(self) -> Season { first_draw(@league(), []) }
 
 // The draft has to have begun from this season's list of pubs.
 pub fn Draft.season_after(self, season: Season) -> Season {
   league = @league()
-  first_draw(league, kept_closures(season, @filled_pubs(), league))
+  first_draw(league, @kept_closures(season, league))
 }
 
 fn first_draw(league: League, kept: [Closure]) -> Season {
-  closures = kept + holidays(league, kept)
+  closures = draw_closures.with_christmas(kept, league)
   check_length(league, closures)
   Season(league, closures)
+}
+
+// The rounds are drawn again only if the first night changes, or who plays where.
+pub fn Draft.change(self, season: Season) -> Change {
+  (before, league) = (season.league, @league())
+  has_same_places = league.has_same_homes(before) and keep_their_places(@filled_pubs())
+  if has_same_places and league.first_night == before.first_night { return :amend(league) }
+
+  closures = draw_closures.with_christmas(@kept_closures(season, league), league, redrawn: before)
+  check_length(league, closures)
+  :redraw(league, closures)
 }
 
 // Matches know their pubs and teams by place, so one that moved would get another's matches. A new
@@ -191,14 +120,6 @@ fn keep_their_places(pubs: [PubDraft]) -> Bool {
     and (every id, it in teams { it.was is none or it.was == id })
 }
 
-// The rounds are drawn again only if the first night changes, or who plays where.
-pub fn Draft.change(self, season: Season) -> Change {
-  (before, league, pubs) = (season.league, @league(), @filled_pubs())
-  has_same_places = league.has_same_homes(before) and keep_their_places(pubs)
-  if has_same_places and league.first_night == before.first_night { return :amend(league) }
-
-  kept = kept_closures(season, pubs, league)
-  closures = holidays(league, kept).filter(closure => not closure.touches(before)) + kept
-  check_length(league, closures)
-  :redraw(league, closures)
+fn Draft.kept_closures(self, season: Season, league: League) -> List<Closure> {
+  draw_closures.kept_from(season, league, @filled_pubs().map(it => it.was))
 }

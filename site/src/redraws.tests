@@ -4,13 +4,13 @@ import time
 import ./calendar { date_of, night_of }
 import ./changes { apply }
 import ./drafts { Draft, Mistake, PubDraft, TeamDraft }
+import ./draw_closures { christmas_break }
 import ./fixtures { Closure }
 import ./helpers {
   aces, after, at_new_pub, at_pub, bobbins, crown, drovers, dyers, february, march, shut,
   small_league,
 }
 import ./league { League, Pub }
-import ./sample { christmas_break }
 import ./season { Season }
 import ./words
 

@@ -1,5 +1,6 @@
 // The league that a first visit shows. Its teams are made up, and its dates follow today's.
 import ./calendar { Night, date_of, night_of, on_or_after }
+import ./draw_closures { christmas_break }
 import ./fixtures { Closure }
 import ./league { League, Pub, Team }
 import ./season { Season }
@@ -21,15 +22,6 @@ const woolpack = 3
 pub fn winter_to_plan(today: Night) -> Int {
   date = date_of(today)
   if date.month == 1 { date.year - 1 } else { date.year }
-}
-
-pub fn christmas_break(year: Int) -> Closure {
-  Closure {
-    venue: none,
-    from: night_of(year, 12, 21),
-    to: night_of(year + 1, 1, 3),
-    reason: "Christmas",
-  }
 }
 
 pub fn sample_league(year: Int) -> League {
