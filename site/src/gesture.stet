@@ -3,20 +3,40 @@ import ./calendar { Night, night_of, weekday_of }
 import ./changes { Change }
 import ./fixtures { Closure, Round }
 import ./league { League, PubId }
+import ./scale { Carry }
 import ./season { Season }
 
 pub type Part = start | body | end
 pub type Grip = round(Round) | lane(PubId?) | closure(index: Size, Part)
 
-// The pointer went down on the night `from`, and is now on `to`. For a round, `to` is as many
-// nights from `from` as its mat's middle has been carried, which may take it outside the season.
-pub data Gesture { grip: Grip, from: Night, to: Night }
+// The pointer went down on the night `from`, and is now on the night `to`.
+pub data Sweep { from: Night, to: Night }
+
+// A round goes by how many nights its mat has been carried, so it doesn't matter where the mat is
+// held. That may aim it outside the season.
+pub type Gesture =
+  | round(Round, nights_carried: Carry)
+  | lane(PubId?, Sweep)
+  | closure(index: Size, Part, Sweep)
+
+// `start` and `now` are where the pointer was pressed and is, as fractions of the board's width.
+pub fn Grip.gesture(self, league: League, start: F64, now: F64) -> Gesture {
+  sweep = Sweep { from: scale.night_at(league, start), to: scale.night_at(league, now) }
+  match self {
+    :round(round) => :round(round, scale.nights_carried(league, now - start))
+    :lane(venue) => :lane(venue, sweep)
+    :closure(index, part) => :closure(index, part, sweep)
+  }
+}
 
 pub fn Gesture.change(self, season: Season) -> Change {
-  match @grip {
-    :round(round) => :move_round(round, @landing(season, season.round_nights[round]))
-    :lane(venue) => :add_closure(Closure { venue, from: min(@from, @to), to: max(@from, @to) })
-    :closure(index, part) => :replace_closure(index, @reshape(season.closures[index], part))
+  match self {
+    :round(round, carried) =>
+      :move_round(round, landing(season, season.round_nights[round], carried))
+    :lane(venue, Sweep { from, to }) =>
+      :add_closure(Closure { venue, from: min(from, to), to: max(from, to) })
+    :closure(index, part, sweep) =>
+      :replace_closure(index, sweep.reshape(season.closures[index], part))
   }
 }
 
@@ -24,14 +44,14 @@ pub fn Gesture.change(self, season: Season) -> Change {
 // the earlier of two. Moving it there swaps them.
 pub proof fn a_drop_finds_the_round_under_it(
   season: Season,
-  it: Gesture,
   round: Round,
+  carried: Carry,
   night: Night,
 ) {
-  require it.grip == :round(round) and round < season.round_nights.size and it.to != it.from
+  require round < season.round_nights.size and carried != 0
 
   spec own = season.round_nights[round]
-  spec aim = own + it.to - it.from
+  spec aim = own + carried
   spec is_the_nearest = every rival in season.round_nights {
     rival == own
       or (night - aim).abs() < (rival - aim).abs()
@@ -42,16 +62,16 @@ pub proof fn a_drop_finds_the_round_under_it(
       and night != own
       and aim - 1 <= night <= aim + 1
       and is_the_nearest {
-    it.change(season) == :move_round(round, night)
+    Gesture.round(round, carried).change(season) == :move_round(round, night)
   }
 }
 
 // A round lands on another round, or else on the nearest night that the league plays. A night is
 // only a few pixels wide, so a round, and then the usual night of the week, catch a drop that's one
 // off.
-fn Gesture.landing(self, season: Season, start: Night) -> Night {
-  if @to == @from { return start }
-  aim = start + @to - @from
+fn landing(season: Season, start: Night, carried: Carry) -> Night {
+  if carried == 0 { return start }
+  aim = start + carried
   in_reach = season.round_nights.filter(night => night != start and (night - aim).abs() <= 1)
   if in_reach.min_by(night => ((night - aim).abs(), night)) is some(night) { return night }
 
@@ -62,7 +82,7 @@ fn Gesture.landing(self, season: Season, start: Night) -> Night {
   usual else nights.min_by(night => (night - aim).abs()) else start
 }
 
-fn Gesture.reshape(self, closure: Closure, part: Part) -> Closure {
+fn Sweep.reshape(self, closure: Closure, part: Part) -> Closure {
   match part {
     :start => Closure { ..closure, from: min(@to, closure.to) }
     :end => Closure { ..closure, to: max(@to, closure.from) }
@@ -71,7 +91,7 @@ fn Gesture.reshape(self, closure: Closure, part: Part) -> Closure {
 }
 
 // A pub that has shut for good may have been given the last date that there is.
-fn Gesture.slide(self, night: Night) -> Night {
+fn Sweep.slide(self, night: Night) -> Night {
   (night + @to - @from).clamp(night_of(0, 1, 1), night_of(9999, 12, 31))
 }
 

@@ -32,8 +32,11 @@ pub fn night_at(league: League, fraction: F64) -> Night {
   league.first_night + offset.to_int_clamped(0, league.last_night - league.first_night)
 }
 
+// No season is longer than this, so it's as far as anything can be carried across the board.
+pub type Carry = Int where -max_nights <= it <= max_nights
+
 // How many nights on a night's middle is, once it's carried this fraction of the way across.
-pub fn nights_carried(league: League, fraction: F64) -> Int {
+pub fn nights_carried(league: League, fraction: F64) -> Carry {
   (fraction * F64(7 * weeks(league)) + 0.5).floor().to_int_clamped(-max_nights, max_nights)
 }
 

@@ -2,7 +2,6 @@
 import page
 import ../changes
 import ../gesture { Gesture, Grip }
-import ../scale
 import ../season { Season }
 import ../words
 import ./planner
@@ -10,7 +9,11 @@ import ./planner
 // A press that wanders less than this many pixels is only a click.
 const slack = 4.0
 
-data Drag { gesture: Gesture, pointer: Int, start_x: F64, start_fraction: F64, revision: Int }
+// Where the pointer is, in the window's pixels and as a fraction of the way across the board. The
+// board can scroll under the pointer, so neither follows from the other.
+data Spot { x: F64, fraction: F64 }
+
+data Drag { grip: Grip, pointer: Int, start: Spot, now: Spot, revision: Int }
 pub data Preview { season: Season, caption: Text, is_refused: Bool = false }
 
 var drag: Drag? = none
@@ -18,7 +21,7 @@ var has_moved = false
 
 // A drag is dropped if the season changes under it, as by Undo or in another tab.
 live moving: Gesture? = if @has_moved and @drag?.revision == planner.revision {
-  @drag?.gesture
+  @drag.map(it => it.grip.gesture(planner.league, it.start.fraction, it.now.fraction))
 } else {
   none
 }
@@ -34,37 +37,23 @@ fn preview_of(it: Gesture, before: Season) -> Preview {
   Preview { season: after, caption: words.outcome(before, change, after, planner.today) }
 }
 
-// How far across the board the pointer is.
-fn fraction_at(event: PointerEvent) -> F64? {
+fn spot_of(event: PointerEvent) -> Spot? {
   nights = try page.rect("#nights")
-  (event.client_x - nights.x) / nights.width
+  Spot { x: event.client_x, fraction: (event.client_x - nights.x) / nights.width }
 }
 
 pub fn grab(grip: Grip, event: PointerEvent) {
   event.stop_propagation()
   if event.button != 0 { return }
-  fraction = fraction_at(event) else return
-  night = scale.night_at(planner.league, fraction)
+  start = spot_of(event) else return
   @has_moved = false
-  @drag = Drag {
-    gesture: Gesture { grip, from: night, to: night },
-    pointer: event.id,
-    start_x: event.client_x,
-    start_fraction: fraction,
-    revision: planner.revision,
-  }
+  @drag = Drag { grip, pointer: event.id, start, now: start, revision: planner.revision }
 }
 
 pub fn follow(event: PointerEvent) {
   if edit @drag is some(held) and held.pointer == event.id {
-    fraction = fraction_at(event) else return
-    held.gesture.to = if held.gesture.grip is :round(_) {
-      held.gesture.from + scale.nights_carried(planner.league, fraction - held.start_fraction)
-    } else {
-      scale.night_at(planner.league, fraction)
-    }
-
-    if (event.client_x - held.start_x).abs() >= slack { @has_moved = true }
+    held.now = spot_of(event) else return
+    if (held.now.x - held.start.x).abs() >= slack { @has_moved = true }
   }
 }
 
