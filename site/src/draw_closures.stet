@@ -7,7 +7,8 @@ import ./league { League, PubId }
 import ./season { Season }
 
 // The season's closures that reach into the league's dates, apart from those of pubs that have
-// left. `were` has the place that each of the league's pubs had in the season, or none for a new row.
+// left. `were` has the place that each of the league's pubs had in the season, or none for a new
+// row.
 pub fn kept_from(season: Season, league: League, were: [PubId?]) -> List<Closure> {
   season.closures.filter(it => it.touches(league)).filter_map(closure => {
     venue = closure.venue else return closure
@@ -38,7 +39,11 @@ pub fn christmas_break(year: Int) -> Closure {
 
 // Adds the Christmas break, if the league's dates reach it and it isn't kept already. If it's the
 // same season that's being drawn again, `redrawn` is its league as it was.
-pub fn with_christmas(kept: [Closure], league: League, redrawn: read League? = none) -> List<Closure> {
+pub fn with_christmas(
+  kept: [Closure],
+  league: League,
+  redrawn: read League? = none,
+) -> List<Closure> {
   usual = christmas_break(date_of(league.first_night).year)
   if not usual.touches(league) or kept.any(it => is_same_break(it, usual)) { return kept }
 
