@@ -1,10 +1,10 @@
 // Everything that the secretary can do to a season. A change is a value, so the board can show
 // what a drag would do before it's let go.
 import ./calendar { Night }
+import ./change_rules
 import ./fixtures { Closure, Fixture, MatchId, Round, first_open_week, is_closed, matches_at }
 import ./league { League, TeamId }
 import ./moves { Terms }
-import ./rules
 import ./season { Refusal, Season, may_move, may_swap }
 
 pub type Change =
@@ -42,7 +42,7 @@ spec fn springs_no_surprise(before: Season, change: Change, after: Season, id: M
   is_short_of_room = (change is :amend(_) or change == :mark_unplayed(id))
     and matches_at(before.fixtures, was.venue, was.night) > after.league.pubs[was.venue].room
   is_swapped =
-    change is :swap_homes(chosen) and rules.have_the_same_teams(was, before.fixtures[chosen])
+    change is :swap_homes(chosen) and change_rules.have_the_same_teams(was, before.fixtures[chosen])
   (home, away) = if is_swapped { (was.away, was.home) } else { (was.home, was.away) }
   is_rehoused = now.venue != was.venue
     and (is_about_moves(change) or change == :mark_unplayed(id) or is_swapped)
@@ -148,8 +148,8 @@ pub fn apply(before: Season, change: Change) -> Season {
     or result.closures == before.closures
   claim if is_always_allowed(before, change) { succeeds }
   claim fails or is_carried_out(before, change, result)
-  claim if succeeds and rules.no_rounds_share_a_night(before.round_nights) {
-    rules.no_rounds_share_a_night(result.round_nights)
+  claim if succeeds and change_rules.no_rounds_share_a_night(before.round_nights) {
+    change_rules.no_rounds_share_a_night(result.round_nights)
   }
 
   var season = before
@@ -198,8 +198,8 @@ fn delayed(season: Season, round: Round) -> List<Int> {
   claim result.size == season.round_nights.size
   claim result[round] >= season.round_nights[round] + 7
   claim every other, night in season.round_nights { result[other] >= night }
-  spec were_apart = rules.no_rounds_share_a_night(season.round_nights)
-  claim if were_apart { rules.no_rounds_share_a_night(result) }
+  spec were_apart = change_rules.no_rounds_share_a_night(season.round_nights)
+  claim if were_apart { change_rules.no_rounds_share_a_night(result) }
 
   var nights = season.round_nights.map(it => Int(it)), moving = round
   loop {

@@ -1,5 +1,6 @@
 // How matches lose their tables, and get back to their nights. This takes a season's parts, since a
 // Season can't break its rules, even for a moment between two calls.
+import ./change_rules
 import ./fixtures { Closure, Fixture, is_closed, matches_at, obstacle_to }
 import ./league { League, Pub, TeamId }
 import ./moves { Move, venue_on }
@@ -21,7 +22,7 @@ pub fn make_room(edit fixtures: List<Fixture>, league: League) {
   claim rules.no_pub_is_overfilled(fixtures, league.pubs)
   claim fixtures.size == old fixtures.size
   claim every id, before in old fixtures {
-    fixtures[id] == before or rules.is_crowded_out(old fixtures, fixtures, league.pubs, id)
+    fixtures[id] == before or change_rules.is_crowded_out(old fixtures, fixtures, league.pubs, id)
   }
 
   ids = List.filled_by(fixtures.size, id => id)
@@ -33,7 +34,8 @@ pub fn make_room(edit fixtures: List<Fixture>, league: League) {
     }
 
     invariant every other, before in old fixtures {
-      fixtures[other] == before or rules.is_crowded_out(old fixtures, fixtures, league.pubs, other)
+      fixtures[other] == before
+        or change_rules.is_crowded_out(old fixtures, fixtures, league.pubs, other)
     }
 
     if is_overbooked(fixtures[id], fixtures, league.pubs) { fixtures[id].state = :displaced }
@@ -63,13 +65,13 @@ pub fn rehouse(
   }
 
   claim every id in 0..fixtures.size {
-    rules.is_rehoused(old fixtures, fixtures, league.pubs, closures, id)
+    change_rules.is_rehoused(old fixtures, fixtures, league.pubs, closures, id)
   }
 
   for id in 0..fixtures.size {
     invariant every later in id..fixtures.size { fixtures[later] == (old fixtures)[later] }
     invariant every done in 0..id {
-      rules.is_rehoused(old fixtures, fixtures, league.pubs, closures, done)
+      change_rules.is_rehoused(old fixtures, fixtures, league.pubs, closures, done)
     }
 
     it = fixtures[id]
@@ -101,7 +103,7 @@ pub fn put_back(edit fixtures: List<Fixture>, league: League, closures: [Closure
   claim rules.none_displaced_without_cause(fixtures, league.pubs, closures)
   claim never panics
   claim fixtures.size == old fixtures.size
-  claim every id, before in old fixtures { rules.is_left_alone(before, fixtures[id]) }
+  claim every id, before in old fixtures { change_rules.is_left_alone(before, fixtures[id]) }
 
   ids = List.filled_by(fixtures.size, id => id)
   line = ids.sorted_by(id => (not fixtures[id].is_rearranged, fixtures[id].home, fixtures[id].away))

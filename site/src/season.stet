@@ -2,6 +2,7 @@
 import json { Json }
 import unicode
 import ./calendar { Night }
+import ./change_rules
 import ./draw
 import ./fixtures {
   Closure, Fixture, MatchId, Obstacle, Round, is_closed, matches_at, obstacle_to, weekly_nights,
@@ -67,7 +68,7 @@ pub Season is Json {
 
 // Draws the rounds a week apart from the first night. Whatever doesn't fit starts in the tray.
 pub fn Season.new(league: League, closures: [Closure]) -> Season {
-  claim fails or rules.no_rounds_share_a_night(result.round_nights)
+  claim fails or change_rules.no_rounds_share_a_night(result.round_nights)
   claim fails
     or every it in result.fixtures { it.state is :booked | :displaced and not it.is_rearranged }
 

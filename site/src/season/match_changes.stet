@@ -12,7 +12,7 @@ spec fn only_matches_differ(before: Season, after: Season) -> Bool {
 // A match that's booked on its round's night rejoins the round. On any other, it's rearranged.
 pub fn Season.book(edit self, id: MatchId, night: Night) {
   require id < @fixtures.size
-  claim rules.played_matches_stay(old @fixtures, @fixtures)
+  claim change_rules.played_matches_stay(old @fixtures, @fixtures)
   claim succeeds
     == old (@fixtures[id].is_in_tray()
       and @league.has_night(night)
@@ -42,7 +42,7 @@ pub fn Season.book(edit self, id: MatchId, night: Night) {
 pub fn Season.postpone(edit self, id: MatchId) {
   require id < @fixtures.size
   spec was = old @fixtures[id]
-  claim rules.played_matches_stay(old @fixtures, @fixtures)
+  claim change_rules.played_matches_stay(old @fixtures, @fixtures)
   claim succeeds == (was.state == :booked)
   claim if succeeds {
     @fixtures[id] == Fixture { ..was, state: :postponed }
@@ -51,7 +51,7 @@ pub fn Season.postpone(edit self, id: MatchId) {
   }
 
   claim every other, before in old @fixtures {
-    other == id or rules.is_left_alone(before, @fixtures[other])
+    other == id or change_rules.is_left_alone(before, @fixtures[other])
   }
 
   claim only_matches_differ(old self, self)
@@ -64,7 +64,7 @@ pub fn Season.postpone(edit self, id: MatchId) {
 pub fn Season.mark_played(edit self, id: MatchId) {
   require id < @fixtures.size
   spec was = old @fixtures[id]
-  claim rules.played_matches_stay(old @fixtures, @fixtures)
+  claim change_rules.played_matches_stay(old @fixtures, @fixtures)
   claim succeeds == (was.state == :booked)
   claim if succeeds {
     @fixtures[id] == Fixture { ..was, state: :played }
@@ -101,7 +101,7 @@ pub fn Season.mark_unplayed(edit self, id: MatchId) {
   }
 
   claim every other, before in old @fixtures {
-    other == id or rules.is_left_alone(before, @fixtures[other])
+    other == id or change_rules.is_left_alone(before, @fixtures[other])
   }
 
   claim only_matches_differ(old self, self)
@@ -123,7 +123,7 @@ pub fn Season.mark_unplayed(edit self, id: MatchId) {
 
 pub spec fn may_swap(season: Season, id: MatchId) -> Bool {
   every it in season.fixtures {
-    it.state != :played or not rules.have_the_same_teams(it, season.fixtures[id])
+    it.state != :played or not change_rules.have_the_same_teams(it, season.fixtures[id])
   }
 }
 
@@ -131,14 +131,14 @@ pub spec fn may_swap(season: Season, id: MatchId) -> Bool {
 pub fn Season.swap_homes(edit self, id: MatchId) {
   require id < @fixtures.size
   spec was = old @fixtures[id]
-  claim rules.played_matches_stay(old @fixtures, @fixtures)
+  claim change_rules.played_matches_stay(old @fixtures, @fixtures)
   claim succeeds == may_swap(old self, id)
   claim succeeds or identical(self, old self)
   claim fails or every at, before in old @fixtures {
-    if rules.have_the_same_teams(before, was) {
-      rules.is_swapped(old @fixtures, @fixtures, @league.pubs, @closures, at)
+    if change_rules.have_the_same_teams(before, was) {
+      change_rules.is_swapped(old @fixtures, @fixtures, @league.pubs, @closures, at)
     } else {
-      rules.is_left_alone(before, @fixtures[at])
+      change_rules.is_left_alone(before, @fixtures[at])
     }
   }
 
@@ -169,14 +169,14 @@ pub fn Season.swap_homes(edit self, id: MatchId) {
   prove second.state != :booked
     or matches_at(@fixtures, second_pub, second.night)
       == matches_at(old @fixtures, second_pub, second.night)
-  prove rules.is_swapped(old @fixtures, @fixtures, @league.pubs, @closures, id)
+  prove change_rules.is_swapped(old @fixtures, @fixtures, @league.pubs, @closures, id)
   prove @fixtures[other] == second or @fixtures[other] == Fixture { ..second, state: :booked }
   rehouse(edit @fixtures, away, @league, @closures, @moves)
-  prove rules.is_swapped(old @fixtures, @fixtures, @league.pubs, @closures, id)
-  prove rules.is_swapped(old @fixtures, @fixtures, @league.pubs, @closures, other)
+  prove change_rules.is_swapped(old @fixtures, @fixtures, @league.pubs, @closures, id)
+  prove change_rules.is_swapped(old @fixtures, @fixtures, @league.pubs, @closures, other)
   put_back(edit @fixtures, @league, @closures)
 
   // A pub that was full is still full, so neither has gone straight back to one.
-  proof rules.a_newcomer_adds_to_the_count(old @fixtures, @fixtures, id)
-  proof rules.a_newcomer_adds_to_the_count(old @fixtures, @fixtures, other)
+  proof change_rules.a_newcomer_adds_to_the_count(old @fixtures, @fixtures, id)
+  proof change_rules.a_newcomer_adds_to_the_count(old @fixtures, @fixtures, other)
 }

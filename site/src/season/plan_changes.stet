@@ -2,13 +2,13 @@
 part of season
 
 pub fn Season.set_closures(edit self, closures: [Closure]) {
-  claim rules.played_matches_stay(old @fixtures, @fixtures)
+  claim change_rules.played_matches_stay(old @fixtures, @fixtures)
   claim @closures == closures.filter(closure => closure.is_for(@league))
   claim every id, before in old @fixtures {
     if before.state == :booked and is_closed(closures, before.venue, before.night) {
       @fixtures[id] == Fixture { ..before, state: :displaced }
     } else {
-      rules.is_left_alone(before, @fixtures[id])
+      change_rules.is_left_alone(before, @fixtures[id])
     }
   }
 
@@ -67,7 +67,7 @@ pub fn Season.set_move(edit self, at: Size, team: TeamId, terms: Terms) {
       == if terms.host is :new(it) { old @league.pubs + [it] } else { old @league.pubs }
   claim @league == League { ..old @league, pubs: @league.pubs }
   claim every id in 0..@fixtures.size {
-    rules.is_rehoused(old @fixtures, @fixtures, @league.pubs, @closures, id)
+    change_rules.is_rehoused(old @fixtures, @fixtures, @league.pubs, @closures, id)
   }
 
   claim @round_nights == old @round_nights and @closures == old @closures
@@ -103,7 +103,7 @@ pub fn Season.remove_move(edit self, at: Size) {
   require at < @moves.size
   claim @moves == (old @moves)[..at] + (old @moves)[at + 1..]
   claim every id in 0..@fixtures.size {
-    rules.is_rehoused(old @fixtures, @fixtures, @league.pubs, @closures, id)
+    change_rules.is_rehoused(old @fixtures, @fixtures, @league.pubs, @closures, id)
   }
 
   claim @league == old @league and @round_nights == old @round_nights and @closures == old @closures
@@ -116,7 +116,7 @@ pub fn Season.remove_move(edit self, at: Size) {
 // Moves any number of rounds at once. A match that's already on one of the new nights keeps it.
 pub fn Season.set_round_nights(edit self, wanted: [Int]) {
   require wanted.size == @round_nights.size
-  claim rules.played_matches_stay(old @fixtures, @fixtures)
+  claim change_rules.played_matches_stay(old @fixtures, @fixtures)
   claim succeeds == every round, night in wanted {
     @league.has_night(night)
       and (night == (old @round_nights)[round] or not (old self).is_over(round))
@@ -127,7 +127,7 @@ pub fn Season.set_round_nights(edit self, wanted: [Int]) {
     is_left = before.state is :played | :postponed or before.is_rearranged
     now = @fixtures[id]
     if is_left or wanted[before.round] == (old @round_nights)[before.round] {
-      rules.is_left_alone(before, now)
+      change_rules.is_left_alone(before, now)
     } else {
       now.night == wanted[before.round]
         and now.state is :booked | :displaced
@@ -157,15 +157,15 @@ pub fn Season.set_round_nights(edit self, wanted: [Int]) {
 
 // Changes what can change without a new draw, which is anything but the teams and their own pubs.
 pub fn Season.amend(edit self, league: League) {
-  claim rules.played_matches_stay(old @fixtures, @fixtures)
+  claim change_rules.played_matches_stay(old @fixtures, @fixtures)
   claim succeeds
     == old (league.has_same_homes(@league)
       and every it in @fixtures { league.has_night(it.night) }
       and every night in @round_nights { league.has_night(night) })
   claim if succeeds { @league == league } else { identical(self, old self) }
   claim every id, before in old @fixtures {
-    rules.is_left_alone(before, @fixtures[id])
-      or rules.is_crowded_out(old @fixtures, @fixtures, league.pubs, id)
+    change_rules.is_left_alone(before, @fixtures[id])
+      or change_rules.is_crowded_out(old @fixtures, @fixtures, league.pubs, id)
   }
 
   claim @round_nights == old @round_nights and @closures == old @closures and @moves == old @moves

@@ -39,7 +39,7 @@ pub fn Season.other_match(self, id: MatchId) -> MatchId {
   require id < @fixtures.size
   claim never panics
   claim result != id and every at, it in @fixtures {
-    rules.have_the_same_teams(it, @fixtures[id]) == (at == id or at == result)
+    change_rules.have_the_same_teams(it, @fixtures[id]) == (at == id or at == result)
   }
 
   Fixture { home, away, .. } = @fixtures[id]
