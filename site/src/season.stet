@@ -51,6 +51,10 @@ pub type Season {
   claim every move in @moves { move.is_for(@league) }
   claim rules.no_moves_overlap(@moves)
   claim rules.all_follow_their_hosts(@fixtures, @league, @moves)
+  // This holds for any change that's added later too.
+  claim every pub method except [mark_unplayed] {
+    change_rules.played_matches_stay(old @fixtures, @fixtures)
+  }
 
 // A backup is a Season by itself, so it's marked as saved, and records its version.
 pub Season is Json {

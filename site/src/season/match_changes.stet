@@ -12,7 +12,6 @@ spec fn only_matches_differ(before: Season, after: Season) -> Bool {
 // A match that's booked on its round's night rejoins the round. On any other, it's rearranged.
 pub fn Season.book(edit self, id: MatchId, night: Night) {
   require id < @fixtures.size
-  claim change_rules.played_matches_stay(old @fixtures, @fixtures)
   claim succeeds
     == old (@fixtures[id].is_in_tray()
       and @league.has_night(night)
@@ -42,7 +41,6 @@ pub fn Season.book(edit self, id: MatchId, night: Night) {
 pub fn Season.postpone(edit self, id: MatchId) {
   require id < @fixtures.size
   spec was = old @fixtures[id]
-  claim change_rules.played_matches_stay(old @fixtures, @fixtures)
   claim succeeds == (was.state == :booked)
   claim if succeeds {
     @fixtures[id] == Fixture { ..was, state: :postponed }
@@ -64,7 +62,6 @@ pub fn Season.postpone(edit self, id: MatchId) {
 pub fn Season.mark_played(edit self, id: MatchId) {
   require id < @fixtures.size
   spec was = old @fixtures[id]
-  claim change_rules.played_matches_stay(old @fixtures, @fixtures)
   claim succeeds == (was.state == :booked)
   claim if succeeds {
     @fixtures[id] == Fixture { ..was, state: :played }
@@ -131,7 +128,6 @@ pub spec fn may_swap(season: Season, id: MatchId) -> Bool {
 pub fn Season.swap_homes(edit self, id: MatchId) {
   require id < @fixtures.size
   spec was = old @fixtures[id]
-  claim change_rules.played_matches_stay(old @fixtures, @fixtures)
   claim succeeds == may_swap(old self, id)
   claim succeeds or identical(self, old self)
   claim fails or every at, before in old @fixtures {

@@ -2,7 +2,6 @@
 part of season
 
 pub fn Season.set_closures(edit self, closures: [Closure]) {
-  claim change_rules.played_matches_stay(old @fixtures, @fixtures)
   claim @closures == closures.filter(closure => closure.is_for(@league))
   claim every id, before in old @fixtures {
     if before.state == :booked and is_closed(closures, before.venue, before.night) {
@@ -116,7 +115,6 @@ pub fn Season.remove_move(edit self, at: Size) {
 // Moves any number of rounds at once. A match that's already on one of the new nights keeps it.
 pub fn Season.set_round_nights(edit self, wanted: [Int]) {
   require wanted.size == @round_nights.size
-  claim change_rules.played_matches_stay(old @fixtures, @fixtures)
   claim succeeds == every round, night in wanted {
     @league.has_night(night)
       and (night == (old @round_nights)[round] or not (old self).is_over(round))
@@ -157,7 +155,6 @@ pub fn Season.set_round_nights(edit self, wanted: [Int]) {
 
 // Changes what can change without a new draw, which is anything but the teams and their own pubs.
 pub fn Season.amend(edit self, league: League) {
-  claim change_rules.played_matches_stay(old @fixtures, @fixtures)
   claim succeeds
     == old (league.has_same_homes(@league)
       and every it in @fixtures { league.has_night(it.night) }
