@@ -64,7 +64,25 @@ pub fn matches_at(fixtures: [Fixture], venue: PubId, night: Int) -> Int {
   fixtures.count(fixture => fixture.is_on(night) and fixture.venue == venue)
 }
 
-// Says what stops a match that's in the tray from being played on this night.
+fn is_full(fixtures: [Fixture], pubs: [Pub], venue: PubId, night: Int) -> Bool {
+  require venue < pubs.size
+
+  matches_at(fixtures, venue, night) >= pubs[venue].room
+}
+
+// Whether a pub is open on this night, and has room for one more match.
+pub fn has_free_table(
+  venue: PubId,
+  night: Night,
+  fixtures: [Fixture],
+  pubs: [Pub],
+  closures: [Closure],
+) -> Bool {
+  not is_closed(closures, venue, night) and not is_full(fixtures, pubs, venue, night)
+}
+
+// Says what stops a match that's in the tray from being played on this night. The page gives the
+// first reason that's found, so their order matters.
 pub fn obstacle_to(
   it: Fixture,
   night: Night,
@@ -75,7 +93,7 @@ pub fn obstacle_to(
   if is_closed(closures, it.venue, night) { return :closed }
   if is_playing(fixtures, it.home, night) { return :playing(it.home) }
   if is_playing(fixtures, it.away, night) { return :playing(it.away) }
-  if matches_at(fixtures, it.venue, night) >= pubs[it.venue].room { return :full }
+  if is_full(fixtures, pubs, it.venue, night) { return :full }
   none
 }
 

@@ -1,7 +1,7 @@
 // How matches lose their tables, and get back to their nights. This takes a season's parts, since a
 // Season can't break its rules, even for a moment between two calls.
 import ./change_rules
-import ./fixtures { Closure, Fixture, is_closed, matches_at, obstacle_to }
+import ./fixtures { Closure, Fixture, has_free_table, matches_at, obstacle_to }
 import ./league { League, Pub, TeamId }
 import ./moves { Move, venue_on }
 import ./rules
@@ -87,8 +87,7 @@ pub fn rehouse(
 
     prove it.state != :booked
       or matches_at(fixtures, venue, it.night) == matches_at(old fixtures, venue, it.night)
-    is_shut_out = is_closed(closures, venue, it.night)
-      or matches_at(fixtures, venue, it.night) >= league.pubs[venue].room
+    is_shut_out = not has_free_table(venue, it.night, fixtures, league.pubs, closures)
     state = if it.state == :booked and is_shut_out { :displaced } else { it.state }
     fixtures[id] = Fixture { ..it, venue, state }
   }

@@ -5,7 +5,8 @@ import ./calendar { Night }
 import ./change_rules
 import ./draw
 import ./fixtures {
-  Closure, Fixture, MatchId, Obstacle, Round, is_closed, matches_at, obstacle_to, weekly_nights,
+  Closure, Fixture, MatchId, Obstacle, Round, has_free_table, is_closed, matches_at, obstacle_to,
+  weekly_nights,
 }
 import ./league { League, Pub, PubId, TeamId }
 import ./moves { Move, Terms, venue_on }

@@ -106,13 +106,12 @@ pub fn Season.mark_unplayed(edit self, id: MatchId) {
   it = @fixtures[id]
   if it.state != :played { fail Refusal.wrong_state }
   venue = @venue_for(id, it.night)
-  taken = matches_at(@fixtures, venue, it.night) - if venue == it.venue { 1 } else { 0 }
-  is_shut_out = is_closed(@closures, venue, it.night) or taken >= @league.pubs[venue].room
-  @fixtures[id] = Fixture {
-    ..it,
-    venue,
-    state: if is_shut_out { :displaced } else { :booked },
-    is_rearranged: it.is_rearranged or it.night != @round_nights[it.round],
+  is_rearranged = it.is_rearranged or it.night != @round_nights[it.round]
+
+  // It gives up its table first, so that it isn't counted against itself.
+  @fixtures[id] = Fixture { ..it, venue, state: :displaced, is_rearranged }
+  if has_free_table(venue, it.night, @fixtures, @league.pubs, @closures) {
+    @fixtures[id].state = :booked
   }
 
   put_back(edit @fixtures, @league, @closures)
