@@ -155,7 +155,7 @@ pub fn apply(before: Season, change: Change) -> Season {
   var season = before
   closures = before.closures
   match change {
-    :move_round(round, night) => season.set_round_nights(moved(before, round, night))
+    :move_round(round, night) => season.set_round_nights(rescheduled(before, round, night))
     :delay_from(round) => season.set_round_nights(delayed(before, round))
     :add_closure(closure) => season.set_closures(closures + [closure])
     :replace_closure(at, closure) =>
@@ -186,7 +186,7 @@ pub fn apply(before: Season, change: Change) -> Season {
 }
 
 // A round that's dropped on another's night changes places with it.
-fn moved(season: Season, round: Round, night: Night) -> List<Int> {
+fn rescheduled(season: Season, round: Round, night: Night) -> List<Int> {
   var nights = season.round_nights.map(it => Int(it))
   if nights.find(night) is some(other) { nights.swap(round, other) } else { nights[round] = night }
   nights

@@ -93,7 +93,7 @@ test "a table goes back to the home team that's earlier in the list, as the matc
 
 expect after([:swap_homes(the("CD")), :redraw(small_league(), [])]) == small_season()
 
-// This follows the ticket's words, and shares nothing with the code that moves matches.
+// This follows README.md's rules for a swap, and shares nothing with the code that moves matches.
 fn swapped_by_hand(season: Season, teams: [Size]) -> List<Fixture> {
   var fixtures = season.fixtures
   for id, was in season.fixtures {

@@ -145,12 +145,12 @@ fn deed(before: Season, change: Change, after: Season) -> Text {
       "Round {round + 1} on {short_date(night)}{swap}"
     }
     :delay_from(round) => {
-      var moved = 0
+      var delayed = 0
       for index, night in after.round_nights {
-        if night != before.round_nights[index] { moved += 1 }
+        if night != before.round_nights[index] { delayed += 1 }
       }
 
-      more = if moved > 1 { ", with {moved - 1} more put back after it" } else { "" }
+      more = if delayed > 1 { ", with {delayed - 1} more put back after it" } else { "" }
       "Round {round + 1} on {short_date(after.round_nights[round])}{more}"
     }
     :add_closure(it) | :replace_closure(_, it) => closure(before, it)

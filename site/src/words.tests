@@ -4,7 +4,7 @@ import ./helpers {
   two_played_at_once,
 }
 
-test "a move says which other rounds it disturbs" {
+test "a round that's given a new night says which other rounds it disturbs" {
   expect told(small_season(), :move_round(1, march(4))) == "Round 2 on Thu 4 Mar"
   expect told(small_season(), :move_round(1, march(9)))
     == "Round 2 on Tue 9 Mar, swapped with round 3"

@@ -43,7 +43,7 @@ pub view RoundPanel() {
         </button>
         <menus.Popover class="small" popup_label="Move the round">
           view label() { "Move to…" }
-          <MoveForm round={@round} night={@night}/>
+          <RoundNightForm round={@round} night={@night}/>
         </menus.Popover>
       </div>
     }
@@ -106,7 +106,7 @@ view MatchRow(id: MatchId) {
   </li>
 }
 
-view MoveForm(round: Round, night: Night) {
+view RoundNightForm(round: Round, night: Night) {
   var date: time.Date? = date_of(night)
 
   fn submit() {
