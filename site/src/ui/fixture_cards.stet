@@ -21,6 +21,8 @@ pub view FixtureCards() {
   </div>
   <div class="fixture-cards">
     for team in 0..planner.league.teams.size {
+      // On paper, a card's slot finds whether it needs half the sheet's width or all of it, as
+      // styles/cards.css explains. On the screen it does nothing.
       if @only is none or @only == team { <div class="card-slot"><Card team={team}/></div> }
     }
   </div>

@@ -116,7 +116,7 @@ test "a word that no card could hold is split, and the others aren't" {
   expect not tab.overflows_horizontally(css(".fixture-card, .fixture-card :is(table, td, h2)"))
 }
 
-// What's left of A4 inside its margins, in pixels.
+// What's left of A4 inside the margins that cards.css gives it, in pixels.
 const sheet_width = 718
 const sheet_height = 1047
 
