@@ -1,156 +1,150 @@
 # Pub League Fixture Calendar
 
-A season planner for a cribbage league whose teams share pubs. It draws the home-and-away rounds and lays the winter out as a cribbage board, with a track for each team and a peg for each match. There's no server, and the season is kept in the browser.
+This page plans the season of a cribbage league whose teams share pubs. It draws the home-and-away rounds, and lays the winter out as a cribbage board with a peg for each match. When a pub closes, its matches drop into a tray with the nights on which they could be played. It also flags long runs of away matches, and prints each team's fixture card.
 
-It's written in Stet, whose pages are experimental, and has only been tried in Chromium.
+There's no server, so the season is kept in the browser. The page is written in Stet, whose pages are experimental, and has only been tried in Chromium.
 
-    stet run --watch    # serves the page
-    stet test           # runs the tests
-    stet prove          # proves the claims
-    stet release        # writes the site to site/dist
+## Getting started
 
-## Using it
+Run `stet run --watch`, and open the address that it prints. The first visit shows a sample league. This example replaces it, and runs as shown on any day before October 2030.
 
-The first visit shows a sample league. **Set up your own** asks for your pubs, teams and dates.
+1. Click **Set up your own**. Name the league Dale League, and give it the nights from 1 October to 28 November 2030. Type Fleece, Crown, Drovers and Woolpack as its pubs, and leave the teams blank to name them after their pubs. Click **Draw the rounds**, and six rounds appear.
+2. Click **Close a pub**, choose the Crown, give it 7 to 27 October 2030, and click **Save**. Crown v Fleece and Crown v Woolpack drop into the tray, each with its best nights.
+3. Click **Find nights for all**, which books them on 3 and 31 October. You could have clicked a night for each instead.
+4. Open **Fixture cards**, choose the Crown, and click **Print this card**. It has these lines, with a star on each match that was rearranged.
 
-- **Move a round** by dragging its mat, with the arrow keys, or with **Move to…**. Drop it on another round to swap the two.
-- **Close a pub** by dragging along its lane, or with **Close a pub**, which is the way to do it on a phone. Drag a closure or its ends to change it, and click it to name or remove it.
-- **Move a team** sends it to another pub, or to a new one, for a while or for good. Click a move in the list to change or remove it.
-- **The tray** holds displaced and postponed matches, each with its best nights. Click one to book it, or **Find nights for all**.
-- **Swap home and away**, in a round's list or the tray, turns a match round, and the same two teams' other match with it.
-- **Tick matches off** as they're played. Long runs of away matches are flagged in amber.
-- **Fixture cards** prints one team's card, or all of them.
-- **League** has the settings, next season and backups. Ctrl+Z undoes a change, until the page is reloaded or changed in another tab.
+| Night | | Against | At |
+|-|-|-|-|
+| Tue 1 Oct | A | Drovers | Drovers |
+| Thu 3 Oct* | H | Fleece | Crown |
+| Tue 8 Oct | A | Woolpack | Woolpack |
+| Tue 29 Oct | A | Fleece | Fleece |
+| Thu 31 Oct* | H | Woolpack | Crown |
+| Tue 5 Nov | H | Drovers | Crown |
 
-If another tab has saved while this one was asleep or asking a question, the change is refused, and the page shows the newer season. A form keeps what's typed unless another tab changes the league, or the closure, move, pubs or teams, that it's editing. Next season's starts over if another tab changes the pubs.
+To move a round, drag its mat, press the arrow keys or use **Move to…**. Click it to tick off its matches, postpone them or **Swap home and away**. With a mouse you can also close a pub by dragging along its lane, and then drag the closure or its ends. **Move a team** sends a team to another pub. Click a closure or a listed move to change or remove it. The **League** menu has the settings, next season and backups.
 
-## What's proved
+## What's proved and what's only tested
 
-The proofs are about the season and the changes made to it. That a click, a drag or a form asks for the right change, and that the page shows the answer, is only tested. That includes the night that a dragged round is aimed at, and the league's form keeping each team's matches with that team.
+The three promises in [SPEC.md](SPEC.md) are proved.
+
+1. **Every pair of teams meets exactly twice,** with each at home once, however rounds are moved. A match in the tray counts, though it has no night yet.
+2. **No suggested night overfills a pub or gives a team two matches,** or falls in a closure. Every such night on the league's days is suggested, from today to the season's end, apart from the one that the match lost. Working out a date's day of the week is only tested.
+3. **Played matches stay where they are.** No change moves or alters one, except taking back its own tick.
+
+Everything under "Rules that always hold" is proved too, and so are these parts of what the page works out.
+
+- The tray has just the displaced and postponed matches.
+- A match's line on a card has the right pub, and the right night unless it's in the tray. It only changes if that match or the league does. The rest of the card is only tested.
+- A dragged round asks for another round's night whenever the rule for dropping says that they swap. Which night it's aimed at, and where any other drop lands, is only tested.
+- The draw's pattern gives no team two matches in a round, and has pairs of teams that are never at home together. Making such pairs of the teams that share a pub is only tested, and so is that nobody is drawn away three times running.
+- A team's matches are put in order of their nights, and just the long runs in a list of homes and aways are found. That the flags use those rightly is only tested.
+
+The proofs are about a season and the changes made to it. They don't cover Undo, Redo, starting a new season, opening a backup or a refusal because of another tab, and they don't say that the page never stops with an error.
+
+All else is only tested. That includes the "Other rules", saving and reading back, the search for the whole tray, every message, and that each click, drag or form asks for the right change and shows its answer. Besides examples, the tests make 40 generated changes to generated leagues of 2 to 8 teams, and compare the results with slow models. They measure the cards' print layout, but don't cut it into sheets.
+
+## Rules that always hold
+
+A match is *displaced* if something is in its way, and *postponed* if the secretary called it off. Either way it's in the tray, and keeps the night that it lost. A *move* is a team's stay at another pub, from a first night to a last night or for good, with both ends included.
 
 ### In every season
 
-A saved season or a backup that breaks one of these isn't opened.
+A saved season or a backup isn't opened if it breaks one of these, or the first promise.
 
-- Every pair of teams meets exactly twice, with each at home once. A match in the tray counts, though it has no night yet.
 - No team has two matches on one night.
 - A match that's still to play is at the pub that its home team has on its night.
-- No match that's still to play is booked at a closed pub, or at one that has more matches that night than its room, counting the played ones.
-- A match is only displaced while its pub is closed or full that night, or one of its teams is playing.
+- No match that's still to play is booked at a closed pub, or at one with more matches that night than its room, counting the played ones.
+- A match is only displaced while its pub is closed or full that night, or one of its teams is playing. So it goes back by itself.
 - A match has its round's night, unless it's played, postponed or rearranged.
-- No team's move is to its own pub, or shares a night with another of its moves.
+- No move is to the team's own pub, which is the one in the league's list, or shares a night with another of that team's.
 
-### In every change
+### In every change, short of a new draw
 
-Undo, Redo, a new season and opening a backup replace the whole season, and are outside these proofs. So is a refusal because another tab has saved.
+- A change that's accepted is carried out, and leaves the closures, the moves and the league alone unless it's about them. No change puts two rounds on one night, if none shared one before.
+- A match only changes its night if it's booked from the tray or goes with its round. It only drops into the tray if it's postponed, its pub is closed, it goes with its round, or one of the rules below displaces it.
+- A booked match can always be postponed or ticked, and only a tick makes it played. A postponed match waits until it's booked, and any match in the tray can be booked on any free night of the season.
+- A tick can always be taken back. The match keeps its night, goes to the pub that its home team has then, and is displaced just if that's closed or other matches fill it.
+- A match is *rearranged* once it's booked or unticked off its round's night. It stays so until it's booked on that night, when it rejoins the round.
+- A round can go anywhere in the season, and swaps with one that's there, unless either is over. A round is *over* once one match is played and the rest are played, postponed or rearranged. It takes just its own matches, apart from those three kinds, and disturbs no other round.
+- A round that's put back a week goes at least a week later, and may take other rounds back too.
+- Only a swap changes who's at home. It turns round both of two teams' matches, so it's refused just if either has been played. Each keeps its night and its round, and stays postponed or rearranged if it was.
+- A move is refused just if it starts outside the season, ends before it starts, is to the team's own pub, shares a night with another, or names a new pub whose name is blank or taken. It can always be removed. All that it can do to the league is add its new pub.
+- When a swap or a change to the moves takes a booked match to another pub, the match is displaced just if that pub is closed or was already full. No other match leaves the board.
+- A change of room is never refused. A match only loses its table if the pub is still full without it. Played matches stay, then rearranged ones, and then those whose home teams are earlier in the league's list.
+- The season's dates have to include every round and every match's night. Moves are never in the way. A refusal only says that a match would be outside the season if a round or a match on the board would be. If it names a match to book first, just matches in the tray are in the way, and that one lost the latest night.
 
-- **Played matches.** No change moves or alters one, except taking back its own tick. Then it keeps its night and goes to the pub that its home team has that night. It drops into the tray just if that pub is closed, or other matches fill it.
-- **Nights.** Short of a new draw, a match only changes its night if it's booked from the tray or goes with its round.
-- **The tray.** Short of a new draw, a match only drops in if it's postponed, its pub is closed, or it goes with its round. Or else its pub would have too many, after a change of room, a team's move, a swap or its own untick. A postponed match waits until it's booked.
-- **Booking and ticking.** A booked match can always be postponed or ticked, a tick taken back, and a match in the tray booked on any free night of the season. Only a tick makes a match played. That the tick isn't offered before the match's night is only tested.
-- **Rearranged matches.** A match is rearranged once it's booked or unticked off its round's night. It stays so until it's booked again, wherever its round goes.
-- **Moving a round.** It can go anywhere in the season, unless it or the round that's there is over. A round is over once one of its matches is played, and the rest are played, postponed or rearranged. It takes its own matches, apart from those three kinds, and no others. It disturbs no round but the one that it swaps with.
-- **Putting a round back a week.** It goes at least a week later, and may take other rounds back too. Just where they all land is only tested. No change puts two rounds on one night, if none shared one before.
-- **Swapping home and away.** It's refused just if one of the two teams' matches has been played. It turns both round, and changes no match's night or round, or whether it's postponed or rearranged. Short of a new draw, nothing else changes who's at home.
-- **Moving a team.** It's refused just for the reasons under "Rules for moving a team", and a move can always be removed. Adding, changing or removing one changes no match's night. Which reason is given, and that a pub's capitals are ignored, is only tested.
-- **When a swap or a team's move changes a booked match's pub,** the match is displaced just if the new pub is closed or was already full. No other match leaves the board.
-- **Changing a pub's room.** It's never refused. A match only loses its table if the pub is still full without it, and each match that stays is played or has the better right, as the rules below give it.
-- **Changing the season's dates.** If the refusal names a match, only matches in the tray are in the way, and that one lost the latest night. If it says that a match would be outside the season, then a round or a match on the board would be.
-- **Nothing else changes.** A change that's accepted is carried out, and leaves the closures, the moves and the league alone unless it's about them. All that a team's move can do to the league is add its new pub. A new draw leaves no moves, and which closures it keeps is only tested.
+## Other rules
 
-### In what's worked out from a season
+### The league and its draw
 
-- **The tray** has just the displaced and postponed matches.
-- **A suggested night** never overfills a pub, gives a team two matches or falls in a closure, going by the pub that the home team has that night. Every such night on the league's days is suggested, from today to the season's end, apart from the one that the match lost. A date's day of the week is only tested.
-- **A dragged round** that's aimed off its own night, and within one night of another round, asks for that round's night. Of two, it takes the nearer, and then the earlier. Where any other drop lands is only tested.
-- **A match's line on a card** has the right pub, and the right night unless the match is in the tray. The line only changes if that match or the league does. Its opponent, its H or A, and which lines a card has in what order, are only tested.
-- **The draw** follows a pattern that gives no team two matches in a round, and has pairs of teams that are never at home together. Fitting the teams to that pattern, so that those who share a pub make a pair, is only tested.
-- **Long runs away** are proved in two parts: a team's matches are put in order of their nights, and every long run in a list of homes and aways is found, and nothing else. That the flags use those rightly, and leave out runs that have been played, is only tested.
+- A league has 2 to 20 teams and lasts at most a year. With an odd number, one team sits out of each round. Names are compared without regard to capitals.
+- Rounds are weekly from the first night, and skip the weeks when every pub is closed. A draw is refused if that leaves the season too short. A match at a closed pub starts in the tray.
+- A renamed team keeps its matches, and a new team in a leaver's place in the list takes its matches and its moves. Any other change to the teams, or to the first night, needs a new draw, which forgets moved rounds, replays, swaps and moves, and asks first.
+- A match can be ticked from its night on. After the first tick, the teams, their own pubs and the first night are settled, though names and the other settings can change.
+- Next season has no moves. A team that moved for good starts at its new pub, even if the move begins after this season's end, and pubs with no team are left out.
+- A new draw and next season keep each closure that reaches into their dates, unless its pub has left. A new league keeps none.
+- A renamed pub keeps just its own closures. A new row gets those of a pub with its name that was removed in the same save, or that next season's form left out.
+- A new season that reaches 21 December closes every pub from then to 3 January. A new draw only adds that break if the season didn't reach it before, and just changing the last night never does. Nor is it added beside a kept closure of every pub that has the same dates, or that overlaps them and has the reason "Christmas".
 
-No proof says that the page never stops with an error.
+### Rounds and the tray
 
-## What's only tested
-
-Besides examples, the tests make 40 generated changes to generated leagues of 2 to 8 teams, whose pubs gain and lose room, and whose teams move and swap.
-
-- That teams who share a pub take turns at home, and that nobody is drawn away three times running.
-- Which rounds a delay bumps, and the order in which displaced matches go back, with replays ahead of a round's matches.
-- What a swap's message says, and which reason is given for refusing one.
-- The order of the suggestions, and the search for the whole tray. On small trays it books as many as trying every way does. It also books the whole of tight trays of up to 35 matches that were built to fit. Its work is limited, so on a large one it may still leave out a match that could have fitted.
-- That a season reads back as it was saved, that earlier versions' seasons open, and that one from the first version keeps its replays.
-- The counts in a change's message, including that of the matches on a night that has passed.
-- That in a window 1280 wide, pegs two days apart don't overlap, and no closure's or move's label covers a peg.
-- Where a card breaks a name, and that a printed card is no taller than a sheet. The tests measure the print layout, and don't cut it into sheets.
-- Which pubs and teams next season's form starts with.
-- Which closures a new draw and next season keep, and so that neither books a pub that was closed. The tests generate closures, and pubs that are removed, renamed and added again.
-- The cards, the forms, dragging, saving, Undo, two tabs at once, and all that the page shows.
-
-## Rules that the brief left open
-
-- A league has 2 to 20 teams and lasts at most a year. With an odd number, one team sits out of each round.
-- Rounds are weekly from the first night. A new season closes every pub from 21 December to 3 January, and the draw skips those weeks. A season that's stretched over Christmas gets no break, unless the same save draws the rounds again.
-- A displaced match goes back by itself when its night is free again. A postponed one waits to be booked. Of two that are alike and can't both go back, the one whose home team is earlier in the league's list does, or else the one whose visitors are.
-- A change of room is never refused because of the pub's matches. Played matches stay, even if they're more than the new room, and count against it. Of those that are still to play, just the ones that no longer fit are displaced. A rearranged match keeps its place ahead of one that's on its round's night, and of two that are alike, the one whose home team is earlier in the league's list keeps it.
-- A match that lost its table goes back when there's room again, unless its pub has closed or one of its teams has another match that night by then.
-- A match whose tick is taken back is displaced if its pub is closed that night, or the pub's other matches already fill it.
-- A match may go back to a night that has passed, to put the record right. When a change to a closure, a pub's room or a round's night books unplayed matches on a night before today, its message says how many it put there.
-- The season can't end before the night that a match in the tray lost. If only such matches are in the way, the refusal names the one that lost the latest night, and says to book it first. A round that's after the last night is in the way too, even with none of its matches on the board.
-- If a round lands on a replay's night, the replay stays, and the round's matches that clash with it go to the tray. If both are displaced, the replay goes back first.
-- A match that's booked on its own round's night rejoins the round, and moves with it again. One that's unticked after its round has left is rearranged.
-- The first version didn't record which matches were rearranged, so in a season that it saved, they're those that are off their rounds' nights. A replay that's on its round's night moves with the round.
+- A dragged round is aimed at the night under its mat's middle, wherever it's held, and the board shows where it would land. If that's its own night, it stays. Otherwise it swaps with a round that's within one night, taking the nearer and then the earlier. Failing that, it lands on the league's own night of the week if that's within one, or else on the nearest night that the league plays.
+- A round that's put back goes to its next open week, and so does any round that it bumps.
+- A round that lands on a replay's night gives way to it. Displaced replays also go back first. After that, matches go back in the order of their home teams in the league's list, and then of their visitors.
 - The best nights are those that don't have a team out two nights running, and then those nearest to the night that was lost. They take no account of away runs.
-- A peg is at most two nights wide, so it's narrower in a long season or a small window. Pegs on the same night, or on two nights running, can overlap.
-- A card breaks names between words, and splits a word only if it can't otherwise hold it, to within a pixel or two. Its opponents' column and its pubs' share a fixed width, so their longest words have to fit side by side.
-- **A printed card is whole on one sheet of A4,** upright, for up to 20 teams, with teams' and pubs' names of up to 32 characters, a league's name of up to 60, and up to eight moves for its team. That's for ordinary words, even in capitals, and at the page's own margins. Past that limit a card may run on to a second sheet.
-- Cards are printed two abreast. One that would then be taller than the sheet takes its whole width, in the same size of print. That relies on how Chromium lays out columns, and another browser may leave it at half width.
-- A long run is three away matches, unless you change that. Matches in the tray don't break a run, and being "away" to the team that shares your pub counts. A run that has all been played isn't flagged.
-- A team that's renamed keeps its matches, and a new team that takes a leaver's place in the list takes its matches and its moves. Any other change to the teams needs a new draw.
-- A match can be ticked from its night on. After the first tick, the teams, their own pubs and the first night are settled, though names, room and the other settings can still change. So a team can't leave in mid-season, and only changes its pub by a move.
+- A match may go on a night that has passed, to put the record right. The message for a change to a closure, a room, a round, a move or a swap counts the unplayed matches that it put on such nights, but not one that was there already.
+- A long run is three away matches, unless you change that, and isn't flagged once it has all been played. Matches in the tray don't break one, and being away to the team that shares your pub counts.
 
-## Rules for dropping a round
+### Moves and swaps
 
-- A round is aimed at the night under its mat's middle, as if the mat went with the pointer, wherever it's held. Meanwhile the board shows where it would land.
-- If another round is on the night that's aimed at, or one night off, the two swap. Of two such rounds it's the nearer, and then the earlier. If that round or the dragged one is over, the drop is refused.
-- Any other drop lands on the league's own night of the week if that's within one night, or else on the nearest night that the league plays.
-- A round that's brought back to its own night stays there, even if another is on the next night.
+- A move's pub and dates can be changed, but not its team. A new pub stays in the league if its move is removed or the rounds are drawn again.
+- The tray offers **Move a team** on a match whose pub has any closure of its own. The form starts with the home team, and what's left of that closure from today.
+- A move is a band on its team's track, with its pub's name below the pegs. The lane's closures are those of the team's own pub.
+- An offered night, a peg, the list of rearranged matches and a swap's message name the pub if it isn't the home team's own.
+- A swap's message gives both matches with their nights, starting with the one that was clicked, and says if one is in the tray. A swapped match keeps its place in its round's list, and a double click swaps once.
 
-## Rules for keeping closures
+### The board and the cards
 
-- A new draw and next season keep each closure that covers any night from their first to their last, with its dates and reason, if it's of every pub or of a pub that's still in the league. A new league keeps none.
-- A pub that's renamed keeps its own closures, and gets no other's. A new row with the name of a pub that was removed in the same save, ignoring capitals, has that pub's. So does one with the name of a pub that next season's form left out.
-- A kept closure is like any other. The draw skips the weeks when every pub is closed, and is refused if that leaves the season too short. A match at a closed pub starts in the tray.
-- No Christmas break is added to a draw that keeps that one. A closure of every pub counts as the break if it has the same dates, or overlaps them and has the reason "Christmas".
+- A peg is at most two nights wide, so only pegs on the same night or on two nights running can overlap. In a window 1280 wide, no label covers a peg.
+- A card breaks names between words. It only splits a word if its longest opponent's and pub's words don't fit side by side, to within a pixel or two.
+- Cards are printed two abreast. One that would then be taller than the sheet takes its whole width, in the same size of print.
+- A printed card is whole on an upright sheet of A4 if teams' and pubs' names have up to 32 characters, the league's has up to 60, and its team has up to eight moves. That's for ordinary words, even in capitals, at the page's own margins.
 
-## Rules for moving a team
+### Saving
 
-- A move takes a team to another pub from a first night, to a last night or for good. Both ends are included. It never needs a new draw. Its pub and dates can be changed, but not its team.
-- A move is refused if it starts outside the season, ends before it starts, is to the team's own pub, or shares a night with another of that team's. A team's own pub is the one in the league's list, even after a move for good. A new pub is refused if its name is blank or taken, ignoring capitals.
-- A new pub is one of the league's from then on. It stays if its move is removed or the rounds are drawn again.
-- A move never stops the last night from changing. One that's left after the season's end is still listed, and still counts for next season if it's for good.
-- A match that's still to play is at the pub that its home team has on its night, and only that pub's closures and room count. For a match in the tray, that's the night that it lost. A played match keeps the pub where it was played, until its tick is taken back.
-- Adding, changing or removing a move changes no match's night. A booked match whose pub changes is displaced just if that pub is closed or already full, so it goes ahead of any that's waiting in the tray. No other match leaves the board.
-- A move's message counts the matches that it put on a night that has passed, but not one that was there already and only changed its pub.
-- The tray offers **Move a team** on a match whose pub has any closure of its own, even on other nights. The form starts with the home team, and with what's left of that closure from today.
-- An offered night, a peg and the list of rearranged matches name the pub if it isn't the home team's own.
-- On the board, a move is a band on its team's track, with its pub's name on a line of its own below the pegs. The lane's closures are still those of the team's own pub.
-- Next season has no moves. A team that moved for good starts at its new pub, and pubs with no team are left out. A new draw of this season drops the moves.
+- Ctrl+Z undoes a change, until the page is reloaded or changed in another tab.
+- If another tab has saved while this one was asleep or asking a question, the change is refused, and the page shows the newer season.
+- A form keeps what's typed unless another tab changes what it relies on. A closure's form closes if that closure or the pubs change, and a move's if that move, the pubs or the teams do. The league's starts over if the league changes, and next season's if the pubs do.
+- Seasons from earlier versions open. The first didn't record which matches were rearranged, so they're taken to be those that are off their rounds' nights.
 
-## Rules for swapping home and away
+## Known limits
 
-- A swap makes the visitors the home team, in both of the two teams' matches. Each keeps its night and its round, and a rearranged one stays rearranged. A new draw forgets it, and warns that it will.
-- **A swap is refused if the two teams' other match has been played,** and the message says so. The ticket leaves this case out. A played match can't change, and swapping just the other would have the same team at home twice.
-- Each match is then at the pub that its new home team has that night. A booked one stays booked, unless that's a different pub and it's closed or already full. Then it's displaced. No other match leaves the board.
-- Displaced matches then go back if they can, these two included, going by their home teams as they now stand. Postponed ones wait.
-- The message names both matches with their nights, starting with the one that was clicked. It says if one is in the tray, and names its pub if that isn't the home team's own. It counts matches on a night that has passed as a move's does.
-- A swapped match keeps its place in its round's list. A double click swaps once.
+- A new draw's message can count matches that no longer exist as "back on the board", as when a team leaves while its matches are in the tray.
+- A season that began on 3 January gets no Christmas break when it's drawn again from the autumn. Nor does a new one that begins on 1 to 3 January.
+- Four slips change the season, though each gives a message and can be undone.
+  - A click on a peg that slides 4 pixels closes that lane's pub for the night.
+  - On a phone, a swipe that starts on a closure moves the closure, and doesn't scroll the page.
+  - Alt+Left, which is the browser's Back, moves the round whose mat was just clicked.
+  - A double click on **Put back a week** puts the rounds back two.
+- A lane cuts a long name short, such as Grassington Working Men's Club, with no sign that it has.
+- **Swap home and away** is offered even if it will be refused, and doesn't warn if the other match's night has passed without a tick.
+- A postponed match can say "No night is free" beside a **Put back** for the night that it lost, and **Find nights for all** doesn't try that night.
+- **Find nights for all** limits its work, so on a very large tray it may leave out a match that could have fitted. In the tests it books as many as trying every way does on small trays, and the whole of tight ones of up to 35.
+- The search in **All matches** takes each word by itself, so "2 Feb" finds 23 February too.
+- Printing a tall card at full width relies on how Chromium lays out columns, so another browser may leave it at half width.
 
 ## The code
 
-site/src has the rules, in files with no vars or views. Start with rules.stet, season.stet and changes.stet. site/src/ui has the state and the views, and site/styles has the styles.
+    stet test       # runs the tests
+    stet prove      # proves the claims
+    stet release    # writes the site to site/dist
 
-The page uses Stet's look, dialog, toasts, tabs, menus, tooltips, shortcuts, icons, uploads, extra/undo and extra/data_table. These parts were left out:
+site/src has the rules, in files with no vars or views. Start with rules.stet, season.stet and changes.stet. site/src/ui has the state and the views, and site/styles has the styles. The tests share helpers.tests, visits.tests for the page, and histories.tests for generated changes. Spec functions, claims and slow models repeat the code on purpose, so don't merge them with it.
 
-- extra/data_table, for the fixture cards alone, which are for paper and mustn't sort, page or reflow.
-- extra/sortable, since rounds are dropped on dates, with gaps between them, and not put in order.
-- extra/zoomable, since a drag on the board draws a closure and can't also pan.
-- combobox, since no list is too long for a select.
+The page uses Stet's look, dialog, toasts, tabs, menus, tooltips, shortcuts, icons, uploads, extra/undo and extra/data_table. These parts were left out.
+
+- The fixture cards don't use extra/data_table, since they're for paper and mustn't sort, page or reflow.
+- Rounds don't use extra/sortable, since they're dropped on dates and not put in order.
+- The board doesn't use extra/zoomable, since a drag there draws a closure and can't also pan.
+- No form uses combobox, since no list is too long for a select.

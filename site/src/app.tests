@@ -4,11 +4,45 @@ import ./helpers { aces, after, at_pub, crown, fleece, fleece_room, march, shut,
 import ./league { League, Pub, Team, max_teams }
 import ./season { Season }
 import ./visits {
-  edit_league, middle_of, open_after, open_season, save_elsewhere, start_new_league,
+  edit_league, middle_of, open_after, open_season, round_dates, save_elsewhere, start_new_league,
   start_next_season,
 }
 
 with test_tabs
+
+test "README.md's example runs as shown" {
+  tab = open_tab("/")
+  tab.click("Set up your own")
+  tab.type("League name", "Dale League")
+  tab.type("First night", "2030-10-01")
+  tab.type("Last night", "2030-11-28")
+  for at, name in ["Fleece", "Crown", "Drovers", "Woolpack"] { tab.type("Pub {at + 1}", name) }
+  tab.click("Draw the rounds")
+  expect round_dates(tab) == "1 Oct, 8 Oct, 15 Oct, 22 Oct, 29 Oct, 5 Nov"
+
+  tab.click("Close a pub")
+  tab.type("Pub", "Crown")
+  tab.type("First night closed", "2030-10-07")
+  tab.type("Last night closed", "2030-10-27")
+  tab.click("Save")
+  expect tab.texts(css(".slip h3")) == ["Crown v Fleece", "Crown v Woolpack"]
+
+  tab.click("Find nights for all")
+  expect tab.texts(css(".replays li > *"))
+    == ["Thu 3 Oct", "Crown v Fleece", "Thu 31 Oct", "Crown v Woolpack"]
+
+  tab.click("Fixture cards")
+  tab.type("Team", "Crown")
+  tab.click("Print this card")
+  expect tab.texts(css(".fixture-card td")).chunks(5).map(cells => cells[..4].join("|")) == [
+    "Tue 1 Oct|A|Drovers|Drovers",
+    "Thu 3 Oct*|H|Fleece|Crown",
+    "Tue 8 Oct|A|Woolpack|Woolpack",
+    "Tue 29 Oct|A|Fleece|Fleece",
+    "Thu 31 Oct*|H|Woolpack|Crown",
+    "Tue 5 Nov|H|Drovers|Crown",
+  ]
+}
 
 test "every screen fits a phone" {
   tab = open_tab("/")
