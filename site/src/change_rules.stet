@@ -2,7 +2,7 @@
 import ./fixtures { Closure, Fixture, is_closed, matches_at }
 import ./league { Pub }
 
-pub fn played_matches_stay(before: [Fixture], after: [Fixture]) -> Bool {
+pub spec fn played_matches_stay(before: [Fixture], after: [Fixture]) -> Bool {
   every id in 0..before.size { before[id].state != :played or after.get(id) == before[id] }
 }
 
